@@ -1,0 +1,25 @@
+# Notes
+
+## Open questions about the spec
+1. **What becomes of a slowdown that doesn't repeat?** The spec has no stage for it. Calling it fixed would let the next noisy night report it as recurred, so it ends in a fifth stage, `dismissed`.
+2. **Should a speedup that's too large close anything?** The spec credits a speedup only within the tolerance of the loss, and only against one regression. So a fix that also makes the benchmark much faster than before, or that undoes two regressions in one night, is credited to none. They stay open although the benchmark is fast again, and the spec gives no way to close one by hand.
+3. **Is a partial recovery "within the tolerance"?** Taken as yes: the tolerance limits how far a speedup may exceed the loss, and how far it may fall short and still count as a fix. A smaller one is a partial recovery.
+4. **Does a recurrence have to look like the original?** The spec says only "if it slows again". So any slowdown of a benchmark that has a fixed regression reopens one, whatever its size, and on its first night.
+5. **Can a recurred regression be fixed again?** Taken as yes. The spec calls fixed to recurred a move backward, so recurred to fixed is a move forward.
+
+## Rules that must always hold
+1. A regression never moves backward, except from fixed to recurred, and never leaves the ledger.
+2. One slow night never confirms a regression.
+3. A speedup is credited only if it's within the tolerance of the loss, and only against one regression, of its own benchmark.
+4. A partial recovery leaves the regression open, with exactly the loss that's left.
+5. Every regression belongs to a benchmark that's in the ledger.
+6. No night is counted twice, and no result is skipped without my being told.
+7. A crash, a bad file or a second run at the same time never damages my ledger.
+
+## Other rules
+- A night on which a benchmark has no result neither counts toward a confirmation nor interrupts one.
+- A detected regression's loss is the smallest slowdown of its nights, so a spike doesn't inflate it. If the confirming night is much slower than that, the rest is detected as another regression.
+- A speedup goes to a regression that it would fix before one that it would only reduce, then to the one whose remaining loss is nearest, and then to the newest.
+- A recurrence reopens the fixed regression whose loss was nearest, or the newest of those. Its loss becomes the new slowdown.
+- A speedup that's under the threshold counts only if it fixes a regression and also returns the benchmark to within the tolerance of its time before that regression. Otherwise the last part of a loss could never be recovered.
+- A speedup that isn't credited moves the baseline only after as many nights in a row as confirm a regression, and then to the slowest of them. Otherwise one lucky night would make every normal night look slow.
