@@ -1,0 +1,75 @@
+// The life of one regression. Only this module can change one.
+import time { Date }
+import ./policy { Nanoseconds, Policy, Time }
+
+pub table Stage | is_open: Bool {
+  detected      | true
+  confirmed     | true
+  fixed         | false
+  recurred      | true
+  dismissed     | false
+}
+
+pub table moves_forward(from: Stage, to: Stage) -> Bool {
+  :detected               | :confirmed or :dismissed => true
+  :confirmed or :recurred | :fixed                   => true
+  _                       | _                        => false
+}
+
+pub spec fn may_become(from: Stage, to: Stage) -> Bool {
+  from == to or moves_forward(from, to) or (from == :fixed and to == :recurred)
+}
+
+pub type Change = detected | repeated | confirmed | dismissed | partly_recovered | fixed | recurred
+
+// One line of a regression's history, with the loss that remained after it.
+pub data Event { night: Date, change: Change, remaining: Nanoseconds }
+
+pub type Regression {
+  pub readonly stage: Stage,
+  pub readonly before: Time,  // The baseline that it was a slowdown from.
+  pub readonly loss: Time,
+  pub readonly remaining: Nanoseconds,
+  pub readonly history: List<Event>,
+}
+  claim 0 <= @remaining <= @loss
+  claim @stage.is_open == (@remaining > 0)
+  claim every method { may_become(old @stage, @stage) }
+
+pub fn Regression.detect(night: Date, before: Time, loss: Time) -> Regression {
+  claim result.stage == :detected and result.loss == loss and result.remaining == loss
+
+  history: List<Event> = [Event { night, change: :detected, remaining: loss }]
+  Regression { stage: :detected, before, loss, remaining: loss, history }
+}
+
+// Takes the next result of a benchmark whose regression is only detected.
+pub fn Regression.follow_up(edit self, night: Date, time: Time, policy: Policy) {
+  require @stage == :detected
+  claim (@stage == :dismissed) == not policy.is_significant(time - @before, @before)
+  claim (@stage == :confirmed)
+    == (@stage != :dismissed and old @history.size + 1 >= policy.nights_to_confirm)
+  claim @before == old @before
+  claim if @stage != :dismissed {
+    @remaining == @loss and @loss == min(old @loss, time - @before)
+  }
+
+  slowdown = time - @before
+  if not policy.is_significant(slowdown, @before) {
+    @stage = :dismissed
+    @remaining = 0
+    return @note(night, :dismissed)
+  }
+
+  @loss = min(@loss, slowdown)
+  @remaining = @loss
+
+  // Until it's confirmed, its history has one event for each slow night.
+  if @history.size + 1 < policy.nights_to_confirm { return @note(night, :repeated) }
+  @stage = :confirmed
+  @note(night, :confirmed)
+}
+
+fn Regression.note(edit self, night: Date, change: Change) {
+  @history.push(Event { night, change, remaining: @remaining })
+}
