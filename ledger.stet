@@ -1,0 +1,86 @@
+// Benchmarks, their regressions, and what one night's result does to them.
+import idmap { Groups, Id, IdMap, NamedIdMap }
+import time { Date }
+import ./lifecycle { Event, Regression, Stage }
+import ./policy { Nanoseconds, Policy, Time }
+
+type Benchmark { baseline: Time, last_night: Date }
+
+pub type Ledger {
+  benchmarks: NamedIdMap<Text, Benchmark> = NamedIdMap.new(),
+  regressions: IdMap<Regression> = IdMap.new(),
+  links: Groups<Benchmark, Regression> = Groups.new(),
+}
+  claim @links.joins(@benchmarks.by_id, @regressions)
+  claim every id: Id<Regression> {
+    if @regressions.has(id) { @links.owner_of(id) is not none }
+  }
+
+// A regression as callers see it. Its number counts from 1, and never changes.
+pub data Entry {
+  number: Int,
+  benchmark: Text,
+  stage: Stage,
+  before: Time,
+  loss: Time,
+  remaining: Nanoseconds,
+  history: List<Event>,
+}
+
+pub data OutOfOrder { benchmark: Text, night: Date, last_night: Date }
+
+OutOfOrder is Shown {
+  fn text(self) -> LogLine {
+    "{@benchmark} can't take a result for {@night}, since it already has one for {@last_night}"
+  }
+}
+
+pub fn Ledger.new() -> Ledger { Ledger {} }
+
+// Records what a benchmark took on a night. Its first result becomes its baseline.
+pub fn Ledger.record(edit self, night: Date, benchmark: Str, time: Time, policy: Policy = Policy {})
+    fails OutOfOrder {
+  id = @benchmarks.find(benchmark) else {
+    _ = @benchmarks.add(benchmark, Benchmark { baseline: time, last_night: night })
+    return
+  }
+
+  last_night = @benchmarks.at(id).last_night
+  if night <= last_night { fail OutOfOrder { benchmark, night, last_night } }
+  @benchmarks.at(id).last_night = night
+
+  if @find_detected(id) is some(detected) {
+    edit regression = @regressions.at(detected)
+    regression.follow_up(night, time, policy)
+    if regression.stage == :detected { return }
+    if regression.stage == :confirmed {
+      @benchmarks.at(id).baseline = regression.before + regression.loss
+    }
+  }
+
+  baseline = @benchmarks.at(id).baseline
+  if policy.is_significant(time - baseline, baseline) {
+    @links.put(id, @regressions.add(Regression.detect(night, baseline, time - baseline)))
+  }
+}
+
+fn Ledger.find_detected(self, benchmark: Id<Benchmark>) -> Id<Regression>? {
+  @links.members_of(benchmark).first_where(id => @regressions.at(id).stage == :detected)
+}
+
+// Returns the time that the benchmark's next result will be compared with.
+pub fn Ledger.baseline(self, benchmark: Str) -> Time? {
+  @benchmarks.at(try @benchmarks.find(benchmark)).baseline
+}
+
+// Returns every regression, open or not, in the order they were detected.
+pub fn Ledger.entries(self) -> List<Entry> { @regressions.ids().map(id => @entry(id)) }
+
+fn Ledger.entry(self, id: Id<Regression>) -> Entry {
+  require @regressions.has(id)
+
+  owner = @links.owner_of(id) else never
+  Regression { stage, before, loss, remaining, history } = @regressions.at(id)
+  number = @regressions.position_of(id) + 1
+  Entry { number, benchmark: @benchmarks.name_of(owner), stage, before, loss, remaining, history }
+}
