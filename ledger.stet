@@ -1,10 +1,9 @@
 // Benchmarks, their regressions, and what one night's result does to them.
 import idmap { Groups, Id, IdMap, NamedIdMap }
 import time { Date }
+import ./benchmark { Benchmark }
 import ./lifecycle { Event, Regression, Stage }
 import ./policy { Nanoseconds, Policy, Time }
-
-type Benchmark { baseline: Time, last_night: Date }
 
 pub type Ledger {
   benchmarks: NamedIdMap<Text, Benchmark> = NamedIdMap.new(),
@@ -49,23 +48,51 @@ pub fn Ledger.record(edit self, night: Date, benchmark: Str, time: Time, policy:
   if night <= last_night { fail OutOfOrder { benchmark, night, last_night } }
   @benchmarks.at(id).last_night = night
 
-  if @find_detected(id) is some(detected) {
-    edit regression = @regressions.at(detected)
-    regression.follow_up(night, time, policy)
-    if regression.stage == :detected { return }
-    if regression.stage == :confirmed {
-      @benchmarks.at(id).baseline = regression.before + regression.loss
-    }
-  }
+  @follow_up(id, night, time, policy)
+  if @find_detected(id) is not none { return }
 
   baseline = @benchmarks.at(id).baseline
   if policy.is_significant(time - baseline, baseline) {
+    @benchmarks.at(id).fast_run = none
     @links.put(id, @regressions.add(Regression.detect(night, baseline, time - baseline)))
+  } else if @find_recovered(id, time, policy) is some(recovered) {
+    @regressions.at(recovered).credit(night, baseline, time, policy)
+    @benchmarks.at(id).settle_at(time)
+  } else {
+    @benchmarks.at(id).track_uncredited(time, policy)
+  }
+}
+
+// Confirms or dismisses the benchmark's detected regression, if it has one and it's time to.
+fn Ledger.follow_up(edit self, benchmark: Id<Benchmark>, night: Date, time: Time, policy: Policy) {
+  edit regression = @regressions.at(@find_detected(benchmark) else return)
+  regression.follow_up(night, time, policy)
+  if regression.stage == :confirmed {
+    @benchmarks.at(benchmark).settle_at(regression.before + regression.loss)
   }
 }
 
 fn Ledger.find_detected(self, benchmark: Id<Benchmark>) -> Id<Regression>? {
   @links.members_of(benchmark).first_where(id => @regressions.at(id).stage == :detected)
+}
+
+// Chooses the one regression that `time` is credited against: one that it fixes if there is one,
+// then the nearest in size, and then the newest.
+fn Ledger.find_recovered(
+  self,
+  benchmark: Id<Benchmark>,
+  time: Time,
+  policy: Policy,
+) -> Id<Regression>? {
+  baseline = @benchmarks.at(benchmark).baseline
+  candidates = @links.members_of(benchmark)
+    .filter(id => @regressions.at(id).recovery(baseline, time, policy) is not none)
+
+  candidates.min_by(id => {
+    regression = @regressions.at(id)
+    is_partial = regression.recovery(baseline, time, policy) == :partial
+    (is_partial, (baseline - time - regression.remaining).abs(), -@regressions.position_of(id))
+  })
 }
 
 // Returns the time that the benchmark's next result will be compared with.

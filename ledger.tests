@@ -51,3 +51,67 @@ test "a night can't be recorded twice, or after a later one" {
   expect ledger.record(night(each(0, 2)), "parse", 1200) fails OutOfOrder { .. }
   expect ledger.summary() == "detected 200"
 }
+
+// Like `after`, once the benchmark has gone from 1000 to a confirmed 1500.
+fn after_regression(times: [Time]) -> Ledger {
+  var all: List<Time> = [1000, 1500, 1500, 1500]
+  all.extend(times)
+  after(all)
+}
+
+test "a speedup within the tolerance of the loss fixes it" {
+  time: Time = each(950, 1000, 1050)
+  ledger = after_regression([time])
+  expect ledger.summary() == "fixed 0" and ledger.baseline("parse") == time
+}
+
+test "a smaller speedup leaves the rest of the loss open" {
+  expect after_regression([1051]).summary() == "confirmed 51"
+  expect after_regression([1300, 1300, 1300]).summary() == "confirmed 300"
+  expect after_regression([1300, 1100]).summary() == "confirmed 100"
+  expect after_regression([1300, 1100, 1000]).summary() == "fixed 0"
+}
+
+test "a larger speedup isn't credited, and becomes the baseline if it lasts" {
+  expect after_regression([949, 900]).baseline("parse") == 1500
+
+  ledger = after_regression([949, 900, 920])
+  expect ledger.summary() == "confirmed 500" and ledger.baseline("parse") == 949
+}
+
+test "one lucky night doesn't make the next ones a regression" {
+  expect after([1000, 800, 1000, 800, 800, 1000, 1000, 1000]).summary() == ""
+  expect after([1000, 800, 800, 800, 1000]).summary() == "detected 200"
+}
+
+test "noise recovers nothing" {
+  expect after_regression([1425, 1490, 1440]).summary() == "confirmed 500"
+}
+
+test "a loss is recovered even if that speedup is under the threshold" {
+  expect after([1000, 1051, 1051, 1051, 1000]).summary() == "fixed 0"
+  expect after_regression([1051, 1010]).summary() == "fixed 0"
+}
+
+test "noise in a much slower benchmark doesn't fix an old, small regression" {
+  times: List<Time> = [1000, 1060, 1060, 1060, 9000, 9000, 9000, 8940]
+  expect after(times).summary() == "confirmed 60, confirmed 7940"
+}
+
+test "a speedup goes to one regression" {
+  expect after_regression([2000, 2000, 2000, 1500, 1500]).summary() == "confirmed 500, fixed 0"
+  expect after_regression([2500, 2500, 2500, 2000]).summary() == "fixed 0, confirmed 1000"
+  expect after_regression([2500, 2500, 2500, 2300]).summary() == "confirmed 300, confirmed 1000"
+  expect after_regression([2500, 2500, 2500, 1000]).summary() == "confirmed 500, confirmed 1000"
+}
+
+test "a night can dismiss one regression and fix another" {
+  expect after_regression([1800, 1000]).summary() == "fixed 0, dismissed 0"
+}
+
+test "another benchmark's speedup isn't credited" {
+  var ledger = after_regression([])
+  ledger.record(night(0), "render", 1500)
+  ledger.record(night(9), "render", 1000)
+  expect ledger.summary() == "confirmed 500"
+}

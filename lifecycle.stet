@@ -22,6 +22,8 @@ pub spec fn may_become(from: Stage, to: Stage) -> Bool {
 
 pub type Change = detected | repeated | confirmed | dismissed | partly_recovered | fixed | recurred
 
+pub type Recovery = full | partial
+
 // One line of a regression's history, with the loss that remained after it.
 pub data Event { night: Date, change: Change, remaining: Nanoseconds }
 
@@ -68,6 +70,37 @@ pub fn Regression.follow_up(edit self, night: Date, time: Time, policy: Policy) 
   if @history.size + 1 < policy.nights_to_confirm { return @note(night, :repeated) }
   @stage = :confirmed
   @note(night, :confirmed)
+}
+
+// Returns what a fall from `baseline` to `time` would recover, or none if it can't be credited.
+pub fn Regression.recovery(self, baseline: Time, time: Time, policy: Policy) -> Recovery? {
+  if @stage is not :confirmed | :recurred or time >= baseline { return none }
+
+  speedup = baseline - time
+  margin = policy.margin(@loss, @before)
+  is_match = (speedup - @remaining).abs() <= margin
+
+  // The last of a loss may be smaller than the threshold. To tell its recovery from noise, the
+  // benchmark also has to be back where it started.
+  if not policy.is_significant(speedup, baseline) {
+    return if is_match and (time - @before).abs() <= margin { :full } else { none }
+  }
+
+  if is_match { :full } else if speedup < @remaining { :partial } else { none }
+}
+
+pub fn Regression.credit(edit self, night: Date, baseline: Time, time: Time, policy: Policy) {
+  match @recovery(baseline, time, policy) else panic("the caller checked for a recovery") {
+    :full => {
+      @stage = :fixed
+      @remaining = 0
+      @note(night, :fixed)
+    }
+    :partial => {
+      @remaining -= baseline - time
+      @note(night, :partly_recovered)
+    }
+  }
 }
 
 fn Regression.note(edit self, night: Date, change: Change) {

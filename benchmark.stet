@@ -1,0 +1,31 @@
+// What's remembered about a benchmark from one night to the next.
+import time { Date }
+import ./policy { Policy, Time }
+
+pub data Benchmark { baseline: Time, last_night: Date, fast_run: FastRun? = none }
+
+// The latest nights in a row that were faster than the baseline, but recovered no regression.
+pub data FastRun { nights: Int, slowest: Time } where nights >= 1
+
+pub fn Benchmark.settle_at(edit self, time: Time) {
+  @baseline = time
+  @fast_run = none
+}
+
+// Takes a result that changed no regression. A speedup has to repeat before it moves the baseline,
+// or one lucky night would make every normal one look slow.
+pub fn Benchmark.track_uncredited(edit self, time: Time, policy: Policy) {
+  if not policy.is_significant(@baseline - time, @baseline) {
+    @fast_run = none
+    return
+  }
+
+  run = @fast_run else {
+    @fast_run = FastRun { nights: 1, slowest: time }
+    return
+  }
+
+  slowest = max(run.slowest, time)
+  if run.nights >= policy.nights_to_confirm - 1 { return @settle_at(slowest) }
+  @fast_run = FastRun { nights: run.nights + 1, slowest }
+}
