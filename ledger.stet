@@ -53,8 +53,7 @@ pub fn Ledger.record(edit self, night: Date, benchmark: Str, time: Time, policy:
 
   baseline = @benchmarks.at(id).baseline
   if policy.is_significant(time - baseline, baseline) {
-    @benchmarks.at(id).fast_run = none
-    @links.put(id, @regressions.add(Regression.detect(night, baseline, time - baseline)))
+    @note_slowdown(id, night, time)
   } else if @find_recovered(id, time, policy) is some(recovered) {
     @regressions.at(recovered).credit(night, baseline, time, policy)
     @benchmarks.at(id).settle_at(time)
@@ -70,6 +69,26 @@ fn Ledger.follow_up(edit self, benchmark: Id<Benchmark>, night: Date, time: Time
   if regression.stage == :confirmed {
     @benchmarks.at(benchmark).settle_at(regression.before + regression.loss)
   }
+}
+
+// Reopens one of the benchmark's fixed regressions, or else detects a new one.
+fn Ledger.note_slowdown(edit self, benchmark: Id<Benchmark>, night: Date, time: Time) {
+  baseline = @benchmarks.at(benchmark).baseline
+  loss: Time = time - baseline
+  if @find_fixed(benchmark, loss) is some(fixed) {
+    @regressions.at(fixed).recur(night, baseline, loss)
+    @benchmarks.at(benchmark).settle_at(time)
+  } else {
+    @links.put(benchmark, @regressions.add(Regression.detect(night, baseline, loss)))
+    @benchmarks.at(benchmark).fast_run = none
+  }
+}
+
+// Chooses the fixed regression whose loss was nearest to this one, and then the newest.
+fn Ledger.find_fixed(self, benchmark: Id<Benchmark>, loss: Time) -> Id<Regression>? {
+  @links.members_of(benchmark)
+    .filter(id => @regressions.at(id).stage == :fixed)
+    .min_by(id => ((@regressions.at(id).loss - loss).abs(), -@regressions.position_of(id)))
 }
 
 fn Ledger.find_detected(self, benchmark: Id<Benchmark>) -> Id<Regression>? {

@@ -115,3 +115,18 @@ test "another benchmark's speedup isn't credited" {
   ledger.record(night(9), "render", 1000)
   expect ledger.summary() == "confirmed 500"
 }
+
+test "a fixed regression recurs when its benchmark slows again, and can be fixed again" {
+  expect after_regression([1000, 1040]).summary() == "fixed 0"
+  expect after_regression([1000, 1300, 1300, 1300]).summary() == "recurred 300"
+  expect after_regression([1000, 1300, 1200]).summary() == "recurred 200"
+
+  [entry] = after_regression([1200, 1000, 1300, 1000]).entries() else panic("there's one")
+  expect entry.history.map(event => event.change.name).join(" ")
+    == "detected repeated confirmed partly_recovered fixed recurred fixed"
+}
+
+test "the fixed regression that's nearest in size is the one that recurs" {
+  expect after_regression([2500, 2500, 2500, 1500, 1000, 1600]).summary() == "recurred 600, fixed 0"
+  expect after_regression([2500, 2500, 2500, 1500, 1000, 1750]).summary() == "fixed 0, recurred 750"
+}

@@ -103,6 +103,17 @@ pub fn Regression.credit(edit self, night: Date, baseline: Time, time: Time, pol
   }
 }
 
+// Reopens a fixed regression, with the new slowdown as its loss.
+pub fn Regression.recur(edit self, night: Date, before: Time, loss: Time) {
+  require @stage == :fixed
+
+  @stage = :recurred
+  @before = before
+  @loss = loss
+  @remaining = loss
+  @note(night, :recurred)
+}
+
 fn Regression.note(edit self, night: Date, change: Change) {
   @history.push(Event { night, change, remaining: @remaining })
 }
