@@ -34,6 +34,14 @@ OutOfOrder is Shown {
   }
 }
 
+pub data TotalTooLarge {}
+
+TotalTooLarge is Shown {
+  fn text(self) -> LogLine {
+    "the losses add up to more than Nanoseconds can hold, about 106 days"
+  }
+}
+
 pub fn Ledger.new() -> Ledger { Ledger {} }
 
 // Records what a benchmark took on a night. Its first result becomes its baseline.
@@ -129,4 +137,25 @@ fn Ledger.entry(self, id: Id<Regression>) -> Entry {
   Regression { stage, before, loss, remaining, history } = @regressions.at(id)
   number = @regressions.position_of(id) + 1
   Entry { number, benchmark: @benchmarks.name_of(owner), stage, before, loss, remaining, history }
+}
+
+// Returns the regressions that are detected, confirmed or recurred, in the order they were
+// detected.
+pub fn Ledger.open_regressions(self) -> List<Entry> {
+  @entries().filter(entry => entry.stage.is_open)
+}
+
+// Returns the loss that remains in all the open regressions.
+pub fn Ledger.unrecovered(self) -> Nanoseconds fails TotalTooLarge { total_remaining(@entries()) }
+
+// Adds up the loss that remains in any choice of regressions, such as one benchmark's.
+pub fn total_remaining(entries: [Entry]) -> Nanoseconds fails TotalTooLarge {
+  claim if succeeds { result.units == entries.sum(entry => entry.remaining.units) }
+
+  var total: Nanoseconds = 0
+  for entry in entries {
+    total = total.checked_add(entry.remaining) else fail TotalTooLarge {}
+  }
+
+  total
 }

@@ -130,3 +130,24 @@ test "the fixed regression that's nearest in size is the one that recurs" {
   expect after_regression([2500, 2500, 2500, 1500, 1000, 1600]).summary() == "recurred 600, fixed 0"
   expect after_regression([2500, 2500, 2500, 1500, 1000, 1750]).summary() == "fixed 0, recurred 750"
 }
+
+test "the open regressions and their unrecovered loss" {
+  expect Ledger.new().unrecovered() == 0
+
+  // In order: dismissed, partly recovered, and fixed.
+  var ledger = after([1000, 1100, 1000, 1500, 1500, 1500, 1300, 2000, 2000, 2000, 1300])
+  ledger.record(night(0), "render", 10)
+  ledger.record(night(1), "render", 12.5)
+  expect ledger.open_regressions().map(entry => entry.number) == [2, 4]
+  expect ledger.unrecovered() == 302.5
+}
+
+test "a total that's too large is refused" {
+  var ledger = Ledger.new()
+  for benchmark in ["parse", "render"] {
+    ledger.record(night(0), benchmark, 1)
+    ledger.record(night(1), benchmark, Nanoseconds.units(Int.max_value()))
+  }
+
+  expect ledger.unrecovered() fails TotalTooLarge {}
+}
