@@ -1,0 +1,61 @@
+// The names and contents of result files.
+import csv
+import time { Date }
+import ./policy { Nanoseconds, Time }
+
+pub data Measurement { benchmark: Text, time: Time }
+
+pub data BadRow { line: Int, reason: RowProblem }
+
+pub table RowProblem | message: Str {
+  blank_name         | "the benchmark has no name"
+  bad_time           | "nanoseconds has to be a number above 0, and at most about 106 days"
+}
+
+BadRow is Shown {
+  fn text(self) -> Text { "line {@line}: {@reason.message}" }
+}
+
+pub data MissingColumn { name: Text }
+
+MissingColumn is Shown {
+  fn text(self) -> Text { "there's no column named {@name}" }
+}
+
+// Hidden files are left out, since editors and copying tools keep their drafts in them.
+pub fn is_result_file(name: Str) -> Bool {
+  name.lower_ascii().ends_with(".csv") and not name.starts_with(".")
+}
+
+// Returns the date at the start of a name such as 2027-01-07.csv or 2027-01-07-parser.csv.
+pub fn night_of(name: Str) -> Date? {
+  if name.get(10) is some(next) and next.is_digit() { return none }
+  Date.parse(name.first_bytes(10))
+}
+
+pub fn parse(text: Str) -> List<Measurement> fails csv.ParseError | MissingColumn | BadRow {
+  var reader = csv.named_reader(text, ',')
+  name_column = find_column(reader.names, "benchmark")
+  time_column = find_column(reader.names, "nanoseconds")
+
+  var measurements = List<Measurement>()
+  while reader.next() {
+    line = reader.line
+    benchmark = reader.row[name_column].trim()
+    if benchmark.is_empty() { fail BadRow { line, reason: :blank_name } }
+    time = parse_time(reader.row[time_column].trim()) else fail BadRow { line, reason: :bad_time }
+    measurements.push(Measurement { benchmark, time })
+  }
+
+  measurements
+}
+
+fn find_column(header: [Text], name: Str) -> Size fails MissingColumn {
+  header.find_where(cell => cell.trim() == name) else fail MissingColumn { name }
+}
+
+// A time of 0 is refused, since it's what a benchmark that didn't run reports, and would pass for a
+// speedup. Finer digits than picoseconds are rounded up, so that no real time becomes 0.
+fn parse_time(text: Str) -> Time? {
+  Time.of(try (Nanoseconds.read(text) else Nanoseconds.from_float(try text.to_float(), :up)))
+}

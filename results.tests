@@ -1,0 +1,28 @@
+test "a result file is a CSV file whose name starts with its night" {
+  name = each("2027-01-07.csv", "2027-01-07-parser.csv", "2027-01-07T03.CSV")
+  expect is_result_file(name) and night_of(name) == Date.of(2027, 1, 7)
+}
+
+expect not is_result_file(each("ledger.json", "2027-01-07.csv.tmp", ".2027-01-07.csv"))
+expect night_of(each("", "latest.csv", "2027-1-7.csv", "2027-02-30.csv", "2027-01-071.csv")) is none
+
+test "columns are found by name, and others are ignored" {
+  text = "\u{feff}runs, nanoseconds, benchmark\r\n9, 12.5, parse\r\n\r\n3,1.5e9,\"sort, large\"\r\n"
+  expect parse(text) == [
+    Measurement { benchmark: "parse", time: 12.5 },
+    Measurement { benchmark: "sort, large", time: 1_500_000_000 },
+  ]
+}
+
+expect parse_time("0.25341") == 0.254 and parse_time("0.0000001") == 0.001
+expect parse_time("9223372036854775.807") == Nanoseconds.units(Int.max_value())
+
+test "a time that isn't one is refused with its line" {
+  time = each("", "0", "-5", "-0.00001", "NaN", "inf", "12ms", "1e16")
+  expect parse("benchmark,nanoseconds\na,1\nb,{time}\n") fails BadRow { line: 3, reason: :bad_time }
+}
+
+expect parse("benchmark,nanoseconds\n ,1\n") fails BadRow { line: 2, reason: :blank_name }
+expect parse("benchmark,nanoseconds\nparse\n") fails csv.ParseError { line: 2, .. }
+expect parse("benchmark,seconds\n") fails MissingColumn { name: "nanoseconds" }
+expect parse("") fails MissingColumn { name: "benchmark" }
