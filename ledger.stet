@@ -42,7 +42,37 @@ TotalTooLarge is Shown {
   }
 }
 
+pub data BadEntry { number: Int, reason: EntryProblem }
+
+pub table EntryProblem | message: Str {
+  misnumbered          | "is out of sequence"
+  unknown_benchmark    | "names a benchmark that isn't in the ledger"
+  wrong_remaining      | "has a remaining loss that doesn't fit its stage or its loss"
+}
+
+BadEntry is Shown {
+  fn text(self) -> Text { "regression {@number} {@reason.message}" }
+}
+
 pub fn Ledger.new() -> Ledger { Ledger {} }
+
+// Rebuilds a ledger from its `benchmarks_by_name` and its `entries`.
+internal fn Ledger.restore(benchmarks: Map<Text, Benchmark>, entries: [Entry]) -> Ledger
+    fails BadEntry {
+  var ledger = Ledger.new()
+  for name, benchmark in benchmarks { _ = ledger.benchmarks.add(name, benchmark) }
+  for entry in entries { ledger.restore_entry(entry) }
+  ledger
+}
+
+fn Ledger.restore_entry(edit self, entry: Entry) fails BadEntry {
+  Entry { number, benchmark, stage, before, loss, remaining, history } = entry
+  if number != @regressions.size() + 1 { fail BadEntry { number, reason: :misnumbered } }
+  owner = @benchmarks.find(benchmark) else fail BadEntry { number, reason: :unknown_benchmark }
+  regression = Regression.restore(stage, before, loss, remaining, history)
+    else fail BadEntry { number, reason: :wrong_remaining }
+  @links.put(owner, @regressions.add(regression))
+}
 
 // Records what a benchmark took on a night. Its first result becomes its baseline.
 pub fn Ledger.record(edit self, night: Date, benchmark: Str, time: Time, policy: Policy = Policy {})
@@ -125,6 +155,10 @@ fn Ledger.find_recovered(
 // Returns the time that the benchmark's next result will be compared with.
 pub fn Ledger.baseline(self, benchmark: Str) -> Time? {
   @benchmarks.at(try @benchmarks.find(benchmark)).baseline
+}
+
+internal fn Ledger.benchmarks_by_name(self) -> Map<Text, Benchmark> {
+  Map.of(@benchmarks.by_id.ids(), id => (copy @benchmarks.name_of(id), @benchmarks.at(id)))
 }
 
 // Returns every regression, open or not, in the order they were detected.

@@ -45,6 +45,18 @@ pub fn Regression.detect(night: Date, before: Time, loss: Time) -> Regression {
   Regression { stage: :detected, before, loss, remaining: loss, history }
 }
 
+// Returns a regression that was saved, or none if its parts contradict each other.
+pub fn Regression.restore(
+  stage: Stage,
+  before: Time,
+  loss: Time,
+  remaining: Nanoseconds,
+  history: [Event],
+) -> Regression? {
+  if not 0 <= remaining <= loss or stage.is_open != (remaining > 0) { return none }
+  Regression { stage, before, loss, remaining, history }
+}
+
 // Takes the next result of a benchmark whose regression is only detected.
 pub fn Regression.follow_up(edit self, night: Date, time: Time, policy: Policy) {
   require @stage == :detected

@@ -1,0 +1,37 @@
+const sample =
+  `{"regressions":[{"number":1,"benchmark":"parse","stage":"detected","before":100.000,`
+    + `"loss":20.500,"remaining":20.500,`
+    + `"history":[{"night":"2027-01-02","change":"detected","remaining":20.500}]}],`
+    + `"benchmarks":{"parse":{"baseline":100.000,"last_night":"2027-01-02"},`
+    + `"render":{"baseline":9.000,"last_night":"2027-01-02","fast_run":{"nights":1,"slowest":7.000}}},`
+    + `"files_read":{"2027-01-01.csv":41,"2027-01-02.csv":43}}`
+
+test "a saved ledger is read, and written again as it was" {
+  file = decode(sample)
+  expect file.ledger.unrecovered() == 20.5 and file.ledger.baseline("render") == 9
+  expect file.encode() == json.pretty(sample) + "\n"
+}
+
+test "a regression has to name a benchmark in the ledger" {
+  expect decode(sample.replace(`"benchmark":"parse"`, `"benchmark":"sort"`)) fails BadEntry {
+    number: 1,
+    reason: :unknown_benchmark,
+  }
+}
+
+test "a regression that contradicts itself is refused" {
+  (was, now) = each(
+    (`"stage":"detected"`, `"stage":"fixed"`),
+    (`"loss":20.500`, `"loss":20`),
+    (`"remaining":20.500`, `"remaining":0`),
+  )
+  expect decode(sample.replace(was, now)) fails BadEntry { number: 1, reason: :wrong_remaining }
+}
+
+expect decode(sample.replace(`"number":1`, `"number":2`)) fails BadEntry {
+  reason: :misnumbered,
+  ..,
+}
+
+expect decode(sample.replace(`"number":1`, `"owner":"Ann","number":1`)) fails json.Error { .. }
+expect decode(each("", `{}`, sample[..200])) fails json.Error { .. }
