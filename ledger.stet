@@ -44,14 +44,14 @@ TotalTooLarge is Shown {
 
 pub data BadEntry { number: Int, reason: EntryProblem }
 
-pub table EntryProblem | message: Str {
+pub table EntryProblem | message: LogLine {
   misnumbered          | "is out of sequence"
   unknown_benchmark    | "names a benchmark that isn't in the ledger"
   wrong_remaining      | "has a remaining loss that doesn't fit its stage or its loss"
 }
 
 BadEntry is Shown {
-  fn text(self) -> Text { "regression {@number} {@reason.message}" }
+  fn text(self) -> LogLine { "regression {@number} {@reason.message}" }
 }
 
 pub fn Ledger.new() -> Ledger { Ledger {} }
@@ -182,8 +182,7 @@ pub fn Ledger.open_regressions(self) -> List<Entry> {
 // Returns the loss that remains in all the open regressions.
 pub fn Ledger.unrecovered(self) -> Nanoseconds fails TotalTooLarge { total_remaining(@entries()) }
 
-// Adds up the loss that remains in any choice of regressions, such as one benchmark's.
-pub fn total_remaining(entries: [Entry]) -> Nanoseconds fails TotalTooLarge {
+fn total_remaining(entries: [Entry]) -> Nanoseconds fails TotalTooLarge {
   claim if succeeds { result.units == entries.sum(entry => entry.remaining.units) }
 
   var total: Nanoseconds = 0

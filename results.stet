@@ -7,19 +7,19 @@ pub data Measurement { benchmark: Text, time: Time }
 
 pub data BadRow { line: Int, reason: RowProblem }
 
-pub table RowProblem | message: Str {
+pub table RowProblem | message: LogLine {
   blank_name         | "the benchmark has no name"
   bad_time           | "nanoseconds has to be a number above 0, and at most about 106 days"
 }
 
 BadRow is Shown {
-  fn text(self) -> Text { "line {@line}: {@reason.message}" }
+  fn text(self) -> LogLine { "line {@line}: {@reason.message}" }
 }
 
 pub data MissingColumn { name: Text }
 
 MissingColumn is Shown {
-  fn text(self) -> Text { "there's no column named {@name}" }
+  fn text(self) -> LogLine { "there's no column named {@name}" }
 }
 
 // Hidden files are left out, since editors and copying tools keep their drafts in them.
