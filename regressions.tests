@@ -1,4 +1,6 @@
+import sim
 import system { FakeDisk }
+import tasks
 
 with Fs, Disk, FileInfo, FileControl = FakeDisk.new()
 
@@ -92,4 +94,67 @@ test "an update doesn't start while another holds the lock" {
   })
 
   expect summary(update(folder)) == "parse detected 20.000"
+}
+
+// Returns a folder whose ledger has three nights, with a fourth that would confirm the regression.
+fn about_to_confirm() -> Writable {
+  folder = three_nights()
+  _ = update(folder)
+  add_results(folder, "2027-01-04.csv", "parse,120")
+  folder
+}
+
+fn expect_to_catch_up(folder: Writable) {
+  [entry] = update(folder).entries() else panic("there's one regression")
+  expect entry.history.map(event => event.change) == [:detected, :repeated, :confirmed]
+}
+
+test "crashes and disk errors leave the old ledger or the new one" {
+  folder = about_to_confirm()
+  is_saved = simulate(() => sim.with_crashes(() => {
+    _ = update(folder) catch _ { return false }
+    true
+  }))
+
+  Disk.restart(Sim.below(9))
+  saved = summary(load(folder.readable))
+  expect saved == "parse confirmed 20.000" or (not is_saved and saved == "parse detected 20.000")
+  expect_to_catch_up(folder)
+}
+
+test "a power cut at any point of an update leaves the old ledger or the new one" {
+  folder = about_to_confirm()
+  changes = each(0..=12)
+  Disk.power_loss_after = changes
+  _ = update(folder) catch io.Error(_) {
+    expect changes < 12  // So the cuts reach the end of the update.
+    Ledger.new()
+  }
+
+  Disk.restart(each(0..9))
+  expect summary(load(folder.readable)) is "parse detected 20.000" | "parse confirmed 20.000"
+  expect_to_catch_up(folder)
+}
+
+// Adds a night for a benchmark of its own, and returns whether its update succeeded.
+fn add_and_update(folder: Writable, benchmark: Str) -> Bool {
+  {
+    add_results(folder, "2027-01-04-{benchmark}.csv", "{benchmark},10")
+    _ = update(folder)
+    true
+  } catch io.Error(_) {
+    false
+  }
+}
+
+test "updates at the same time don't undo each other" {
+  folder = about_to_confirm()
+  (has_sort, has_draw) = simulate(() => {
+    tasks.all(() => add_and_update(folder, "sort"), () => add_and_update(folder, "draw"))
+  })
+
+  saved = load(folder.readable)
+  if has_sort { expect saved.baseline("sort") == 10 }
+  if has_draw { expect saved.baseline("draw") == 10 }
+  expect_to_catch_up(folder)
 }
