@@ -2,7 +2,7 @@
 import idmap { Groups, Id, IdMap, NamedIdMap }
 import time { Date }
 import ./benchmark { Benchmark }
-import ./lifecycle { Event, Regression, Stage }
+import ./lifecycle { Event, Regression, Stage, is_fair_credit, may_become }
 import ./policy { Nanoseconds, Policy, Time }
 
 pub type Ledger {
@@ -14,6 +14,25 @@ pub type Ledger {
   claim every id: Id<Regression> {
     if @regressions.has(id) { @links.owner_of(id) is not none }
   }
+  claim every pub method { only_moves_forward(old self, self) }
+
+// Every regression stays, with its benchmark, in a stage that may follow the one that it had.
+spec fn only_moves_forward(was: Ledger, now: Ledger) -> Bool {
+  every id: Id<Regression> {
+    if was.regressions.has(id) {
+      now.regressions.has(id)
+        and now.links.owner_of(id) == was.links.owner_of(id)
+        and may_become(was.regressions.at(id).stage, now.regressions.at(id).stage)
+    }
+  }
+}
+
+// A regression that's known to be real has been changed in any way, which only a credit may do.
+spec fn is_credited(was: Ledger, now: Ledger, id: Id<Regression>) -> Bool {
+  was.regressions.has(id)
+    and was.regressions.at(id).stage is :confirmed | :recurred
+    and not identical(now.regressions.get(id), was.regressions.get(id))
+}
 
 // A regression as callers see it. Its number counts from 1, and never changes.
 pub data Entry {
@@ -77,6 +96,56 @@ fn Ledger.restore_entry(edit self, entry: Entry) fails BadEntry {
 // Records what a benchmark took on a night. Its first result becomes its baseline.
 pub fn Ledger.record(edit self, night: Date, benchmark: Str, time: Time, policy: Policy = Policy {})
     fails OutOfOrder {
+  spec known = (old @benchmarks).find(benchmark)
+
+  claim fails == (known is some(id) and night <= (old @benchmarks).at(id).last_night)
+  claim if fails { identical(self, old self) }
+  claim if succeeds {
+    @benchmarks.find(benchmark) is some(id) and @benchmarks.at(id).last_night == night
+  }
+
+  // One slow night confirms nothing, and neither does another benchmark's.
+  claim every id: Id<Regression> {
+    if @regressions.has(id) and not (old @regressions).has(id) {
+      @regressions.at(id).stage == :detected
+    }
+  }
+
+  claim every id: Id<Regression> {
+    if (old @regressions).get(id) is some(was) and not identical(@regressions.at(id), was) {
+      @links.owner_of(id) == known
+        and if was.stage == :detected {
+          (@regressions.at(id).stage != :dismissed)
+            == policy.is_significant(time - was.before, was.before)
+        }
+    }
+  }
+
+  // A speedup is credited fairly, and only once.
+  claim every id: Id<Regression> {
+    if is_credited(old self, self, id) {
+      known is some(owner)
+        and is_fair_credit(
+          (old @regressions).at(id),
+          @regressions.at(id),
+          (old @benchmarks).at(owner).baseline.units - time.units,
+          policy,
+        )
+    }
+  }
+
+  claim every a: Id<Regression>, b: Id<Regression> {
+    if is_credited(old self, self, a) and is_credited(old self, self, b) { a == b }
+  }
+
+  // A benchmark that has just slowed down never looks healthy.
+  claim if succeeds and known is some(owner) {
+    baseline = (old @benchmarks).at(owner).baseline
+    if policy.is_significant(time - baseline, baseline) {
+      any id in @links.members_of(owner) { @regressions.at(id).stage.is_open }
+    }
+  }
+
   id = @benchmarks.find(benchmark) else {
     _ = @benchmarks.add(benchmark, Benchmark { baseline: time, last_night: night })
     return

@@ -101,8 +101,27 @@ pub fn Regression.recovery(self, baseline: Time, time: Time, policy: Policy) -> 
   if is_match { :full } else if speedup < @remaining { :partial } else { none }
 }
 
+// True if `speedup` is within the tolerance of the loss in `was`, and `now` is what it leaves.
+pub spec fn is_fair_credit(was: Regression, now: Regression, speedup: Int, policy: Policy) -> Bool {
+  tolerance =
+    max(was.loss.units * policy.tolerance.units, was.before.units * policy.noise.units) / 10_000
+  left = was.remaining.units - speedup
+
+  speedup > 0
+    and left >= -tolerance
+    and now.loss == was.loss
+    and if left <= tolerance {
+      now.stage == :fixed
+    } else {
+      now.stage == was.stage and now.remaining.units == left
+    }
+}
+
 pub fn Regression.credit(edit self, night: Date, baseline: Time, time: Time, policy: Policy) {
-  match @recovery(baseline, time, policy) else panic("the caller checked for a recovery") {
+  require @recovery(baseline, time, policy) is not none
+  claim is_fair_credit(old self, self, baseline.units - time.units, policy)
+
+  match @recovery(baseline, time, policy) else never {
     :full => {
       @stage = :fixed
       @remaining = 0
