@@ -1,4 +1,7 @@
 // Benchmarks, their regressions, and what one night's result does to them.
+
+must only panic explicitly
+
 import idmap { Groups, Id, IdMap, NamedIdMap }
 import time { Date }
 import ./benchmark { Benchmark }
@@ -171,6 +174,8 @@ pub fn Ledger.record(edit self, night: Date, benchmark: Str, time: Time, policy:
 
 // Confirms or dismisses the benchmark's detected regression, if it has one and it's time to.
 fn Ledger.follow_up(edit self, benchmark: Id<Benchmark>, night: Date, time: Time, policy: Policy) {
+  require @benchmarks.has(benchmark)
+
   edit regression = @regressions.at(@find_detected(benchmark) else return)
   regression.follow_up(night, time, policy)
   if regression.stage == :confirmed {
@@ -180,6 +185,8 @@ fn Ledger.follow_up(edit self, benchmark: Id<Benchmark>, night: Date, time: Time
 
 // Reopens one of the benchmark's fixed regressions, or else detects a new one.
 fn Ledger.note_slowdown(edit self, benchmark: Id<Benchmark>, night: Date, time: Time) {
+  require @benchmarks.has(benchmark) and time > @benchmarks.at(benchmark).baseline
+
   baseline = @benchmarks.at(benchmark).baseline
   loss: Time = time - baseline
   if @find_fixed(benchmark, loss) is some(fixed) {
@@ -210,6 +217,8 @@ fn Ledger.find_recovered(
   time: Time,
   policy: Policy,
 ) -> Id<Regression>? {
+  require @benchmarks.has(benchmark)
+
   baseline = @benchmarks.at(benchmark).baseline
   candidates = @links.members_of(benchmark)
     .filter(id => @regressions.at(id).recovery(baseline, time, policy) is not none)
