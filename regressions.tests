@@ -37,6 +37,13 @@ test "updating again counts no night twice" {
   expect folder.readable.read(ledger_name) == saved
 }
 
+test "a file from a spreadsheet isn't taken to have changed" {
+  folder = grants.fake_folder()
+  folder.save("2027-01-01.csv", "\u{feff}benchmark,nanoseconds\r\n\"café, \"\"large\"\"\",5\r\n")
+  _ = update(folder)
+  expect update(folder).baseline(`café, "large"`) == 5
+}
+
 test "recorded files can be deleted" {
   folder = three_nights()
   _ = update(folder)

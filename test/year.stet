@@ -1,0 +1,35 @@
+// Runs a year of nights with 2,000 benchmarks through a real folder.
+import grants
+import io
+import regressions
+import time { Date }
+
+const benchmark_count = 2_000
+
+// Every benchmark slows on night 10. Then it's fixed on night 20, recurs on night 30, and so on.
+fn save_night(folder: Path, night: Int) {
+  time = if night / 10 % 2 == 1 { 1500 } else { 1000 }
+  var text = "benchmark,nanoseconds\n"
+  for number in 0..benchmark_count { text.add("suite/case_{number},{time}\n") }
+  io.save("{folder}/{Date.from_day_number(20_000 + night)}.csv", text, durable: false)
+}
+
+fn main() -> u8 {
+  io.with_temp_folder(folder => {
+    for night in 0..370 { save_night(folder, night) }
+    if regressions.update(grants.writable(folder)).unrecovered() != 0 {
+      return io.report(1, "every regression should be fixed")
+    }
+
+    save_night(folder, 370)
+    _ = regressions.update(grants.writable(folder))
+    ledger = regressions.load(grants.readable(folder))
+    recurred = ledger.open_regressions().count(entry => entry.stage == :recurred)
+    if recurred != benchmark_count
+        or ledger.unrecovered() != regressions.Nanoseconds(500 * recurred) {
+      return io.report(1, "every regression should have recurred, with a loss of 500")
+    }
+
+    0
+  })
+}
