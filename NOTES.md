@@ -23,3 +23,7 @@
 - A recurrence reopens the fixed regression whose loss was nearest, or the newest of those. Its loss becomes the new slowdown.
 - A speedup that's under the threshold counts only if it fixes a regression and also returns the benchmark to within the tolerance of its time before that regression. Otherwise the last part of a loss could never be recovered.
 - A speedup that isn't credited moves the baseline only after as many nights in a row as confirm a regression, and then to the slowest of them. Otherwise one lucky night would make every normal night look slow.
+- A benchmark that's no longer run keeps its open regressions, and one that's renamed is a new benchmark.
+- A `.csv` file whose name doesn't start with a date is refused, and so is a time of 0 or less. A date in the future is accepted, and its benchmarks then refuse every earlier night.
+- An unknown field in `ledger.json` is refused, since the next save would drop it.
+- An update leaves an empty `.ledger.lock` in the folder. The folder has to exist.
