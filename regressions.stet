@@ -115,7 +115,7 @@ fn read_ledger(folder: Readable) -> LedgerFile {
 fn record_if_new(edit file: LedgerFile, folder: Readable, name: Str, policy: Policy) {
   if file.files_read.get(name) is some(size) {
     // Rows that were added to a recorded file would otherwise be lost without a word.
-    if folder.stat(name) is some(stat) and stat.size != size {
+    if size_of(folder, name) is some(size_now) and size_now != size {
       fail BadResults { file: name, problem: :changed }
     }
 
@@ -138,4 +138,14 @@ fn record_if_new(edit file: LedgerFile, folder: Readable, name: Str, policy: Pol
   }
 
   file.files_read[name] = text.size
+}
+
+// Returns how many bytes reading the file would give, or none if it has been deleted.
+fn size_of(folder: Readable, name: Str) -> Int? {
+  stat = try folder.stat(name)
+  if stat.kind != :link { return stat.size }
+
+  // A link's own size is that of the path in it, and a handle can only follow one by reading.
+  contents = folder.read(name) catch io.Error { reason: :missing, .. } { return none }
+  contents.size
 }

@@ -1,3 +1,4 @@
+import file_details
 import sim
 import system { FakeDisk }
 import tasks
@@ -50,6 +51,20 @@ test "recorded files can be deleted" {
   for day in 1..=3 { folder.remove("2027-01-0{day}.csv") }
   add_results(folder, "2027-01-04.csv", "parse,120")
   expect summary(update(folder)) == "parse confirmed 20.000"
+}
+
+test "a link to a result file is judged by the file that it points to" {
+  folder = grants.fake_folder()
+  add_results(folder, "run-17.out", "parse,100")
+  file_details.make_symlink("run-17.out", "2027-01-01.csv")
+  _ = update(folder)
+  expect update(folder).baseline("parse") == 100
+
+  add_results(folder, "run-17.out", "parse,100\nrender,50")
+  expect update(folder) fails BadResults { problem: :changed, .. }
+
+  folder.remove("run-17.out")
+  expect update(folder).baseline("parse") == 100
 }
 
 test "a file for other benchmarks can come late" {
