@@ -1,20 +1,36 @@
 // Compares the package with a plain model of the rules in README.md and NOTES.md. The model works
 // in whole picoseconds, and calls none of the package's code.
 import grants
-import random
-import regressions { Ledger, Nanoseconds, Policy }
+import random { Rng }
+import regressions { Entry, Ledger, Nanoseconds, Percent, Policy }
 import system { FakeDisk }
 import time { Date }
 
 with Fs, Disk, FileInfo, FileControl = FakeDisk.new()
 
-data Slowdown { stage: Text, before: Int, loss: Int, remaining: Int, nights: Int = 1 }
+data Slowdown {
+  number: Int,
+  stage: Text,
+  before: Int,
+  loss: Int,
+  remaining: Int,
+  nights: Int = 1,
+  history: List<Text> = [],
+}
+
 data Model { baseline: Int, fast_times: List<Int> = [], slowdowns: List<Slowdown> = [] }
 
-fn is_large(change: Int, baseline: Int) -> Bool { change * 100 > baseline * 5 }
+// One benchmark's result on a night, and the policy that it's recorded under.
+data Run { night: Date, name: Text, time: Int, policy: Policy }
 
-fn Slowdown.is_near(self, a: Int, b: Int) -> Bool {
-  (a - b).abs() * 100 <= @loss * 10 or (a - b).abs() * 100 <= @before * 2
+// A percentage is in hundredths.
+fn Run.is_large(self, change: Int, baseline: Int) -> Bool {
+  change * 10_000 > baseline * @policy.threshold.units
+}
+
+fn Slowdown.is_near(self, a: Int, b: Int, policy: Policy) -> Bool {
+  miss = (a - b).abs() * 10_000
+  miss <= @loss * policy.tolerance.units or miss <= @before * policy.noise.units
 }
 
 fn Model.newest_first(self) -> List<Int> { List.filled_by(@slowdowns.size, at => at).reversed() }
@@ -24,41 +40,59 @@ fn Model.rebase(edit self, time: Int) {
   @fast_times = []
 }
 
-fn Model.record(edit self, time: Int) {
+fn Model.note(edit self, at: Int, run: Run, change: Str) {
+  @slowdowns[at].history.push("{run.night} {change} {@slowdowns[at].remaining}")
+}
+
+fn Model.record(edit self, run: Run, next_number: Int) {
   if @slowdowns.find_where(slowdown => slowdown.stage == "detected") is some(at) {
     was = copy @slowdowns[at]
-    loss = min(was.loss, time - @baseline)
-    if not is_large(loss, @baseline) {
+    if not run.is_large(run.time - @baseline, @baseline) {
       @slowdowns[at] = Slowdown { ..was, stage: "dismissed", remaining: 0 }
+      @note(at, run, "dismissed")
     } else {
+      loss = min(was.loss, run.time - @baseline)
       @slowdowns[at] = Slowdown { ..was, loss, remaining: loss, nights: was.nights + 1 }
-      if was.nights + 1 < 3 { return }
+      if was.nights + 1 < run.policy.nights_to_confirm { return @note(at, run, "repeated") }
       @slowdowns[at].stage = "confirmed"
+      @note(at, run, "confirmed")
       @rebase(@baseline + loss)
     }
   }
 
-  if is_large(time - @baseline, @baseline) { return @slow_down(time) }
-  if @credit(time) { return @rebase(time) }
-  if is_large(@baseline - time, @baseline) { @fast_times.push(time) } else { @fast_times = [] }
-  if @fast_times.size == 3 { @rebase(@fast_times.sorted()[2]) }
+  if run.is_large(run.time - @baseline, @baseline) { return @slow_down(run, next_number) }
+  if @credit(run) { return @rebase(run.time) }
+  if not run.is_large(@baseline - run.time, @baseline) { return @rebase(@baseline) }
+  @fast_times.push(run.time)
+  if @fast_times.size >= run.policy.nights_to_confirm {
+    @rebase(@fast_times.sorted().reversed()[0])
+  }
 }
 
-fn Model.slow_down(edit self, time: Int) {
-  loss = time - @baseline
-  slowdown = Slowdown { stage: "detected", before: @baseline, loss, remaining: loss }
+fn Model.slow_down(edit self, run: Run, number: Int) {
+  loss = run.time - @baseline
   fixed = @newest_first().filter(at => @slowdowns[at].stage == "fixed")
   if fixed.sorted_by(at => (@slowdowns[at].loss - loss).abs()).first() is some(at) {
-    @slowdowns[at] = Slowdown { ..slowdown, stage: "recurred" }
-    @rebase(time)
+    was = copy @slowdowns[at]
+    @slowdowns[at] = Slowdown { ..was, stage: "recurred", before: @baseline, loss, remaining: loss }
+    @note(at, run, "recurred")
+    @rebase(run.time)
   } else {
-    @slowdowns.push(slowdown)
+    @slowdowns.push(Slowdown {
+      number,
+      stage: "detected",
+      before: @baseline,
+      loss,
+      remaining: loss,
+    })
+
+    @note(@slowdowns.size - 1, run, "detected")
     @fast_times = []
   }
 }
 
-fn Model.credit(edit self, time: Int) -> Bool {
-  speedup = @baseline - time
+fn Model.credit(edit self, run: Run) -> Bool {
+  speedup = @baseline - run.time
   if speedup <= 0 { return false }
 
   nearest_first = @newest_first()
@@ -67,16 +101,18 @@ fn Model.credit(edit self, time: Int) -> Bool {
 
   for at in nearest_first {
     was = copy @slowdowns[at]
-    is_real = is_large(speedup, @baseline) or was.is_near(time, was.before)
-    if is_real and was.is_near(speedup, was.remaining) {
+    is_real = run.is_large(speedup, @baseline) or was.is_near(run.time, was.before, run.policy)
+    if is_real and was.is_near(speedup, was.remaining, run.policy) {
       @slowdowns[at] = Slowdown { ..was, stage: "fixed", remaining: 0 }
+      @note(at, run, "fixed")
       return true
     }
   }
 
   for at in nearest_first {
-    if is_large(speedup, @baseline) and speedup < @slowdowns[at].remaining {
+    if run.is_large(speedup, @baseline) and speedup < @slowdowns[at].remaining {
       @slowdowns[at].remaining -= speedup
+      @note(at, run, "partly_recovered")
       return true
     }
   }
@@ -84,46 +120,105 @@ fn Model.credit(edit self, time: Int) -> Bool {
   false
 }
 
+fn record_in(edit models: Map<Text, Model>, run: Run) {
+  next_number = models.values().sum(model => model.slowdowns.size) + 1
+  if edit models.get(run.name) is some(model) { return model.record(run, next_number) }
+  models[run.name] = Model { baseline: run.time }
+}
+
+fn as_text(entry: Entry) -> Text {
+  history = entry.history.map(it => "{it.night} {it.change} {it.remaining.units}").join(", ")
+  "{entry.number} {entry.benchmark} {entry.stage} {entry.before.units} {entry.loss.units} "
+    + "{entry.remaining.units}: {history}"
+}
+
+fn Slowdown.as_text(self, name: Str) -> Text {
+  "{@number} {name} {@stage} {@before} {@loss} {@remaining}: {@history.join(", ")}"
+}
+
+fn expect_same(ledger: Ledger, models: Map<Text, Model>) {
+  var all = List<(Slowdown, Text)>()
+  for name, model in models {
+    expect ledger.baseline(name)?.units == model.baseline
+    for slowdown in model.slowdowns { all.push((slowdown, slowdown.as_text(name))) }
+  }
+
+  all.sort_by(it => it.0.number)
+  open = all.filter(it => it.0.stage is not "fixed" | "dismissed")
+  expect ledger.entries().map(as_text) == all.map(it => copy it.1)
+  expect ledger.open_regressions().map(as_text) == open.map(it => copy it.1)
+  expect ledger.unrecovered().units == open.sum(it => it.0.remaining)
+}
+
 // A benchmark stays at a level for a few nights. Few levels make losses and speedups meet, and the
 // offsets fall on either side of the thresholds and tolerances.
 type Name = parse | render
 type Level = Int where 0 <= it <= 6
 type Offset = Int where -6 <= it <= 6
-type Nights = Int where 1 <= it <= 4
-data Spell { name: Name, level: Level, offset: Offset, nights: Nights }
+type Nights = Int where 1 <= it <= 7
+data Spell { name: Name, level: Level, offset: Offset, nights: Nights, policy: PolicyChange }
 
-// Returns a result for each night, as a benchmark's name and its picoseconds.
-fn results_of(spells: [Spell]) -> List<(Text, Int)> {
-  spells.flat_map(spell => {
-    time = [800, 1000, 1060, 1200, 1400, 1500, 2000][spell.level] + 10 * spell.offset
-    List.filled(spell.nights, (copy spell.name.name, time))
-  })
+// A spell keeps the policy of the one before it, or has another.
+type Choice = Int where 0 <= it <= 4
+data Settings { threshold: Choice, nights_to_confirm: Choice, tolerance: Choice, noise: Choice }
+type PolicyChange = keep | reset | set(Settings)
+
+// The defaults that README.md gives.
+const default_policy = Policy { threshold: 5, nights_to_confirm: 3, tolerance: 10, noise: 2 }
+
+fn Settings.policy(self) -> Policy {
+  threshold = Percent.units([500, 0, 250, 1000, 3000][@threshold])
+  Policy {
+    threshold,
+    nights_to_confirm: 2 + @nights_to_confirm,
+    tolerance: Percent.units([1000, 0, 250, 2500, 9999][@tolerance]),
+    noise: min(threshold, Percent.units([200, 0, 50, 500, 3000][@noise])),
+  }
 }
 
-fn expect_same(ledger: Ledger, models: Map<Text, Model>) {
-  for name, model in models {
-    entries = ledger.entries().filter(entry => entry.benchmark == name)
-    expect ledger.baseline(name)?.units == model.baseline
-    expect entries.map(it => "{it.stage} {it.before.units} {it.loss.units} {it.remaining.units}")
-      == model.slowdowns.map(it => "{it.stage} {it.before} {it.loss} {it.remaining}")
+// Returns a run for each night.
+fn runs_of(spells: [Spell]) -> List<Run> {
+  var runs = List<Run>(), policy = default_policy
+  for spell in spells {
+    match spell.policy {
+      :keep => {}
+      :reset => policy = default_policy
+      :set(settings) => policy = settings.policy()
+    }
+
+    time = [800, 1000, 1060, 1200, 1400, 1500, 2000][spell.level] + 10 * spell.offset
+    for _ in 0..spell.nights {
+      runs.push(Run { night: Date.from_day_number(runs.size), name: spell.name.name, time, policy })
+    }
   }
 
-  open = models.values()
-    .flat_map(model => model.slowdowns.filter(it => it.stage is not "fixed" | "dismissed"))
-  expect ledger.open_regressions().size == open.size
-  expect ledger.unrecovered().units == open.sum(it => it.remaining)
+  runs
 }
 
-fn record_in(edit models: Map<Text, Model>, name: Str, time: Int) {
-  if edit models.get(name) is some(model) { return model.record(time) }
-  models[name] = Model { baseline: time }
+fn random_spell(edit rng: Rng, name: Name, changes_policy: Bool) -> Spell {
+  settings = Settings {
+    threshold: rng.below(5),
+    nights_to_confirm: rng.below(5),
+    tolerance: rng.below(5),
+    noise: rng.below(5),
+  }
+
+  Spell {
+    name,
+    level: rng.below(7),
+    offset: rng.below(13) - 6,
+    nights: rng.below(if changes_policy { 7 } else { 4 }) + 1,
+    policy: if changes_policy and rng.below(8) == 0 { :set(settings) } else { :keep },
+  }
 }
+
+expect Policy {} == default_policy
 
 test "the ledger agrees with the model after every night" (spells: List<Spell>) {
   var ledger = Ledger.new(), models = Map<Text, Model>()
-  for day, (name, time) in results_of(spells) {
-    ledger.record(Date.from_day_number(day), name, Nanoseconds.units(time))
-    record_in(edit models, name, time)
+  for run in runs_of(spells) {
+    ledger.record(run.night, run.name, Nanoseconds.units(run.time), run.policy)
+    record_in(edit models, run)
     expect_same(ledger, models)
   }
 }
@@ -131,25 +226,47 @@ test "the ledger agrees with the model after every night" (spells: List<Spell>) 
 test "so does a ledger that's saved and read back between nights" (spells: [Spell; 6]) {
   folder = grants.fake_folder()
   var models = Map<Text, Model>()
-  for day, (name, time) in results_of(spells) {
-    folder.save("{Date.from_day_number(day)}.csv", "benchmark,nanoseconds\n{name},{time}e-3\n")
-    record_in(edit models, name, time)
-    expect_same(regressions.update(folder), models)
+  for run in runs_of(spells) {
+    folder.save("{run.night}.csv", "benchmark,nanoseconds\n{run.name},{run.time}e-3\n")
+    record_in(edit models, run)
+    expect_same(regressions.update(folder, run.policy), models)
   }
 }
 
 test "a long history agrees too" (seed: u64) {
+  changes_policy = each(false, true)
   var rng = random.new(seed), ledger = Ledger.new(), models = Map<Text, Model>()
-  spells = List.filled_by(100, _ => {
-    Spell { name: :parse, level: rng.below(7), offset: rng.below(13) - 6, nights: rng.below(4) + 1 }
-  })
-
-  for day, (name, time) in results_of(spells) {
-    ledger.record(Date.from_day_number(day), name, Nanoseconds.units(time))
-    record_in(edit models, name, time)
+  for run in runs_of(List.filled_by(100, _ => random_spell(edit rng, :parse, changes_policy))) {
+    ledger.record(run.night, run.name, Nanoseconds.units(run.time), run.policy)
+    record_in(edit models, run)
   }
 
   expect_same(ledger, models)
+}
+
+test "so do updates that each find several files, with several rows" (seed: u64) {
+  folder = grants.fake_folder()
+  var rng = random.new(seed), models = Map<Text, Model>()
+  parse = runs_of(List.filled_by(12, _ => random_spell(edit rng, :parse, true)))
+  render = runs_of(List.filled_by(12, _ => random_spell(edit rng, :render, true)))
+
+  // An update has one policy, so each batch of nights takes that of its first.
+  for batch in parse.chunks(rng.below(8) + 5) {
+    policy = batch[0].policy
+    for run in batch {
+      var text = "benchmark,nanoseconds\n"
+      for row in [copy run] + render.filter(other => other.night == run.night) {
+        text.add("{row.name},{row.time}e-3\n")
+        record_in(edit models, Run { ..row, policy })
+      }
+
+      folder.save("{run.night}.csv", text)
+    }
+
+    expect_same(regressions.update(folder, policy), models)
+  }
+
+  expect_same(regressions.load(folder.readable), models)
 }
 
 // This doesn't use the model. It's what the team would want, whatever the rules are.
