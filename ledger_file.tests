@@ -1,3 +1,6 @@
+import time { Date }
+import ./policy { Policy, Time }
+
 const sample =
   `{"regressions":[{"number":1,"benchmark":"parse","stage":"detected","before":100.000,`
     + `"loss":20.500,"remaining":20.500,`
@@ -10,6 +13,24 @@ test "a saved ledger is read, and written again as it was" {
   file = decode(sample)
   expect file.ledger.unrecovered() == 20.5 and file.ledger.baseline("render") == 9
   expect file.encode() == json.pretty(sample) + "\n"
+}
+
+test "any names, times and policy read back as they were saved" (
+  names: [Text; 2],
+  nights: List<(Bool, Time)>,
+  policy: Policy,
+) {
+  var file = LedgerFile {}
+  for day, (is_first, time) in nights {
+    name = names[Int(is_first)]
+    file.ledger.record(Date.from_day_number(day), name, time, policy)
+    file.files_read["{day}{name}"] = day
+  }
+
+  read_back = decode(file.encode())
+  expect read_back.ledger.entries() == file.ledger.entries()
+  expect read_back.ledger.benchmarks_by_name() == file.ledger.benchmarks_by_name()
+  expect read_back.files_read == file.files_read
 }
 
 test "a regression has to name a benchmark in the ledger" {

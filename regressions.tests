@@ -22,9 +22,16 @@ fn summary(ledger: Ledger) -> Text {
   ledger.entries().map(entry => "{entry.benchmark} {entry.stage} {entry.remaining}").join(", ")
 }
 
+// Returns the message that an update fails with, or "" if it succeeds.
+fn refusal(folder: Writable) -> Text {
+  _ = update(folder) catch e { return "{e}" }
+  ""
+}
+
 test "an update records the nights in order, and saves the ledger beside them" {
   folder = three_nights()
   folder.save("notes.txt", "not results")
+  folder.save(".2027-01-04.csv", "half written")
   expect load(folder.readable) fails io.Error { reason: :missing, .. }
   expect summary(update(folder)) == "parse detected 20.000"
   expect summary(load(folder.readable)) == "parse detected 20.000"
@@ -79,10 +86,12 @@ test "a bad file is named, and nothing is saved" {
   (name, rows, reason) = each(
     ("latest.csv", "parse,120", "the name has to start with a date"),
     ("2027-01-03.csv", "parse,120\nrender,50\nsort,7", "it has changed"),
+    ("2027-01-03.csv", "parse,120", "it has changed"),
     ("2027-01-05.csv", "parse,120\nrender,fast", "line 3: nanoseconds has to be a number"),
     ("2027-01-05.csv", "parse,120,7", "line 2"),
     ("2027-01-05.csv", "parse,120\nparse,121", "already has one for 2027-01-05"),
-    ("2027-01-02-late.csv", "render,50", "already has one for 2027-01-03"),
+    ("2027-01-05.csv", "parse,120\nparse,120", "already has one for 2027-01-05"),
+    ("2027-01-02-late.csv", "render,50", "for 2027-01-02, since it already has one for 2027-01-03"),
   )
   folder = three_nights()
   _ = update(folder)
@@ -99,6 +108,26 @@ test "a bad file is named, and nothing is saved" {
 
   expect message.starts_with("\"{name}\": ") and message.contains(reason)
   expect folder.readable.read(ledger_name) == saved
+}
+
+test "a file that can't be read as results isn't passed over" {
+  folder = three_nights()
+  folder.save("2027-01-04.CSV", "benchmark,seconds\nparse,1\n")
+  expect refusal(folder) == `"2027-01-04.CSV": there's no column named nanoseconds`
+
+  folder.save("2027-01-04.CSV", concat(["benchmark,nanoseconds\ncaf", [0xe9], ",1\n"]))
+  expect refusal(folder) == `"2027-01-04.CSV": it isn't UTF-8 text`
+  expect not folder.readable.exists(ledger_name)
+}
+
+test "a ledger that contradicts itself isn't replaced" {
+  folder = three_nights()
+  _ = update(folder)
+  damaged = folder.readable.read_text(ledger_name).replace(`"number": 1`, `"number": 0`)
+  folder.save(ledger_name, damaged)
+  expect refusal(folder) == `"ledger.json" is damaged: regression 0 is out of sequence`
+  expect load(folder.readable) fails DamagedLedger.bad_entry(_)
+  expect folder.readable.read_text(ledger_name) == damaged
 }
 
 test "a damaged ledger isn't replaced" {
@@ -119,9 +148,11 @@ test "an update doesn't start while another holds the lock" {
 }
 
 // Returns a folder whose ledger has three nights, with a fourth that would confirm the regression.
+// The first night's file is gone, so a ledger that's lost can't be rebuilt unnoticed.
 fn about_to_confirm() -> Writable {
   folder = three_nights()
   _ = update(folder)
+  folder.remove("2027-01-01.csv")
   add_results(folder, "2027-01-04.csv", "parse,120")
   folder
 }
@@ -158,6 +189,29 @@ test "a power cut at any point of an update leaves the old ledger or the new one
   expect_to_catch_up(folder)
 }
 
+// More than an update of these folders makes.
+const max_calls = 60
+
+test "an error in any call of an update, even a read, loses nothing" {
+  folder = about_to_confirm()
+  calls = each(0..=max_calls)
+  Disk.failing_calls = [calls]
+  is_saved = refusal(folder) == ""
+  if calls == max_calls { expect is_saved and not Disk.failing_calls.is_empty() }
+
+  Disk.failing_calls = []
+  saved = summary(load(folder.readable))
+  expect saved == "parse confirmed 20.000" or (not is_saved and saved == "parse detected 20.000")
+  expect_to_catch_up(folder)
+}
+
+test "no error hides that a recorded file has changed" {
+  folder = about_to_confirm()
+  add_results(folder, "2027-01-02.csv", "parse,120\nsort,7")
+  Disk.failing_calls = [each(0..=max_calls)]
+  expect refusal(folder) != ""
+}
+
 // Adds a night for a benchmark of its own, and returns whether its update succeeded.
 fn add_and_update(folder: Writable, benchmark: Str) -> Bool {
   {
@@ -178,5 +232,28 @@ test "updates at the same time don't undo each other" {
   saved = load(folder.readable)
   if has_sort { expect saved.baseline("sort") == 10 }
   if has_draw { expect saved.baseline("draw") == 10 }
+  expect_to_catch_up(folder)
+}
+
+test "three nightly jobs that wait their turn all get their results in" {
+  folder = about_to_confirm()
+  benchmarks = ["sort", "draw", "hash"]
+  simulate(only: [], () => {
+    _ = tasks.map(benchmarks, benchmark => {
+      add_results(folder, "2027-01-04-{benchmark}.csv", "{benchmark},10")
+      loop {
+        _ = update(folder) catch io.Error { reason: :busy, .. } {
+          _ = Timer.sleep(1s)
+          continue
+        }
+
+        // Only the ledger has this result now.
+        return folder.remove("2027-01-04-{benchmark}.csv")
+      }
+    })
+  })
+
+  saved = load(folder.readable)
+  expect benchmarks.all(benchmark => saved.baseline(benchmark) == 10)
   expect_to_catch_up(folder)
 }

@@ -14,6 +14,22 @@ test "columns are found by name, and others are ignored" {
   ]
 }
 
+// Each has a character that a reader might treat specially.
+table Name | text: Str {
+  plain    | "parse"
+  capitals | "Parse"
+  comment  | "#parse"
+  header   | "benchmark"
+  quoted   | "a, \"b\"\nc"
+  accented | "café"
+}
+
+test "every row is read, in order, with its exact name and time" (rows: List<(Name, Time)>) {
+  var text = "nanoseconds,benchmark\n"
+  for (name, time) in rows { text.add("{time},\"{name.text.replace(`"`, `""`)}\"\n") }
+  expect parse(text) == rows.map(((name, time)) => Measurement { benchmark: name.text, time })
+}
+
 expect parse_time("0.25341") == 0.254 and parse_time("0.0000001") == 0.001
 expect parse_time("9223372036854775.807") == Nanoseconds.units(Int.max_value())
 
