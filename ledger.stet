@@ -5,7 +5,7 @@ must only panic explicitly
 import idmap { Groups, Id, IdMap, NamedIdMap }
 import time { Date }
 import ./benchmark { Benchmark }
-import ./lifecycle { Event, Regression, Stage, is_fair_credit, may_become }
+import ./lifecycle { Event, Regression, Stage, is_fair_credit, is_follow_up, is_noted, may_become }
 import ./policy { Nanoseconds, Policy, Time }
 
 pub type Ledger {
@@ -28,6 +28,10 @@ spec fn only_moves_forward(was: Ledger, now: Ledger) -> Bool {
         and may_become(was.regressions.at(id).stage, now.regressions.at(id).stage)
     }
   }
+}
+
+spec fn is_changed(was: Ledger, now: Ledger, id: Id<Regression>) -> Bool {
+  was.regressions.has(id) and not identical(now.regressions.get(id), was.regressions.get(id))
 }
 
 // A regression that's known to be real has been changed in any way, which only a credit may do.
@@ -121,6 +125,20 @@ pub fn Ledger.record(edit self, night: Date, benchmark: Str, time: Time, policy:
           (@regressions.at(id).stage != :dismissed)
             == policy.is_significant(time - was.before, was.before)
         }
+    }
+  }
+
+  // A regression is confirmed on the night that the policy says, and no sooner.
+  claim every id: Id<Regression> {
+    if is_changed(old self, self, id) and (old @regressions).at(id).stage == :detected {
+      is_follow_up((old @regressions).at(id), @regressions.at(id), time, policy)
+    }
+  }
+
+  // A history tells of every change, and of nothing else.
+  claim every id: Id<Regression> {
+    if is_changed(old self, self, id) {
+      is_noted((old @regressions).at(id), @regressions.at(id), night)
     }
   }
 

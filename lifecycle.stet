@@ -38,8 +38,23 @@ pub type Regression {
   claim @stage.is_open == (@remaining > 0)
   claim every method { may_become(old @stage, @stage) }
 
+// True if `now` has the history of `was`, and then one line that tells what happened on `night`.
+pub spec fn is_noted(was: Regression, now: Regression, night: Date) -> Bool {
+  change: Change = match now.stage {
+    :detected => :repeated
+    :confirmed => if was.stage == :confirmed { :partly_recovered } else { :confirmed }
+    :recurred => if was.stage == :recurred { :partly_recovered } else { :recurred }
+    :fixed => :fixed
+    :dismissed => :dismissed
+  }
+
+  now.history == was.history + [Event { night, change, remaining: now.remaining }]
+}
+
 pub fn Regression.detect(night: Date, before: Time, loss: Time) -> Regression {
   claim result.stage == :detected and result.loss == loss and result.remaining == loss
+  claim result.before == before
+  claim result.history == [Event { night, change: :detected, remaining: loss }]
 
   history: List<Event> = [Event { night, change: :detected, remaining: loss }]
   Regression { stage: :detected, before, loss, remaining: loss, history }
@@ -57,6 +72,20 @@ pub fn Regression.restore(
   Regression { stage, before, loss, remaining, history }
 }
 
+// True if `now` is what the next result of its benchmark makes of the detected regression `was`.
+pub spec fn is_follow_up(was: Regression, now: Regression, time: Time, policy: Policy) -> Bool {
+  slow_nights = was.history.size + 1
+
+  now.before == was.before
+    and if policy.is_significant(time - was.before, was.before) {
+      now.stage == (if slow_nights >= policy.nights_to_confirm { :confirmed } else { :detected })
+        and now.loss == min(was.loss, time - was.before)
+        and now.remaining == now.loss
+    } else {
+      now.stage == :dismissed and now.loss == was.loss
+    }
+}
+
 // Takes the next result of a benchmark whose regression is only detected.
 pub fn Regression.follow_up(edit self, night: Date, time: Time, policy: Policy) {
   require @stage == :detected
@@ -67,6 +96,8 @@ pub fn Regression.follow_up(edit self, night: Date, time: Time, policy: Policy) 
   claim if @stage != :dismissed {
     @remaining == @loss and @loss == min(old @loss, time - @before)
   }
+
+  claim is_noted(old self, self, night)
 
   slowdown = time - @before
   if not policy.is_significant(slowdown, @before) {
@@ -120,6 +151,7 @@ pub spec fn is_fair_credit(was: Regression, now: Regression, speedup: Int, polic
 pub fn Regression.credit(edit self, night: Date, baseline: Time, time: Time, policy: Policy) {
   require @recovery(baseline, time, policy) is not none
   claim is_fair_credit(old self, self, baseline.units - time.units, policy)
+  claim is_noted(old self, self, night)
 
   match @recovery(baseline, time, policy) else never {
     :full => {
@@ -137,6 +169,8 @@ pub fn Regression.credit(edit self, night: Date, baseline: Time, time: Time, pol
 // Reopens a fixed regression, with the new slowdown as its loss.
 pub fn Regression.recur(edit self, night: Date, before: Time, loss: Time) {
   require @stage == :fixed
+  claim @stage == :recurred and @before == before and @loss == loss and @remaining == loss
+  claim is_noted(old self, self, night)
 
   @stage = :recurred
   @before = before
