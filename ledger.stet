@@ -1,11 +1,16 @@
 // Benchmarks, their regressions, and what one night's result does to them.
 
+part ledger_rules
+
 must only panic explicitly
 
 import idmap { Groups, Id, IdMap, NamedIdMap }
 import time { Date }
 import ./benchmark { Benchmark }
-import ./lifecycle { Event, Regression, Stage, is_fair_credit, is_follow_up, is_noted, may_become }
+import ./lifecycle {
+  Event, Regression, Stage, deserves_credit, falls_short, is_fair_credit, is_follow_up, is_noted,
+  may_become,
+}
 import ./policy { Nanoseconds, Policy, Time }
 
 pub type Ledger {
@@ -18,28 +23,9 @@ pub type Ledger {
     if @regressions.has(id) { @links.owner_of(id) is not none }
   }
   claim every pub method { only_moves_forward(old self, self) }
-
-// Every regression stays, with its benchmark, in a stage that may follow the one that it had.
-spec fn only_moves_forward(was: Ledger, now: Ledger) -> Bool {
-  every id: Id<Regression> {
-    if was.regressions.has(id) {
-      now.regressions.has(id)
-        and now.links.owner_of(id) == was.links.owner_of(id)
-        and may_become(was.regressions.at(id).stage, now.regressions.at(id).stage)
-    }
+  claim every pub method {
+    if is_consistent(old self) { is_consistent(self) }
   }
-}
-
-spec fn is_changed(was: Ledger, now: Ledger, id: Id<Regression>) -> Bool {
-  was.regressions.has(id) and not identical(now.regressions.get(id), was.regressions.get(id))
-}
-
-// A regression that's known to be real has been changed in any way, which only a credit may do.
-spec fn is_credited(was: Ledger, now: Ledger, id: Id<Regression>) -> Bool {
-  was.regressions.has(id)
-    and was.regressions.at(id).stage is :confirmed | :recurred
-    and not identical(now.regressions.get(id), was.regressions.get(id))
-}
 
 // A regression as callers see it. Its number counts from 1, and never changes.
 pub data Entry {
@@ -80,7 +66,11 @@ BadEntry is Shown {
   fn text(self) -> LogLine { "regression {@number} {@reason.message}" }
 }
 
-pub fn Ledger.new() -> Ledger { Ledger {} }
+pub fn Ledger.new() -> Ledger {
+  claim is_consistent(result)
+
+  Ledger {}
+}
 
 // Rebuilds a ledger from its `benchmarks_by_name` and its `entries`.
 internal fn Ledger.restore(benchmarks: Map<Text, Benchmark>, entries: [Entry]) -> Ledger
@@ -157,6 +147,19 @@ pub fn Ledger.record(edit self, night: Date, benchmark: Str, time: Time, policy:
 
   claim every a: Id<Regression>, b: Id<Regression> {
     if is_credited(old self, self, a) and is_credited(old self, self, b) { a == b }
+  }
+
+  // A speedup that deserves credit gets it, and the regression that fits it best is chosen.
+  claim if succeeds and is_consistent(old self) {
+    every id: Id<Regression> {
+      if may_be_credited(old self, known, id, time, policy) {
+        any chosen: Id<Regression> { is_credited(old self, self, chosen) }
+      }
+    }
+  }
+
+  claim every chosen: Id<Regression> {
+    if is_credited(old self, self, chosen) { is_best_credit(old self, known, chosen, time, policy) }
   }
 
   // A benchmark that has just slowed down never looks healthy.
@@ -236,6 +239,10 @@ fn Ledger.find_recovered(
   policy: Policy,
 ) -> Id<Regression>? {
   require @benchmarks.has(benchmark)
+  claim if result is some(chosen) { is_best_credit(self, benchmark, chosen, time, policy) }
+  claim if result is none {
+    every id: Id<Regression> { not may_be_credited(self, benchmark, id, time, policy) }
+  }
 
   baseline = @benchmarks.at(benchmark).baseline
   candidates = @links.members_of(benchmark)

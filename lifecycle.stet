@@ -115,8 +115,40 @@ pub fn Regression.follow_up(edit self, night: Date, time: Time, policy: Policy) 
   @note(night, :confirmed)
 }
 
+// Returns how many picoseconds a speedup may be from the remaining loss, and still fix it.
+spec fn tolerance_of(regression: Regression, policy: Policy) -> Int {
+  of_loss = regression.loss.units * policy.tolerance.units
+  max(of_loss, regression.before.units * policy.noise.units) / 10_000
+}
+
+// True if a fall from `baseline` to `time` may be credited against this regression.
+pub spec fn deserves_credit(
+  regression: Regression,
+  baseline: Time,
+  time: Time,
+  policy: Policy,
+) -> Bool {
+  speedup = baseline.units - time.units
+  tolerance = tolerance_of(regression, policy)
+  is_back = -tolerance <= time.units - regression.before.units <= tolerance
+
+  regression.stage is :confirmed | :recurred
+    and 0 < speedup <= regression.remaining.units + tolerance
+    and (policy.is_significant(baseline - time, baseline)
+      or (is_back and not falls_short(regression, speedup, policy)))
+}
+
+pub spec fn falls_short(regression: Regression, speedup: Int, policy: Policy) -> Bool {
+  speedup < regression.remaining.units - tolerance_of(regression, policy)
+}
+
 // Returns what a fall from `baseline` to `time` would recover, or none if it can't be credited.
 pub fn Regression.recovery(self, baseline: Time, time: Time, policy: Policy) -> Recovery? {
+  claim (result is not none) == deserves_credit(self, baseline, time, policy)
+  claim if result is some(recovery) {
+    (recovery == :partial) == falls_short(self, baseline.units - time.units, policy)
+  }
+
   if @stage is not :confirmed | :recurred or time >= baseline { return none }
 
   speedup = baseline - time
@@ -134,12 +166,12 @@ pub fn Regression.recovery(self, baseline: Time, time: Time, policy: Policy) -> 
 
 // True if `speedup` is within the tolerance of the loss in `was`, and `now` is what it leaves.
 pub spec fn is_fair_credit(was: Regression, now: Regression, speedup: Int, policy: Policy) -> Bool {
-  tolerance =
-    max(was.loss.units * policy.tolerance.units, was.before.units * policy.noise.units) / 10_000
+  tolerance = tolerance_of(was, policy)
   left = was.remaining.units - speedup
 
   speedup > 0
     and left >= -tolerance
+    and now.before == was.before
     and now.loss == was.loss
     and if left <= tolerance {
       now.stage == :fixed

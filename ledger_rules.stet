@@ -1,0 +1,89 @@
+// The terms that the ledger's claims use. None of this runs.
+
+part of ledger
+
+// Every regression stays, with its benchmark, in a stage that may follow the one that it had.
+spec fn only_moves_forward(was: Ledger, now: Ledger) -> Bool {
+  every id: Id<Regression> {
+    if was.regressions.has(id) {
+      now.regressions.has(id)
+        and now.links.owner_of(id) == was.links.owner_of(id)
+        and may_become(was.regressions.at(id).stage, now.regressions.at(id).stage)
+    }
+  }
+}
+
+spec fn is_changed(was: Ledger, now: Ledger, id: Id<Regression>) -> Bool {
+  was.regressions.has(id) and not identical(now.regressions.get(id), was.regressions.get(id))
+}
+
+// A regression that's known to be real has been changed in any way, which only a credit may do.
+spec fn is_credited(was: Ledger, now: Ledger, id: Id<Regression>) -> Bool {
+  was.regressions.has(id)
+    and was.regressions.at(id).stage is :confirmed | :recurred
+    and not identical(now.regressions.get(id), was.regressions.get(id))
+}
+
+// A detected regression is measured from its benchmark's baseline, and that benchmark has no other
+// that's detected or fixed. Only a ledger file that was edited by hand can break this. It isn't
+// refused, since editing the file is the only way to close a regression by hand.
+spec fn is_consistent(ledger: Ledger) -> Bool {
+  every id: Id<Regression> {
+    if ledger.links.owner_of(id) is some(owner) and ledger.regressions.at(id).stage == :detected {
+      ledger.regressions.at(id).before == ledger.benchmarks.at(owner).baseline
+        and ledger.benchmarks.at(owner).fast_run is none
+        and every other: Id<Regression> {
+          if other != id and ledger.links.owner_of(other) == owner {
+            ledger.regressions.at(other).stage is not :detected | :fixed
+          }
+        }
+    }
+  }
+}
+
+// The regression is one of this benchmark's, and the fall from its baseline to `time` suits it.
+spec fn may_be_credited(
+  ledger: Ledger,
+  benchmark: Id<Benchmark>?,
+  id: Id<Regression>,
+  time: Time,
+  policy: Policy,
+) -> Bool {
+  ledger.links.owner_of(id) is some(owner)
+    and benchmark == owner
+    and deserves_credit(
+      ledger.regressions.at(id),
+      ledger.benchmarks.at(owner).baseline,
+      time,
+      policy,
+    )
+}
+
+// Of those that may be credited, it's one that would be fixed if there is one, then the nearest in
+// size, and then the newest.
+spec fn is_best_credit(
+  ledger: Ledger,
+  benchmark: Id<Benchmark>?,
+  chosen: Id<Regression>,
+  time: Time,
+  policy: Policy,
+) -> Bool {
+  owner = benchmark else return false
+  may_be_credited(ledger, owner, chosen, time, policy) and every id: Id<Regression> {
+    if may_be_credited(ledger, owner, id, time, policy) {
+      speedup = ledger.benchmarks.at(owner).baseline.units - time.units
+      best = ledger.regressions.at(chosen)
+      other = ledger.regressions.at(id)
+      if falls_short(best, speedup, policy) != falls_short(other, speedup, policy) {
+        falls_short(other, speedup, policy)
+      } else if distance(best.remaining.units, speedup)
+          != distance(other.remaining.units, speedup) {
+        distance(best.remaining.units, speedup) < distance(other.remaining.units, speedup)
+      } else {
+        ledger.regressions.position_of(chosen) >= ledger.regressions.position_of(id)
+      }
+    }
+  }
+}
+
+spec fn distance(a: Int, b: Int) -> Int { max(a - b, b - a) }
