@@ -125,6 +125,24 @@ pub fn Ledger.record(edit self, night: Date, benchmark: Str, time: Time, policy:
     }
   }
 
+  // No result passes a detected regression by.
+  claim if succeeds and is_consistent(old self) {
+    every id: Id<Regression> {
+      if is_in_stage(old self, known, id, :detected) { is_changed(old self, self, id) }
+    }
+  }
+
+  // Only a real slowdown opens a regression or reopens one, and only one, with exactly that loss.
+  claim every id: Id<Regression> {
+    if is_opened(old self, self, id) {
+      is_right_opening(old self, self, known, id, night, time, policy)
+    }
+  }
+
+  claim every a: Id<Regression>, b: Id<Regression> {
+    if is_opened(old self, self, a) and is_opened(old self, self, b) { a == b }
+  }
+
   // A history tells of every change, and of nothing else.
   claim every id: Id<Regression> {
     if is_changed(old self, self, id) {
@@ -167,6 +185,14 @@ pub fn Ledger.record(edit self, night: Date, benchmark: Str, time: Time, policy:
     baseline = (old @benchmarks).at(owner).baseline
     if policy.is_significant(time - baseline, baseline) {
       any id in @links.members_of(owner) { @regressions.at(id).stage.is_open }
+    }
+  }
+
+  // An older regression doesn't hide a new slowdown.
+  claim if succeeds and known is some(owner) {
+    baseline = @benchmarks.at(owner).baseline
+    if policy.is_significant(time - baseline, baseline) {
+      any id: Id<Regression> { is_in_stage(self, owner, id, :detected) }
     }
   }
 
@@ -221,6 +247,11 @@ fn Ledger.note_slowdown(edit self, benchmark: Id<Benchmark>, night: Date, time: 
 
 // Chooses the fixed regression whose loss was nearest to this one, and then the newest.
 fn Ledger.find_fixed(self, benchmark: Id<Benchmark>, loss: Time) -> Id<Regression>? {
+  claim if result is some(chosen) { is_nearest_fixed(self, benchmark, chosen, loss) }
+  claim if result is none {
+    every id: Id<Regression> { not is_in_stage(self, benchmark, id, :fixed) }
+  }
+
   @links.members_of(benchmark)
     .filter(id => @regressions.at(id).stage == :fixed)
     .min_by(id => ((@regressions.at(id).loss - loss).abs(), -@regressions.position_of(id)))

@@ -80,10 +80,73 @@ spec fn is_best_credit(
           != distance(other.remaining.units, speedup) {
         distance(best.remaining.units, speedup) < distance(other.remaining.units, speedup)
       } else {
-        ledger.regressions.position_of(chosen) >= ledger.regressions.position_of(id)
+        is_no_older(ledger, chosen, id)
       }
     }
   }
+}
+
+spec fn is_in_stage(
+  ledger: Ledger,
+  benchmark: Id<Benchmark>?,
+  id: Id<Regression>,
+  stage: Stage,
+) -> Bool {
+  ledger.links.owner_of(id) is some(owner)
+    and benchmark == owner
+    and ledger.regressions.at(id).stage == stage
+}
+
+// The regression is new, or it was closed and has been changed in any way.
+spec fn is_opened(was: Ledger, now: Ledger, id: Id<Regression>) -> Bool {
+  now.regressions.has(id)
+    and (not was.regressions.has(id)
+      or (is_changed(was, now, id) and not was.regressions.at(id).stage.is_open))
+}
+
+// Its loss is the slowdown to `time`. It's a new one only if none of its benchmark's can recur.
+spec fn is_right_opening(
+  was: Ledger,
+  now: Ledger,
+  benchmark: Id<Benchmark>?,
+  id: Id<Regression>,
+  night: Date,
+  time: Time,
+  policy: Policy,
+) -> Bool {
+  owner = benchmark else return false
+  opened = now.regressions.at(id)
+
+  now.links.owner_of(id) == owner
+    and opened.loss == time - opened.before
+    and opened.remaining == opened.loss
+    and policy.is_significant(opened.loss, opened.before)
+    and if was.regressions.has(id) {
+      opened.stage == :recurred and is_nearest_fixed(was, owner, id, opened.loss)
+    } else {
+      opened.history == [Event { night, change: :detected, remaining: opened.loss }]
+        and every other: Id<Regression> { not is_in_stage(was, owner, other, :fixed) }
+    }
+}
+
+// Of the benchmark's fixed regressions, it's the one whose loss was nearest, and then the newest.
+spec fn is_nearest_fixed(
+  ledger: Ledger,
+  benchmark: Id<Benchmark>,
+  chosen: Id<Regression>,
+  loss: Time,
+) -> Bool {
+  is_in_stage(ledger, benchmark, chosen, :fixed) and every id: Id<Regression> {
+    if is_in_stage(ledger, benchmark, id, :fixed) {
+      best = distance(ledger.regressions.at(chosen).loss.units, loss.units)
+      other = distance(ledger.regressions.at(id).loss.units, loss.units)
+      best < other or (best == other and is_no_older(ledger, chosen, id))
+    }
+  }
+}
+
+spec fn is_no_older(ledger: Ledger, a: Id<Regression>, b: Id<Regression>) -> Bool {
+  ledger.regressions.position_of(a) >= ledger.regressions.position_of(b)
 }
 
 spec fn distance(a: Int, b: Int) -> Int { max(a - b, b - a) }
