@@ -7,6 +7,25 @@ pub data Benchmark { baseline: Time, last_night: Date, fast_run: FastRun? = none
 // The latest nights in a row that were faster than the baseline, but recovered no regression.
 pub data FastRun { nights: Int, slowest: Time } where nights >= 1
 
+pub spec fn Benchmark.is_settled_at(self, picoseconds: Int) -> Bool {
+  @baseline.units == picoseconds and @fast_run is none
+}
+
+// True if `now` has counted `time` toward the fast nights in a row that move the baseline of `was`.
+pub spec fn counts_fast_nights(was: Benchmark, now: Benchmark, time: Time, policy: Policy) -> Bool {
+  if not policy.is_significant(was.baseline - time, was.baseline) {
+    return now.is_settled_at(was.baseline.units)
+  }
+
+  nights = (was.fast_run?.nights else 0) + 1
+  slowest = max(time, was.fast_run?.slowest else time)
+  if nights >= policy.nights_to_confirm { return now.is_settled_at(slowest.units) }
+  now.baseline == was.baseline
+    and now.fast_run is some(run)
+    and run.nights == nights
+    and run.slowest == slowest
+}
+
 pub fn Benchmark.settle_at(edit self, time: Time) {
   @baseline = time
   @fast_run = none
@@ -15,6 +34,8 @@ pub fn Benchmark.settle_at(edit self, time: Time) {
 // Takes a result that changed no regression. A speedup has to repeat before it moves the baseline,
 // or one lucky night would make every normal one look slow.
 pub fn Benchmark.track_uncredited(edit self, time: Time, policy: Policy) {
+  claim counts_fast_nights(old self, self, time, policy)
+
   if not policy.is_significant(@baseline - time, @baseline) {
     @fast_run = none
     return

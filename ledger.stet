@@ -6,7 +6,7 @@ must only panic explicitly
 
 import idmap { Groups, Id, IdMap, NamedIdMap }
 import time { Date }
-import ./benchmark { Benchmark }
+import ./benchmark { Benchmark, counts_fast_nights }
 import ./lifecycle {
   Event, Regression, Stage, deserves_credit, falls_short, is_fair_credit, is_follow_up, is_noted,
   may_become,
@@ -193,6 +193,42 @@ pub fn Ledger.record(edit self, night: Date, benchmark: Str, time: Time, policy:
     baseline = @benchmarks.at(owner).baseline
     if policy.is_significant(time - baseline, baseline) {
       any id: Id<Regression> { is_in_stage(self, owner, id, :detected) }
+    }
+  }
+
+  // The baseline starts as the first result, and only moves by the rules.
+  claim if known is none {
+    @baseline(benchmark) == time and identical(@regressions, old @regressions)
+  }
+
+  claim if known is none and @benchmarks.find(benchmark) is some(id) {
+    @benchmarks.at(id).fast_run is none
+  }
+
+  claim if succeeds and known is some(owner) and is_consistent(old self) {
+    moves_baseline(old self, self, owner, time, policy)
+  }
+
+  // Other benchmarks are left alone.
+  claim every name: Text {
+    if name != benchmark { @benchmarks.find(name) == (old @benchmarks).find(name) }
+  }
+
+  claim if known is not none { @benchmarks.find(benchmark) == known }
+  claim every id: Id<Benchmark> {
+    if (old @benchmarks).has(id) and known != id {
+      identical(@benchmarks.get(id), (old @benchmarks).get(id))
+    }
+  }
+
+  // Whatever the rules are, a night that's no slower than the baseline never adds to a loss.
+  claim if known is some(owner)
+      and time <= (old @benchmarks).at(owner).baseline
+      and is_consistent(old self) {
+    every id: Id<Regression> {
+      if @regressions.get(id) is some(now) {
+        (old @regressions).get(id) is some(was) and now.remaining <= was.remaining
+      }
     }
   }
 

@@ -145,6 +145,40 @@ spec fn is_nearest_fixed(
   }
 }
 
+// The baseline follows a confirmed loss, a credited speedup or a recurrence. Otherwise only enough
+// fast nights in a row move it.
+spec fn moves_baseline(
+  was: Ledger,
+  now: Ledger,
+  owner: Id<Benchmark>,
+  time: Time,
+  policy: Policy,
+) -> Bool {
+  baseline = was.benchmarks.at(owner).baseline
+  benchmark = now.benchmarks.at(owner)
+
+  if any id: Id<Regression> { sets_baseline(was, now, id) } {
+    every id: Id<Regression> {
+      if sets_baseline(was, now, id) {
+        regression = now.regressions.at(id)
+        if is_credited(was, now, id) {
+          benchmark.is_settled_at(time.units)
+        } else {
+          regression.before == baseline
+            and benchmark.is_settled_at(baseline.units + regression.loss.units)
+        }
+      }
+    }
+  } else {
+    counts_fast_nights(was.benchmarks.at(owner), benchmark, time, policy)
+  }
+}
+
+// The regression has just been confirmed, credited or reopened.
+spec fn sets_baseline(was: Ledger, now: Ledger, id: Id<Regression>) -> Bool {
+  is_changed(was, now, id) and now.regressions.at(id).stage is :confirmed | :fixed | :recurred
+}
+
 spec fn is_no_older(ledger: Ledger, a: Id<Regression>, b: Id<Regression>) -> Bool {
   ledger.regressions.position_of(a) >= ledger.regressions.position_of(b)
 }
