@@ -75,9 +75,28 @@ pub fn Ledger.new() -> Ledger {
 // Rebuilds a ledger from its `benchmarks_by_name` and its `entries`.
 internal fn Ledger.restore(benchmarks: Map<Text, Benchmark>, entries: [Entry]) -> Ledger
     fails BadEntry {
+  claim if succeeds { lists_regressions(entries, result) }
+  claim if succeeds { lists_benchmarks(benchmarks, result) }
+
   var ledger = Ledger.new()
-  for name, benchmark in benchmarks { _ = ledger.benchmarks.add(name, benchmark) }
-  for entry in entries { ledger.restore_entry(entry) }
+  for name, benchmark in benchmarks {
+    invariant ledger.regressions.size() == 0
+    invariant every key: Text {
+      match ledger.benchmarks.find(key) {
+        some(id) => not _rest.has(key) and benchmarks.get(key) == ledger.benchmarks.at(id)
+        none => _rest.has(key) or not benchmarks.has(key)
+      }
+    }
+
+    _ = ledger.benchmarks.add(name, benchmark)
+  }
+
+  for at, entry in entries {
+    invariant lists_regressions(entries[..at], ledger) and lists_benchmarks(benchmarks, ledger)
+
+    ledger.restore_entry(entry)
+  }
+
   ledger
 }
 
@@ -324,15 +343,26 @@ fn Ledger.find_recovered(
 
 // Returns the time that the benchmark's next result will be compared with.
 pub fn Ledger.baseline(self, benchmark: Str) -> Time? {
+  claim match @benchmarks.find(benchmark) {
+    some(id) => result == @benchmarks.at(id).baseline
+    none => result is none
+  }
+
   @benchmarks.at(try @benchmarks.find(benchmark)).baseline
 }
 
 internal fn Ledger.benchmarks_by_name(self) -> Map<Text, Benchmark> {
+  claim lists_benchmarks(result, self)
+
   Map.of(@benchmarks.by_id.ids(), id => (copy @benchmarks.name_of(id), @benchmarks.at(id)))
 }
 
 // Returns every regression, open or not, in the order they were detected.
-pub fn Ledger.entries(self) -> List<Entry> { @regressions.ids().map(id => @entry(id)) }
+pub fn Ledger.entries(self) -> List<Entry> {
+  claim lists_regressions(result, self)
+
+  @regressions.ids().map(id => @entry(id))
+}
 
 fn Ledger.entry(self, id: Id<Regression>) -> Entry {
   require @regressions.has(id)
@@ -346,13 +376,24 @@ fn Ledger.entry(self, id: Id<Regression>) -> Entry {
 // Returns the regressions that are detected, confirmed or recurred, in the order they were
 // detected.
 pub fn Ledger.open_regressions(self) -> List<Entry> {
+  claim result == @entries().filter(entry => entry.stage is :detected | :confirmed | :recurred)
+
   @entries().filter(entry => entry.stage.is_open)
 }
 
 // Returns the loss that remains in all the open regressions.
-pub fn Ledger.unrecovered(self) -> Nanoseconds fails TotalTooLarge { total_remaining(@entries()) }
+pub fn Ledger.unrecovered(self) -> Nanoseconds fails TotalTooLarge {
+  spec total = @regressions.values.sum(regression => regression.remaining.units)
+
+  claim fails == (total > Int.max_value())
+  claim if succeeds { result.units == total }
+
+  total_remaining(@entries())
+}
 
 fn total_remaining(entries: [Entry]) -> Nanoseconds fails TotalTooLarge {
+  proved require every entry in entries { entry.remaining >= 0 }
+  claim fails == (entries.sum(entry => entry.remaining.units) > Int.max_value())
   claim if succeeds { result.units == entries.sum(entry => entry.remaining.units) }
 
   var total: Nanoseconds = 0

@@ -184,3 +184,28 @@ spec fn is_no_older(ledger: Ledger, a: Id<Regression>, b: Id<Regression>) -> Boo
 }
 
 spec fn distance(a: Int, b: Int) -> Int { max(a - b, b - a) }
+
+// The entries are the ledger's regressions, all of them and in order, with every part as it is.
+spec fn lists_regressions(entries: [Entry], ledger: Ledger) -> Bool {
+  entries.size == ledger.regressions.size() and every at, entry in entries {
+    id = ledger.regressions.id_at(at)
+    regression = ledger.regressions.values[at]
+
+    entry.number == at + 1
+      and ledger.links.owner_of(id) == ledger.benchmarks.find(entry.benchmark)
+      and entry.stage == regression.stage
+      and entry.before == regression.before
+      and entry.loss == regression.loss
+      and entry.remaining == regression.remaining
+      and entry.history == regression.history
+  }
+}
+
+spec fn lists_benchmarks(benchmarks: Map<Text, Benchmark>, ledger: Ledger) -> Bool {
+  every name: Text {
+    match ledger.benchmarks.find(name) {
+      some(id) => benchmarks.get(name) == ledger.benchmarks.at(id)
+      none => not benchmarks.has(name)
+    }
+  }
+}
