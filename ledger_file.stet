@@ -32,3 +32,14 @@ pub fn decode(contents: [u8]) -> LedgerFile fails json.Error | BadEntry {
   Saved { regressions, benchmarks, files_read } = json.decode_strict<Saved>(contents)
   LedgerFile { ledger: Ledger.restore(benchmarks, regressions), files_read }
 }
+
+// Whatever is read back from a saved ledger has its regressions, its benchmarks and its files.
+pub proof fn reads_back(file: LedgerFile) {
+  claim if decode(file.encode()) returns loaded { loaded.files_read == file.files_read }
+  claim if decode(file.encode()) returns loaded { loaded.ledger.entries() == file.ledger.entries() }
+  claim if decode(file.encode()) returns loaded {
+    every name: Text {
+      loaded.ledger.benchmarks_by_name().get(name) == file.ledger.benchmarks_by_name().get(name)
+    }
+  }
+}
