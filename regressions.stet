@@ -81,6 +81,38 @@ DamagedLedger is Shown {
 // only call those if its user trusts it with everything that the program can reach.
 pub fn update(folder: Writable, policy: Policy = Policy {}) -> Ledger
     fails io.Error | BadResults | DamagedLedger uses files {
+  // Every result is recorded under the caller's policy, and no refusal is hidden.
+  claim before ledger.Ledger.record(_, _, _, _, used) { used == policy }
+  claim if succeeds { record_if_new never failed }
+  claim before grants.Writable.save(_, _, _) {
+    last grants.Readable.list_names returned names and every listed in names {
+      if results.is_result_file(listed) { record_if_new(name: listed) returned _ }
+    }
+  }
+
+  // The ledger is locked from before it's read until it's saved.
+  claim before read_ledger(_) { grants.File.lock(_, :exclusive) returned _ }
+  claim before grants.File.lock(_, mode) { mode == :exclusive }
+  claim before grants.Writable.with_open(_, name, _, _) { name == lock_name }
+  claim before grants.Writable.save(_, _, _) { not grants.Writable.with_open returned _ }
+
+  // Nothing but the ledger is written, and only if it and every result file could be read.
+  claim never uses files except [
+    files.read,
+    grants.Writable.with_open,
+    grants.File.lock,
+    grants.Writable.save,
+  ]
+  claim before grants.Writable.save(_, name, contents) {
+    name == ledger_name
+      and record_if_new never failed
+      and (read_ledger returned _ or read_ledger failed io.Error { reason: :missing, .. })
+      and last LedgerFile.encode returned text
+      and contents == text.bytes
+  }
+
+  claim if succeeds { grants.Writable.save returned _ }
+
   folder.with_open(lock_name, f: lock => {
     lock.lock(:exclusive)
     var file = read_ledger(folder.readable) catch io.Error { reason: :missing, .. } {
@@ -113,6 +145,24 @@ fn read_ledger(folder: Readable) -> LedgerFile {
 }
 
 fn record_if_new(edit file: LedgerFile, folder: Readable, name: Str, policy: Policy) {
+  // A file that's been recorded isn't recorded again. A new one has each of its rows recorded.
+  claim if (old file.files_read).has(name) { identical(file, old file) }
+  claim if succeeds {
+    file.files_read.has(name) and ledger.Ledger.record never failed
+  }
+
+  claim if succeeds and not (old file.files_read).has(name) {
+    last results.parse returned rows and ledger.Ledger.record.calls.size == rows.size
+  }
+
+  claim before ledger.Ledger.record(_, recorded_night, benchmark, time, _) {
+    recorded_night == results.night_of(name)
+      and last results.parse returned rows
+      and rows.get(ledger.Ledger.record.calls.size) is some(row)
+      and row.benchmark == benchmark
+      and row.time == time
+  }
+
   if file.files_read.get(name) is some(size) {
     // Rows that were added to a recorded file would otherwise be lost without a word.
     if size_of(folder, name) is some(size_now) and size_now != size {
