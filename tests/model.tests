@@ -244,7 +244,20 @@ test "a long history agrees too" (seed: u64) {
   expect_same(ledger, models)
 }
 
-test "so do updates that each find several files, with several rows" (seed: u64) {
+test "a call that's given no policy has the default one" (seed: u64) {
+  folder = grants.fake_folder()
+  var rng = random.new(seed), ledger = Ledger.new(), models = Map<Text, Model>()
+  for run in runs_of(List.filled_by(40, _ => random_spell(edit rng, :parse, false))) {
+    ledger.record(run.night, run.name, Nanoseconds.units(run.time))
+    folder.save("{run.night}.csv", "benchmark,nanoseconds\n{run.name},{run.time}e-3\n")
+    record_in(edit models, run)
+  }
+
+  expect_same(ledger, models)
+  expect_same(regressions.update(folder), models)
+}
+
+test "updates agree when each finds several files, with several rows" (seed: u64) {
   folder = grants.fake_folder()
   var rng = random.new(seed), models = Map<Text, Model>()
   parse = runs_of(List.filled_by(12, _ => random_spell(edit rng, :parse, true)))
