@@ -2,11 +2,12 @@
 
 part of ledger
 
-// Every regression stays, with its benchmark, in a stage that may follow the one that it had.
+// Every regression keeps its number and its benchmark, and has a stage that may follow its last.
 spec fn only_moves_forward(was: Ledger, now: Ledger) -> Bool {
   every id: Id<Regression> {
     if was.regressions.has(id) {
       now.regressions.has(id)
+        and now.regressions.position_of(id) == was.regressions.position_of(id)
         and now.links.owner_of(id) == was.links.owner_of(id)
         and may_become(was.regressions.at(id).stage, now.regressions.at(id).stage)
     }

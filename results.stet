@@ -34,12 +34,18 @@ pub fn night_of(name: Str) -> Date? {
 }
 
 pub fn parse(text: Str) -> List<Measurement> fails csv.ParseError | MissingColumn | BadRow {
+  claim if succeeds { last csv.Reader.next returned false }  // It's read to its end.
+
   var reader = csv.named_reader(text, ',')
   name_column = find_column(reader.names, "benchmark")
   time_column = find_column(reader.names, "nanoseconds")
 
   var measurements = List<Measurement>()
+  spec header_reads = csv.Reader.next.calls.size
   while reader.next() {
+    // Each row gives a measurement.
+    invariant measurements.size == csv.Reader.next.calls.size - header_reads
+
     line = reader.line
     benchmark = reader.row[name_column].trim()
     if benchmark.is_empty() { fail BadRow { line, reason: :blank_name } }
