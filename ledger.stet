@@ -80,7 +80,6 @@ internal fn Ledger.restore(benchmarks: Map<Text, Benchmark>, entries: [Entry]) -
 
   var ledger = Ledger.new()
   for name, benchmark in benchmarks {
-    invariant ledger.regressions.size() == 0
     invariant every key: Text {
       match ledger.benchmarks.find(key) {
         some(id) => not _rest.has(key) and benchmarks.get(key) == ledger.benchmarks.at(id)
