@@ -66,20 +66,43 @@ To change a setting, pass a policy such as `regressions.Policy { threshold: 2.5 
 NOTES.md has the finer rules.
 
 ## Files and failures
-- Other columns are ignored, and so are hidden files and those that don't end in `.csv`. Times are rounded up to the picosecond.
-- Each file is read once, and you can delete it afterward. So write it under a hidden name, and rename it when it's complete. A recorded file whose size has changed is refused, but an edit that keeps its size isn't noticed.
+- Other columns are ignored, and so are hidden files and those that don't end in `.csv`. A result file may be a link to another file below the folder. Times are rounded up to the picosecond.
+- Each file is recorded once, and you can delete it afterward. So write it under a hidden name, and rename it when it's complete. A recorded file whose size has changed is refused, but an edit that keeps its size isn't noticed.
 - A benchmark has one result a night, in date order. A late file is fine unless one of its benchmarks already has that night or a later one. To correct the past, mend the files and delete `ledger.json`, which starts a new ledger from the files that are there.
 - `update` fails with `BadResults`, which names the file and what's wrong, with `DamagedLedger`, or with an `io.Error`, which is `:busy` if another update is running. A refusal saves nothing. `unrecovered` fails if the total is over about 106 days.
 - A new `ledger.json` is private to its owner, unless you pass `new_files: :default` to `grants.writable`.
 
 ## What's proved
-For every ledger, result and policy:
-- Recording a result never removes a regression, gives it to another benchmark, or moves it except along an arrow above.
-- A regression starts as detected, and only a later slow result of its own benchmark confirms it.
-- A result changes at most one confirmed or recurred regression, of its own benchmark, and only by a speedup from the baseline that exceeds the remaining loss by no more than the tolerance. If it's within the tolerance either way, that regression is fixed. Otherwise it stays open, with exactly the speedup taken off its remaining loss.
-- A regression is open exactly when some loss remains, and that's never more than the whole loss.
-- Recording a result that's slower than the baseline by more than the threshold always leaves its benchmark with an open regression.
-- Every regression belongs to a benchmark in the ledger. That includes a ledger that's been loaded from its file.
+**Recording a result,** for every ledger, result and policy:
+- It never removes or renumbers a regression, gives it to another benchmark, or moves it except along an arrow above. Other benchmarks and their regressions are left alone.
+- It opens or reopens at most one regression, whose loss is exactly the slowdown, and is more than the threshold. If the benchmark has fixed regressions, the one whose loss was nearest recurs, or the newest of those.
+- A regression starts as detected, and only a later slow result of its own benchmark confirms it, once it has had `nights_to_confirm` slow nights. Its loss is the smallest of their slowdowns, and a night that isn't slow dismisses it. Its nights are counted by the lines in its history.
+- It changes at most one confirmed or recurred regression, of its own benchmark, and only by a speedup from the baseline that exceeds the remaining loss by no more than the tolerance. If it's within the tolerance either way, that regression is fixed. Otherwise it stays open, with exactly the speedup taken off its remaining loss. The rules in NOTES.md for which regression is chosen, and for a speedup under the threshold, are proved too.
+- Each change to a regression adds one line to its history, with the night, what happened and the loss that then remained. Earlier lines never change.
+- A result that's slower than the baseline by more than the threshold always leaves its benchmark with an open regression. Either the baseline moves to within the threshold of it, or there's a detected regression.
 - A result is refused exactly when its benchmark already has that night or a later one, and then the ledger doesn't change.
 
-The rest is only tested. A plain model checks how the baseline moves, that a speedup which deserves credit gets it, which regression is credited or recurs, the lists and the total, and that a ledger reads back as it was saved. Examples check the result files, and simulations check that crashes, power cuts, disk errors and simultaneous updates don't damage the ledger.
+The next four assume that a detected regression is measured from its benchmark's baseline, and that the benchmark has no fast nights counted and no other regression that's detected or fixed. That's proved of a new ledger, and to stay true. Editing `ledger.json` by hand can break it, and loading doesn't check it.
+- Every result of a benchmark repeats, confirms or dismisses its detected regression.
+- A speedup that deserves credit gets it.
+- The baseline moves by a confirmed loss, to a recurrence or a credited speedup, or to the slowest of `nights_to_confirm` other fast nights in a row, and in no other way.
+- A result that's no slower than the baseline never opens a regression or adds to a loss.
+
+**Every ledger,** including one that's been loaded from its file:
+- Every regression belongs to a benchmark in the ledger.
+- A regression is open exactly when some loss remains, and that's never more than the whole loss.
+- `entries` lists every regression as it is, `open_regressions` lists exactly the open ones, and `baseline` gives the benchmark's own. `unrecovered` is the exact total, and fails only if that doesn't fit.
+- If the text that's saved for it is accepted when it's read back, it gives the same regressions, benchmarks and list of recorded files. That it's always accepted is only tested.
+
+**An update,** whatever the disk answers:
+- Before it saves, it has been through every result file that the folder listed. Each row that was read from a new file has been recorded once, under that file's date and your policy. A file that was recorded before changes nothing.
+- It saves nothing if a result file was refused or couldn't be read, or if there's a ledger that's damaged or couldn't be read. It only succeeds if the save did.
+- It takes the lock before it reads the ledger, and holds it until it has saved. It writes only `ledger.json` and the lock file.
+
+## What's only tested
+- **Result files:** which names count, their dates and their order, turning a row's text into a name and a time, and noticing that a recorded file has changed size. These have examples and generated rows.
+- **The whole of an update:** that it accepts good files, and that the ledger which it reads is the one that it adds to, saves and returns. A plain model checks the stages, baselines, histories and totals, in memory and through files, under generated policies that change between nights. It checks the default settings too.
+- **The disk:** that a save is all or nothing, and that the lock keeps other updates out. Simulations try crashes, power cuts, an error in each call, and up to three updates at once. A script runs a year of 2,000 benchmarks on a real disk.
+- **Refusals:** that a damaged `ledger.json` is noticed, and what the messages say. Its numbering, benchmark names and remaining losses are checked as it's loaded, but its histories are taken as written.
+
+The ranges of a `Policy` and a `Time` are checked at run time, where your own code doesn't prove them. A few checks for overflow and for a row's columns also remain, and would panic.
