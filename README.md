@@ -79,7 +79,7 @@ NOTES.md has the finer rules.
 - A regression starts as detected, and only a later slow result of its own benchmark confirms it, once it has had `nights_to_confirm` slow nights. Its loss is the smallest of their slowdowns, and a night that isn't slow dismisses it. Its nights are counted by the lines in its history.
 - It changes at most one confirmed or recurred regression, of its own benchmark, and only by a speedup from the baseline that exceeds the remaining loss by no more than the tolerance. If it's within the tolerance either way, that regression is fixed. Otherwise it stays open, with exactly the speedup taken off its remaining loss. The rules in NOTES.md for which regression is chosen, and for a speedup under the threshold, are proved too.
 - Each change to a regression adds one line to its history, with the night, what happened and the loss that then remained. Earlier lines never change.
-- A result that's slower than the baseline by more than the threshold always leaves its benchmark with an open regression. Either the baseline moves to within the threshold of it, or there's a detected regression.
+- A result that's slower than the baseline by more than the threshold always leaves its benchmark with an open regression. If it's still that much slower than the new baseline, there's a detected one.
 - A result is refused exactly when its benchmark already has that night or a later one, and then the ledger doesn't change.
 
 The next four assume that a detected regression is measured from its benchmark's baseline, and that the benchmark has no fast nights counted and no other regression that's detected or fixed. That's proved of a new ledger, and to stay true. Editing `ledger.json` by hand can break it, and loading doesn't check it.
