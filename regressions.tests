@@ -52,6 +52,13 @@ test "a file from a spreadsheet isn't taken to have changed" {
   expect update(folder).baseline(`café, "large"`) == 5
 }
 
+test "a rerun whose times are as wide as before isn't skipped without a word" {
+  folder = three_nights()
+  _ = update(folder)
+  add_results(folder, "2027-01-03.csv", "parse,120\nrender,90")
+  expect update(folder) fails BadResults { file: "2027-01-03.csv", problem: :changed }
+}
+
 test "recorded files can be deleted" {
   folder = three_nights()
   _ = update(folder)
