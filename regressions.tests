@@ -59,6 +59,51 @@ test "a rerun whose times are as wide as before isn't skipped without a word" {
   expect update(folder) fails BadResults { file: "2027-01-03.csv", problem: :changed }
 }
 
+// What may become of a file after it's been recorded. Some of these leave its bytes as they were.
+type Edit = rewrite | set(u8, u8) | swap(u8, u8) | insert(u8, u8) | cut(u8)
+
+fn Edit.apply(self, edit contents: List<u8>) {
+  size = contents.size
+  match self {
+    :rewrite => {}
+    :set(at, byte) => contents[Int(at) % size] = byte
+    :swap(a, b) => contents.swap(Int(a) % size, Int(b) % size)
+    :insert(at, byte) => contents.insert(Int(at) % (size + 1), byte)
+    :cut(at) => contents.truncate(Int(at) % size)
+  }
+}
+
+test "a recorded file is passed over exactly when its bytes are the same" (
+  change: Edit,
+  is_linked: Bool,
+  was_deleted: Bool,
+) {
+  folder = three_nights()
+  name = "2027-01-04.csv"
+  target = if is_linked { "run-17.out" } else { name }
+  add_results(folder, target, "parse,120\nrender,50")
+  if is_linked { file_details.make_symlink("run-17.out", "2027-01-04.csv") }
+  _ = update(folder)
+  saved = folder.readable.read(ledger_name)
+
+  recorded = folder.readable.read(target)
+  if was_deleted {
+    folder.remove(target)
+    _ = update(folder)
+  }
+
+  var contents = copy recorded
+  change.apply(edit contents)
+  folder.save(target, contents)
+  if contents == recorded {
+    _ = update(folder)
+  } else {
+    expect update(folder) fails BadResults { file: "2027-01-04.csv", problem: :changed }
+  }
+
+  expect folder.readable.read(ledger_name) == saved
+}
+
 test "recorded files can be deleted" {
   folder = three_nights()
   _ = update(folder)
