@@ -6,7 +6,6 @@
 3. **Is a partial recovery "within the tolerance"?** Taken as yes: the tolerance limits how far a speedup may exceed the loss, and how far it may fall short and still count as a fix. A smaller one is a partial recovery.
 4. **Does a recurrence have to look like the original?** The spec says only "if it slows again". So any slowdown of a benchmark that has a fixed regression reopens one, whatever its size, and on its first night.
 5. **Can a recurred regression be fixed again?** Taken as yes. The spec calls fixed to recurred a move backward, so recurred to fixed is a move forward.
-6. **Should an edit that keeps a recorded file's size be noticed?** It isn't, so a rerun that overwrites a night's file with times of the same width is skipped without a word, against rule 6 below. Noticing it would take a checksum in `ledger.json`, which changes that file's layout, and reading recorded files again.
 
 ## Rules that must always hold
 1. A regression never moves backward, except from fixed to recurred, and never leaves the ledger.
@@ -27,5 +26,6 @@
 - A benchmark that's no longer run keeps its open regressions, and one that's renamed is a new benchmark.
 - A `.csv` file whose name doesn't start with a date is refused, and so is a time of 0 or less. A date in the future is accepted, and its benchmarks then refuse every earlier night.
 - A result file that's a link is judged by the file that it points to, and counts as deleted once that is.
+- A file that an earlier version recorded has no checksum. The next update judges it by its size, and saves its checksum.
 - An unknown field in `ledger.json` is refused, since the next save would drop it.
 - An update leaves an empty `.ledger.lock` in the folder. The folder has to exist.

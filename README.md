@@ -67,7 +67,7 @@ NOTES.md has the finer rules.
 
 ## Files and failures
 - Other columns are ignored, and so are hidden files and those that don't end in `.csv`. A result file may be a link to another file below the folder. Times are rounded up to the picosecond.
-- Each file is recorded once, and you can delete it afterward. So write it under a hidden name, and rename it when it's complete. A recorded file whose size has changed is refused, but an edit that keeps its size isn't noticed.
+- Each file is recorded once, and you can delete it afterward. So write it under a hidden name, and rename it when it's complete. Every update reads the recorded files that are still there, and refuses one whose size or checksum has changed. Put it back as it was, or delete it.
 - A benchmark has one result a night, in date order. A late file is fine unless one of its benchmarks already has that night or a later one. To correct the past, mend the files and delete `ledger.json`, which starts a new ledger from the files that are there.
 - `update` fails with `BadResults`, which names the file and what's wrong, with `DamagedLedger`, or with an `io.Error`, which is `:busy` if another update is running. A refusal saves nothing. `unrecovered` fails if the total is over about 106 days.
 - A new `ledger.json` is private to its owner, unless you pass `new_files: :default` to `grants.writable`.
@@ -95,12 +95,12 @@ The next four assume that a detected regression is measured from its benchmark's
 - If the text that's saved for it is accepted when it's read back, it gives the same regressions, benchmarks and list of recorded files. That it's always accepted is only tested.
 
 **An update,** whatever the disk answers:
-- Before it saves, it has been through every result file that the folder listed. Each row that was read from a new file has been recorded once, under that file's date and your policy. A file that was recorded before changes nothing.
+- Before it saves, it has been through every result file that the folder listed. Each row that was read from a new file has been recorded once, under that file's date and your policy. A file that was recorded before changes no regression or benchmark, and unless it's gone, it has been read again and compared with what was noted of it.
 - It saves nothing if a result file was refused or couldn't be read, or if there's a ledger that's damaged or couldn't be read. It only succeeds if the save did.
 - It takes the lock before it reads the ledger, and holds it until it has saved. It writes only `ledger.json` and the lock file.
 
 ## What's only tested
-- **Result files:** which names count, their dates and their order, turning a row's text into a name and a time, and noticing that a recorded file has changed size. These have examples and generated rows.
+- **Result files:** which names count, their dates and their order, turning a row's text into a name and a time, and that the comparison tells a changed file from one that's the same. These have examples, and generated rows and edits.
 - **The whole of an update:** that it accepts good files, and that the ledger which it reads is the one that it adds to, saves and returns. A plain model checks the stages, baselines, histories and totals, in memory and through files, under generated policies that change between nights. It checks the default settings too.
 - **The disk:** that a save is all or nothing, and that the lock keeps other updates out. Simulations try crashes, power cuts, an error in each call, and up to three updates at once. A script runs a year of 2,000 benchmarks on a real disk.
 - **Refusals:** that a damaged `ledger.json` is noticed, and what the messages say. Its numbering, benchmark names and remaining losses are checked as it's loaded, but its histories are taken as written.

@@ -1,4 +1,5 @@
 // The ledger as it's written to its file.
+import crc
 import json { Json }
 import ./benchmark { Benchmark }
 import ./ledger { BadEntry, Entry, Ledger }
@@ -7,21 +8,41 @@ pub data LedgerFile {
   ledger: Ledger = Ledger.new(),
   // The result files that are in the ledger, each with its size in bytes when it was read.
   files_read: Map<Text, Size> = Map(),
+  // Their checksums. An earlier version of this package saved none, so a file may have only a size.
+  checksums: Map<Text, Text> = Map(),
 }
 
 data Saved {
   regressions: List<Entry>,
   benchmarks: Map<Text, Benchmark>,
   files_read: Map<Text, Size>,
+  checksums: Map<Text, Text> = Map(),
 }
 
 Saved is Json { is_saved = true }
+
+// It's text, since tools that edit JSON round a number of 64 bits.
+fn checksum(contents: [u8]) -> Text { crc.crc64(0, contents).hex(16) }
+
+pub fn LedgerFile.note_read(edit self, name: Str, contents: [u8]) {
+  claim @files_read.has(name) and @checksums.has(name) and @matches(name, contents)
+
+  @files_read[name] = contents.size
+  @checksums[name] = checksum(contents)
+}
+
+// Returns true if the result file was recorded, and these are the contents that it had.
+pub fn LedgerFile.matches(self, name: Str, contents: [u8]) -> Bool {
+  if @checksums.get(name) is some(recorded) and recorded != checksum(contents) { return false }
+  @files_read.get(name) == contents.size
+}
 
 pub fn LedgerFile.encode(self) -> Text {
   saved = Saved {
     regressions: @ledger.entries(),
     benchmarks: @ledger.benchmarks_by_name(),
     files_read: @files_read,
+    checksums: @checksums,
   }
 
   json.pretty(json.encode(saved)) + "\n"
@@ -29,13 +50,14 @@ pub fn LedgerFile.encode(self) -> Text {
 
 // Unknown fields are refused, since the next save would drop them.
 pub fn decode(contents: [u8]) -> LedgerFile fails json.Error | BadEntry {
-  Saved { regressions, benchmarks, files_read } = json.decode_strict<Saved>(contents)
-  LedgerFile { ledger: Ledger.restore(benchmarks, regressions), files_read }
+  Saved { regressions, benchmarks, files_read, checksums } = json.decode_strict<Saved>(contents)
+  LedgerFile { ledger: Ledger.restore(benchmarks, regressions), files_read, checksums }
 }
 
 // Whatever is read back from a saved ledger has its regressions, its benchmarks and its files.
 pub proof fn reads_back(file: LedgerFile) {
   claim if decode(file.encode()) returns loaded { loaded.files_read == file.files_read }
+  claim if decode(file.encode()) returns loaded { loaded.checksums == file.checksums }
   claim if decode(file.encode()) returns loaded { loaded.ledger.entries() == file.ledger.entries() }
   claim if decode(file.encode()) returns loaded {
     every name: Text {

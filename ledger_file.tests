@@ -7,7 +7,11 @@ const sample =
     + `"history":[{"night":"2027-01-02","change":"detected","remaining":20.500}]}],`
     + `"benchmarks":{"parse":{"baseline":100.000,"last_night":"2027-01-02"},`
     + `"render":{"baseline":9.000,"last_night":"2027-01-02","fast_run":{"nights":1,"slowest":7.000}}},`
-    + `"files_read":{"2027-01-01.csv":41,"2027-01-02.csv":43}}`
+    + `"files_read":{"2027-01-01.csv":41,"2027-01-02.csv":43},`
+    + `"checksums":{"2027-01-02.csv":"995dc9bbdf1939fa"}}`
+
+// Saved ledgers rely on this. It's the published check value of CRC-64/XZ.
+expect checksum("123456789") == "995dc9bbdf1939fa"
 
 test "a saved ledger is read, and written again as it was" {
   file = decode(sample)
@@ -24,13 +28,13 @@ test "any names, times and policy read back as they were saved" (
   for day, (is_first, time) in nights {
     name = names[Int(is_first)]
     file.ledger.record(Date.from_day_number(day), name, time, policy)
-    file.files_read["{day}{name}"] = day
+    file.note_read("{day}{name}", "{time}")
   }
 
   read_back = decode(file.encode())
   expect read_back.ledger.entries() == file.ledger.entries()
   expect read_back.ledger.benchmarks_by_name() == file.ledger.benchmarks_by_name()
-  expect read_back.files_read == file.files_read
+  expect read_back.files_read == file.files_read and read_back.checksums == file.checksums
 }
 
 test "a regression has to name a benchmark in the ledger" {

@@ -146,9 +146,19 @@ fn read_ledger(folder: Readable) -> LedgerFile {
 
 fn record_if_new(edit file: LedgerFile, folder: Readable, name: Str, policy: Policy) {
   // A file that's been recorded isn't recorded again. A new one has each of its rows recorded.
-  claim if (old file.files_read).has(name) { identical(file, old file) }
+  claim if (old file.files_read).has(name) {
+    identical(file.ledger, old file.ledger) and file.files_read == old file.files_read
+  }
+
   claim if succeeds {
     file.files_read.has(name) and ledger.Ledger.record never failed
+  }
+
+  // It's only passed over if it's gone, or it's been read again and is as it was.
+  claim if succeeds and (old file.files_read).has(name) {
+    grants.Readable.read(_, name) failed io.Error { reason: :missing, .. }
+      or (last grants.Readable.read(_, name) returned contents
+        and (old file).matches(name, contents))
   }
 
   claim if succeeds and not (old file.files_read).has(name) {
@@ -163,13 +173,12 @@ fn record_if_new(edit file: LedgerFile, folder: Readable, name: Str, policy: Pol
       and row.time == time
   }
 
-  if file.files_read.get(name) is some(size) {
-    // Rows that were added to a recorded file would otherwise be lost without a word.
-    if size_of(folder, name) is some(size_now) and size_now != size {
-      fail BadResults { file: name, problem: :changed }
-    }
-
-    return
+  if file.files_read.has(name) {
+    // Results that were added to a recorded file, or replaced, would otherwise be lost without a
+    // word. The file may have been deleted since it was listed, or be a link to one that was.
+    contents = folder.read(name) catch io.Error { reason: :missing, .. } { return }
+    if not file.matches(name, contents) { fail BadResults { file: name, problem: :changed } }
+    return file.note_read(name, contents)  // It may not have had a checksum.
   }
 
   night = results.night_of(name) else fail BadResults { file: name, problem: :undated }
@@ -187,15 +196,5 @@ fn record_if_new(edit file: LedgerFile, folder: Readable, name: Str, policy: Pol
     fail BadResults { file: name, problem }
   }
 
-  file.files_read[name] = text.size
-}
-
-// Returns how many bytes reading the file would give, or none if it has been deleted.
-fn size_of(folder: Readable, name: Str) -> Int? {
-  stat = try folder.stat(name)
-  if stat.kind != :link { return stat.size }
-
-  // A link's own size is that of the path in it, and a handle can only follow one by reading.
-  contents = folder.read(name) catch io.Error { reason: :missing, .. } { return none }
-  contents.size
+  file.note_read(name, text)
 }

@@ -104,6 +104,24 @@ test "a recorded file is passed over exactly when its bytes are the same" (
   expect folder.readable.read(ledger_name) == saved
 }
 
+test "a ledger without checksums goes by sizes, and gains checksums at its next update" {
+  folder = grants.fake_folder()
+  folder.save(
+    ledger_name,
+    `{"regressions":[],"files_read":{"2027-01-01.csv":32},`
+      + `"benchmarks":{"parse":{"baseline":100.000,"last_night":"2027-01-01"}}}`,
+  )
+
+  add_results(folder, "2027-01-01.csv", "parse,1000")
+  expect update(folder) fails BadResults { problem: :changed, .. }
+
+  add_results(folder, "2027-01-01.csv", "parse,100")
+  expect update(folder).baseline("parse") == 100
+
+  add_results(folder, "2027-01-01.csv", "parse,900")
+  expect update(folder) fails BadResults { problem: :changed, .. }
+}
+
 test "recorded files can be deleted" {
   folder = three_nights()
   _ = update(folder)
