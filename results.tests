@@ -14,6 +14,18 @@ test "columns are found by name, and others are ignored" {
   ]
 }
 
+test "other columns may share a name" {
+  expect parse("benchmark,nanoseconds,unit,memory,unit\nparse,12,ns,3,MB\n")
+    == [Measurement { benchmark: "parse", time: 12 }]
+}
+
+test "two columns of times are refused, however they're spaced" {
+  expect parse("benchmark,nanoseconds, nanoseconds\nparse,12,90\n") fails csv.ParseError {
+    line: 1,
+    kind: :duplicate_column,
+  }
+}
+
 // Each has a character that a reader might treat specially.
 table Name | text: Str {
   plain    | "parse"
