@@ -26,6 +26,32 @@ test "two columns of times are refused, however they're spaced" {
   }
 }
 
+table Column | heading: Str  | cell: Str {
+  benchmark  | "benchmark"   | "parse"
+  time       | "nanoseconds" | "12"
+  unit       | "unit"        | "7"
+  unnamed    | ""            | "8"
+}
+
+test "a header needs one column of names and one of times, whatever else it has" (
+  drawn: List<(Column, Bool)>,
+  may_repeat: Bool,
+  turn: u8,
+) {
+  others = drawn.filter(it => may_repeat or it.0 is :unit | :unnamed)
+  var columns = others + [(Column.benchmark, false), (Column.time, true)]
+  columns.swap(Int(turn) % columns.size, columns.size - 1)
+  header =
+    columns.map(((column, is_spaced)) => "{if is_spaced { " " } else { "" }}{column.heading}")
+  text = "{header.join(",")}\n{columns.map(it => it.0.cell).join(",")}\n"
+
+  if others.any(it => it.0 is :benchmark | :time) {
+    expect parse(text) fails csv.ParseError { line: 1, kind: :duplicate_column }
+  } else {
+    expect parse(text) == [Measurement { benchmark: "parse", time: 12 }]
+  }
+}
+
 // Each has a character that a reader might treat specially.
 table Name | text: Str {
   plain    | "parse"
