@@ -25,6 +25,7 @@
 - A speedup that isn't credited moves the baseline only after as many nights in a row as confirm a regression, and then to the slowest of them. Otherwise one lucky night would make every normal night look slow.
 - A benchmark that's no longer run keeps its open regressions, and one that's renamed is a new benchmark.
 - A `.csv` file whose name doesn't start with a date is refused, and so is a time of 0 or less. A date in the future is accepted, and its benchmarks then refuse every earlier night.
+- A file with two `benchmark` columns or two `nanoseconds` columns is refused, and so is a row with more or fewer cells than the header. Other columns may share a name.
 - A result file that's a link is judged by the file that it points to, and counts as deleted once that is.
 - A file that an earlier version recorded has no checksum. The next update judges it by its size, and saves its checksum.
 - An unknown field in `ledger.json` is refused, since the next save would drop it.

@@ -105,4 +105,4 @@ The next four assume that a detected regression is measured from its benchmark's
 - **The disk:** that a save is all or nothing, and that the lock keeps other updates out. Simulations try crashes, power cuts, an error in each call, and up to three updates at once. A script runs a year of 2,000 benchmarks on a real disk.
 - **Refusals:** that a damaged `ledger.json` is noticed, and what the messages say. Its numbering, benchmark names and remaining losses are checked as it's loaded, but its histories are taken as written.
 
-The ranges of a `Policy` and a `Time` are checked at run time, where your own code doesn't prove them. A few checks for overflow and for a row's columns also remain, and would panic.
+The ranges of a `Policy` and a `Time` are checked at run time, where your own code doesn't prove them. A few checks for overflow also remain, and would panic.

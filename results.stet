@@ -36,9 +36,12 @@ pub fn night_of(name: Str) -> Date? {
 pub fn parse(text: Str) -> List<Measurement> fails csv.ParseError | MissingColumn | BadRow {
   claim if succeeds { last csv.Reader.next returned false }  // It's read to its end.
 
-  var reader = csv.named_reader(text, ',')
-  name_column = find_column(reader.names, "benchmark")
-  time_column = find_column(reader.names, "nanoseconds")
+  // `csv.named_reader` would refuse a file in which two of the ignored columns share a name.
+  var reader = csv.reader(text, ',')
+  if not reader.next() { fail MissingColumn { name: "benchmark" } }
+  column_count = reader.row.size
+  name_column = find_column(reader, "benchmark")
+  time_column = find_column(reader, "nanoseconds")
 
   var measurements = List<Measurement>()
   spec header_reads = csv.Reader.next.calls.size
@@ -47,6 +50,7 @@ pub fn parse(text: Str) -> List<Measurement> fails csv.ParseError | MissingColum
     invariant measurements.size == csv.Reader.next.calls.size - header_reads
 
     line = reader.line
+    if reader.row.size != column_count { fail csv.ParseError { line, kind: :wrong_cell_count } }
     benchmark = reader.row[name_column].trim()
     if benchmark.is_empty() { fail BadRow { line, reason: :blank_name } }
     time = parse_time(reader.row[time_column].trim()) else fail BadRow { line, reason: :bad_time }
@@ -56,8 +60,15 @@ pub fn parse(text: Str) -> List<Measurement> fails csv.ParseError | MissingColum
   measurements
 }
 
-fn find_column(header: [Text], name: Str) -> Size fails MissingColumn {
-  header.find_where(cell => cell.trim() == name) else fail MissingColumn { name }
+// Looks in the reader's current row. A repeat is refused, since either column could be the one.
+fn find_column(header: csv.Reader, name: Str) -> Size fails csv.ParseError | MissingColumn {
+  claim if succeeds { result < header.row.size }
+
+  if header.row.count(cell => cell.trim() == name) > 1 {
+    fail csv.ParseError { line: header.line, kind: :duplicate_column }
+  }
+
+  header.row.find_where(cell => cell.trim() == name) else fail MissingColumn { name }
 }
 
 // A time of 0 is refused, since it's what a benchmark that didn't run reports, and would pass for a

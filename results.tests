@@ -78,5 +78,11 @@ test "a time that isn't one is refused with its line" {
 
 expect parse("benchmark,nanoseconds\n ,1\n") fails BadRow { line: 2, reason: :blank_name }
 expect parse("benchmark,nanoseconds\nparse\n") fails csv.ParseError { line: 2, .. }
+
+expect parse("benchmark,nanoseconds\nparse,1,200\n") fails csv.ParseError {
+  line: 2,
+  kind: :wrong_cell_count,
+}
+
 expect parse("benchmark,seconds\n") fails MissingColumn { name: "nanoseconds" }
 expect parse("") fails MissingColumn { name: "benchmark" }
