@@ -95,8 +95,8 @@ The next four assume that a detected regression is measured from its benchmark's
 - If the text that's saved for it is accepted when it's read back, it gives the same regressions, benchmarks and list of recorded files. That it's always accepted is only tested.
 
 **An update,** whatever the disk answers:
-- Before it saves, it has been through every result file that the folder listed. Each row that was read from a new file has been recorded once, under that file's date and your policy. A file that was recorded before changes no regression or benchmark, and unless it's gone, it has been read again and compared with what was noted of it.
-- It saves nothing if a result file was refused or couldn't be read, or if there's a ledger that's damaged or couldn't be read. It only succeeds if the save did.
+- Before it saves, it has been through every result file that the folder listed. The whole of each new file has been read, and as many results recorded as it has rows, under that file's date and your policy. A file that was recorded before changes no regression or benchmark, and unless it's gone, it has been read again and compared with what was noted of it.
+- It saves nothing if a result file was refused or couldn't be read, or if there's a ledger that couldn't be read or was found to be damaged. It only succeeds if the save did.
 - It takes the lock before it reads the ledger, and holds it until it has saved. It writes only `ledger.json` and the lock file.
 
 ## What's only tested

@@ -135,6 +135,17 @@ pub fn load(folder: Readable) -> Ledger fails io.Error | DamagedLedger uses file
 }
 
 fn read_ledger(folder: Readable) -> LedgerFile {
+  // A ledger that's damaged or can't be read is never taken for an empty one, or a missing one.
+  claim if succeeds {
+    last grants.Readable.read(_, ledger_name) returned bytes
+      and last ledger_file.decode(bytes) returned decoded
+      and identical(result, decoded)
+  }
+
+  claim if fails io.Error { reason: :missing, .. } {
+    grants.Readable.read(_, ledger_name) failed io.Error { reason: :missing, .. }
+  }
+
   contents = folder.read(ledger_name)
   ledger_file.decode(contents) catch e {
     fail match e {
@@ -163,6 +174,10 @@ fn record_if_new(edit file: LedgerFile, folder: Readable, name: Str, policy: Pol
 
   claim if succeeds and not (old file.files_read).has(name) {
     last results.parse returned rows and ledger.Ledger.record.calls.size == rows.size
+  }
+
+  claim before results.parse(parsed) {
+    last grants.Readable.read_text(_, name) returned whole and parsed == whole
   }
 
   claim before ledger.Ledger.record(_, recorded_night, benchmark, time, _) {

@@ -34,7 +34,12 @@ pub fn night_of(name: Str) -> Date? {
 }
 
 pub fn parse(text: Str) -> List<Measurement> fails csv.ParseError | MissingColumn | BadRow {
-  claim if succeeds { last csv.Reader.next returned false }  // It's read to its end.
+  // It's read to its end. Each read gives a measurement, but for the header's and that last one.
+  claim if succeeds {
+    last csv.Reader.next returned false and result.size == csv.Reader.next.calls.size - 2
+  }
+
+  claim before csv.reader(parsed, _) { parsed == text }
 
   // `csv.named_reader` would refuse a file in which two of the ignored columns share a name.
   var reader = csv.reader(text, ',')
@@ -44,10 +49,8 @@ pub fn parse(text: Str) -> List<Measurement> fails csv.ParseError | MissingColum
   time_column = find_column(reader, "nanoseconds")
 
   var measurements = List<Measurement>()
-  spec header_reads = csv.Reader.next.calls.size
   while reader.next() {
-    // Each row gives a measurement.
-    invariant measurements.size == csv.Reader.next.calls.size - header_reads
+    invariant measurements.size == csv.Reader.next.calls.size - 1
 
     line = reader.line
     if reader.row.size != column_count { fail csv.ParseError { line, kind: :wrong_cell_count } }
