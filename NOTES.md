@@ -2,10 +2,13 @@
 
 ## Open questions about the spec
 1. **What becomes of a slowdown that doesn't repeat?** The spec has no stage for it. Calling it fixed would let the next noisy night report it as recurred, so it ends in a fifth stage, `dismissed`.
-2. **Should a speedup that's too large close anything?** The spec credits a speedup only within the tolerance of the loss, and only against one regression. So a fix that also makes the benchmark much faster than before, or that undoes two regressions in one night, is credited to none. They stay open although the benchmark is fast again, and the spec gives no way to close one by hand.
+2. **Should a speedup that's too large close anything?** The spec credits a speedup only within the tolerance of the loss, and only against one regression. So a fix that also makes the benchmark much faster than before, or that undoes two regressions in one night, is credited to none. They stay open although the benchmark is fast again, and the spec gives no way to close one by hand. If it then slows again, the loss is counted twice: 1000, then three nights each of 1500, 700 and 1500, leaves 1300 unrecovered. The alternative is to close a regression once its benchmark has been back at its earlier time for a few nights.
 3. **Is a partial recovery "within the tolerance"?** Taken as yes: the tolerance limits how far a speedup may exceed the loss, and how far it may fall short and still count as a fix. A smaller one is a partial recovery.
-4. **Does a recurrence have to look like the original?** The spec says only "if it slows again". So any slowdown of a benchmark that has a fixed regression reopens one, whatever its size, and on its first night.
+4. **Does a recurrence have to look like the original?** The spec says only "if it slows again". So any slowdown of a benchmark that has a fixed regression reopens one, whatever its size, and on its first night. So one noisy night can mislead for good. After a loss from 1000 to 1500, the nights 1040, 1100, 1000, 1000, 1000 leave it recurred with 60 remaining. And in 1000, 3000, 1150, 1150, 1150, the spike's tolerance hides a real slowdown of 150. The alternative is to make a recurrence repeat, as a first slowdown has to, which reports it two nights later.
 5. **Can a recurred regression be fixed again?** Taken as yes. The spec calls fixed to recurred a move backward, so recurred to fixed is a move forward.
+6. **Should a speedup have to repeat before it's credited?** The spec doesn't ask for that, so one night is enough, and it becomes the baseline. After a loss from 1000 to 1500, one lucky 1400 and three more nights of 1500 split the loss into 400 and 100, and the real fix is then too large for either (question 2). A fix whose first night is a lucky 950 recurs at 1000. The alternative is to wait for as many nights as confirm a regression.
+7. **Should a file that's dated in the future be refused?** It's accepted, since the package doesn't read the clock. So once 2072 for 2027 has been recorded, its benchmarks refuse every real night, even after that file is deleted, until `ledger.json` is edited or rebuilt. That falls short of rule 7 below. The alternative is for callers to pass today's date, or to grant the clock.
+8. **Should a ledger whose baseline was edited by hand be refused?** Loading doesn't check that a detected regression is measured from its benchmark's baseline, since editing is the only way to close a regression by hand. Closing one that way works. But a baseline that's edited while a regression is detected is overwritten when that's confirmed. The alternative is a call that closes a regression, and a stricter check on loading.
 
 ## Rules that must always hold
 1. A regression never moves backward, except from fixed to recurred, and never leaves the ledger.
@@ -24,7 +27,7 @@
 - A speedup that's under the threshold counts only if it fixes a regression and also returns the benchmark to within the tolerance of its time before that regression. Otherwise the last part of a loss could never be recovered.
 - A speedup that isn't credited moves the baseline only after as many nights in a row as confirm a regression, and then to the slowest of them. Otherwise one lucky night would make every normal night look slow.
 - A benchmark that's no longer run keeps its open regressions, and one that's renamed is a new benchmark.
-- A `.csv` file whose name doesn't start with a date is refused, and so is a time of 0 or less. A date in the future is accepted, and its benchmarks then refuse every earlier night.
+- A `.csv` file whose name doesn't start with a date is refused, and so is a time of 0 or less.
 - A file with two `benchmark` columns or two `nanoseconds` columns is refused, and so is a row with more or fewer cells than the header. Other columns may share a name.
 - A result file that's a link is judged by the file that it points to, and counts as deleted once that is.
 - A file that an earlier version recorded has no checksum. The next update judges it by its size, and saves its checksum.

@@ -61,7 +61,7 @@ To change a setting, pass a policy such as `regressions.Policy { threshold: 2.5 
 | `threshold` | 5 | A change counts if it's more than this percentage of the baseline. |
 | `nights_to_confirm` | 3 | How many slow nights in a row confirm a regression. At least 2. |
 | `tolerance` | 10 | A speedup fixes a regression if it misses what remains by at most this percentage of the whole loss. |
-| `noise` | 2 | The tolerance is never less than this percentage of the time before the regression. At most `threshold`. |
+| `noise` | 2 | The tolerance is never less than this percentage of the time before the regression. At most `threshold`, so a `threshold` under 2 needs a lower `noise` too. |
 
 NOTES.md has the finer rules.
 

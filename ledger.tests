@@ -131,6 +131,16 @@ test "the fixed regression that's nearest in size is the one that recurs" {
   expect after_regression([2500, 2500, 2500, 1500, 1000, 1750]).summary() == "fixed 0, recurred 750"
 }
 
+// These are the examples in the open questions of NOTES.md, and should change with the answers.
+test "what one odd night, or a speedup that's too large, leaves behind" {
+  expect after_regression([700, 700, 700, 1500, 1500, 1500]).unrecovered() == 1300
+  expect after_regression([1040, 1100, 1000, 1000, 1000]).summary() == "recurred 60"
+  expect after_regression([1000, 3000, 1150, 1150, 1150]).summary() == "fixed 0"
+  expect after_regression([1400, 1500, 1500, 1500, 1000]).summary()
+    == "confirmed 400, confirmed 100"
+  expect after_regression([950, 1000, 1000, 1000]).summary() == "recurred 50"
+}
+
 test "the open regressions and their unrecovered loss" {
   expect Ledger.new().unrecovered() == 0
 
