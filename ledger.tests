@@ -131,11 +131,23 @@ test "the fixed regression that's nearest in size is the one that recurs" {
   expect after_regression([2500, 2500, 2500, 1500, 1000, 1750]).summary() == "fixed 0, recurred 750"
 }
 
+test "one noisy night doesn't bring a fixed regression back" {
+  ledger = after_regression([1040, 1100, 1000, 1000, 1000])
+  expect ledger.summary() == "fixed 0, dismissed 0"
+  expect ledger.entries()[0].loss == 500 and ledger.entries()[0].history.size == 4
+  expect ledger.unrecovered() == 0 and ledger.baseline("parse") == 1040
+}
+
+test "a spike doesn't hide the recurrence that follows it" {
+  ledger = after_regression([1000, 3000, 1150, 1150, 1150])
+  expect ledger.summary() == "recurred 150, dismissed 0"
+  expect ledger.entries()[0].loss == 150 and ledger.entries()[0].before == 1000
+  expect ledger.unrecovered() == 150 and ledger.baseline("parse") == 1150
+}
+
 // These are the examples in the open questions of NOTES.md, and should change with the answers.
 test "what one odd night, or a speedup that's too large, leaves behind" {
   expect after_regression([700, 700, 700, 1500, 1500, 1500]).unrecovered() == 1300
-  expect after_regression([1040, 1100, 1000, 1000, 1000]).summary() == "recurred 60"
-  expect after_regression([1000, 3000, 1150, 1150, 1150]).summary() == "fixed 0"
   expect after_regression([1400, 1500, 1500, 1500, 1000]).summary()
     == "confirmed 400, confirmed 100"
   expect after_regression([950, 1000, 1000, 1000]).summary() == "recurred 50"
