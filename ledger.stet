@@ -136,6 +136,17 @@ pub fn Ledger.record(edit self, night: Date, benchmark: Str, time: Time, policy:
     }
   }
 
+  // Whatever the rules are, a slowdown is only taken as real once it has repeated, and for no more
+  // than any of its nights showed.
+  claim every id: Id<Regression> {
+    if is_taken_as_real(old self, self, id) {
+      any detected: Id<Regression> {
+        is_in_stage(old self, known, detected, :detected)
+          and has_lasted((old @regressions).at(detected), @regressions.at(id), time, policy)
+      }
+    }
+  }
+
   // A regression is confirmed on the night that the policy says, and no sooner.
   claim every id: Id<Regression> {
     if is_changed(old self, self, id) and (old @regressions).at(id).stage == :detected {

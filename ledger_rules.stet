@@ -25,6 +25,19 @@ spec fn is_credited(was: Ledger, now: Ledger, id: Id<Regression>) -> Bool {
     and not identical(now.regressions.get(id), was.regressions.get(id))
 }
 
+// The regression is confirmed or recurred, and a moment ago it was neither.
+spec fn is_taken_as_real(was: Ledger, now: Ledger, id: Id<Regression>) -> Bool {
+  now.regressions.get(id)?.stage is some(:confirmed | :recurred)
+    and was.regressions.get(id)?.stage is not some(:confirmed | :recurred)
+}
+
+// With `time`, the detected slowdown has had enough slow nights, and all had the loss of `real`.
+spec fn has_lasted(detected: Regression, real: Regression, time: Time, policy: Policy) -> Bool {
+  detected.history.size + 1 >= policy.nights_to_confirm
+    and policy.is_significant(time - detected.before, detected.before)
+    and real.loss <= min(detected.loss, time - detected.before)
+}
+
 // A detected regression is measured from its benchmark's baseline, and that benchmark has no other
 // that's detected or fixed. Only a ledger file that was edited by hand can break this. It isn't
 // refused, since editing the file is the only way to close a regression by hand.

@@ -282,7 +282,7 @@ test "updates agree when each finds several files, with several rows" (seed: u64
   expect_same(regressions.load(folder.readable), models)
 }
 
-// This doesn't use the model. It's what the team would want, whatever the rules are.
+// These don't use the model. They're what the team would want, whatever the rules are.
 type Noise = Int where -9 <= it <= 9
 type Loss = Int where 70 <= it <= 5_000
 
@@ -300,4 +300,57 @@ test "a real slowdown and its fix are found through noise of under 1%" (
   }
 
   expect ledger.entries().map(entry => entry.stage) == [:fixed]
+}
+
+// Takes the benchmark to each of these times, for long enough that it becomes the baseline.
+fn stay_at(edit ledger: Ledger, edit day: Int, times: [Int]) {
+  for time in times {
+    for _ in 0..6 { run_night(edit ledger, edit day, time) }
+  }
+}
+
+fn run_night(edit ledger: Ledger, edit day: Int, time: Int) {
+  ledger.record(Date.from_day_number(day), "parse", Nanoseconds(time))
+  day += 1
+}
+
+// Each loss is fixed before the next, and the benchmark ends at 1000.
+fn fix_each(edit ledger: Ledger, edit day: Int, losses: [Loss]) {
+  stay_at(edit ledger, edit day, [1000])
+  for loss in losses { stay_at(edit ledger, edit day, [1000 + loss, 1000]) }
+}
+
+test "spikes that don't last leave no trace on what's real" (
+  fixed: List<Loss>,
+  open: Loss?,
+  spikes: [Loss; 2],
+) {
+  var ledger = Ledger.new(), day = 0
+  fix_each(edit ledger, edit day, fixed)
+  usual = 1000 + (open else 0)
+  stay_at(edit ledger, edit day, [usual])
+  was = copy ledger
+
+  for spike in spikes[..each(1, 2)] { run_night(edit ledger, edit day, usual + spike) }
+  stay_at(edit ledger, edit day, [usual])
+  expect ledger.entries().first_items(was.entries().size) == was.entries()
+  expect ledger.unrecovered() == was.unrecovered()
+  expect ledger.baseline("parse") == was.baseline("parse")
+}
+
+test "a slowdown that lasts is counted once, even if it starts with a spike" (
+  fixed: List<Loss>,
+  loss: Loss,
+  spike: Loss?,
+) {
+  var ledger = Ledger.new(), day = 0
+  fix_each(edit ledger, edit day, fixed)
+  run_night(edit ledger, edit day, 1000 + loss + (spike else 0))
+  for _ in 0..6 {
+    run_night(edit ledger, edit day, 1000 + loss)
+    expect ledger.unrecovered() == Nanoseconds(loss)
+  }
+
+  expect ledger.open_regressions().map(entry => entry.stage)
+    == [if fixed.is_empty() { :confirmed } else { :recurred }]
 }
