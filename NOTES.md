@@ -4,7 +4,7 @@
 1. **What becomes of a slowdown that doesn't repeat?** The spec has no stage for it. Calling it fixed would let the next noisy night report it as recurred, so it ends in a fifth stage, `dismissed`.
 2. **Should a speedup that's too large close anything?** The spec credits a speedup only within the tolerance of the loss, and only against one regression. So a fix that also makes the benchmark much faster than before, or that undoes two regressions in one night, is credited to none. They stay open although the benchmark is fast again, and the spec gives no way to close one by hand. If it then slows again, the loss is counted twice: 1000, then three nights each of 1500, 700 and 1500, leaves 1300 unrecovered. The alternative is to close a regression once its benchmark has been back at its earlier time for a few nights.
 3. **Is a partial recovery "within the tolerance"?** Taken as yes: the tolerance limits how far a speedup may exceed the loss, and how far it may fall short and still count as a fix. A smaller one is a partial recovery.
-4. **Does a recurrence have to look like the original?** The spec says only "if it slows again". So any slowdown of a benchmark that has a fixed regression reopens one, whatever its size, and on its first night. So one noisy night can mislead for good. After a loss from 1000 to 1500, the nights 1040, 1100, 1000, 1000, 1000 leave it recurred with 60 remaining. And in 1000, 3000, 1150, 1150, 1150, the spike's tolerance hides a real slowdown of 150. The alternative is to make a recurrence repeat, as a first slowdown has to, which reports it two nights later.
+4. **Does a recurrence have to look like the original?** Settled: it has to repeat, but its size needn't match.
 5. **Can a recurred regression be fixed again?** Taken as yes. The spec calls fixed to recurred a move backward, so recurred to fixed is a move forward.
 6. **Should a speedup have to repeat before it's credited?** The spec doesn't ask for that, so one night is enough, and it becomes the baseline. After a loss from 1000 to 1500, one lucky 1400 and three more nights of 1500 split the loss into 400 and 100, and the real fix is then too large for either (question 2). A fix whose first night is a lucky 950 recurs at 1000. The alternative is to wait for as many nights as confirm a regression.
 7. **Should a file that's dated in the future be refused?** It's accepted, since the package doesn't read the clock. So once 2072 for 2027 has been recorded, its benchmarks refuse every real night, even after that file is deleted, until `ledger.json` is edited or rebuilt. That falls short of rule 7 below. The alternative is for callers to pass today's date, or to grant the clock.
@@ -12,18 +12,21 @@
 
 ## Rules that must always hold
 1. A regression never moves backward, except from fixed to recurred, and never leaves the ledger.
-2. One slow night never confirms a regression.
+2. One slow night never confirms a regression or makes one recur.
 3. A speedup is credited only if it's within the tolerance of the loss, and only against one regression, of its own benchmark.
 4. A partial recovery leaves the regression open, with exactly the loss that's left.
 5. Every regression belongs to a benchmark that's in the ledger.
 6. No night is counted twice, and no result is skipped without my being told.
 7. A crash, a bad file or a second run at the same time never damages my ledger.
+8. A slowdown that becomes a recurrence is counted exactly once in the unrecovered total.
 
 ## Other rules
 - A night on which a benchmark has no result neither counts toward a confirmation nor interrupts one.
 - A detected regression's loss is the smallest slowdown of its nights, so a spike doesn't inflate it. If the confirming night is much slower than that, the rest is detected as another regression.
 - A speedup goes to a regression that it would fix before one that it would only reduce, then to the one whose remaining loss is nearest, and then to the newest.
-- A recurrence reopens the fixed regression whose loss was nearest, or the newest of those. Its loss becomes the new slowdown.
+- A recurrence reopens the fixed regression whose loss was nearest to the one that would be confirmed, or the newest of those, however far off that is. The baseline moves as at a confirmation, and if that night is much slower still, the rest is detected as another regression.
+- A regression that's dismissed as a recurrence still shows the `loss` that it handed over, with none remaining.
+- A regression that an earlier version reopened after one night stays recurred. An earlier version refuses a ledger that has a `recurrence_of`, so remove those to go back.
 - A speedup that's under the threshold counts only if it fixes a regression and also returns the benchmark to within the tolerance of its time before that regression. Otherwise the last part of a loss could never be recovered.
 - A speedup that isn't credited moves the baseline only after as many nights in a row as confirm a regression, and then to the slowest of them. Otherwise one lucky night would make every normal night look slow.
 - A benchmark that's no longer run keeps its open regressions, and one that's renamed is a new benchmark.

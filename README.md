@@ -26,7 +26,7 @@ fn main() {
 }
 ```
 
-To try it on eight sample nights, build the demo with `stet build demo/main.stet -o tmp/demo`, and run `tmp/demo demo/results`.
+To try it on nine sample nights, build the demo with `stet build demo/main.stet -o tmp/demo`, and run `tmp/demo demo/results`.
 
 | Call | What it does |
 |-|-|
@@ -51,8 +51,12 @@ A benchmark's first result is its baseline. The baseline then follows each confi
 | 1500, 1000 | It's **dismissed**, since it didn't repeat. |
 | 1500, 1500, 1500 | It's **confirmed**. |
 | … then 1300 | That's a partial recovery. It stays open, with 300 remaining. |
-| … or anything from 950 to 1050 | It's **fixed**. If the benchmark slows again, it has **recurred**. |
+| … or anything from 950 to 1050 | It's **fixed**. |
 | … or 700 | That's too far from the loss to be its fix. Nothing is credited, and it stays open. |
+| 1500, 1500, 1500, 1000, 1200 | The first regression is fixed, and a second is detected. |
+| … then 1200, 1200 | The first has **recurred**, with a loss of 200, and the second is dismissed. |
+
+So a recurrence has to repeat, as a first slowdown does. Each line of a `history` has a `night`, a `change` and the loss then `remaining`. If a regression was dismissed as a recurrence, and not as noise, its last line also has `recurrence_of`, the number of the one that recurred. On every other line that's none.
 
 To change a setting, pass a policy such as `regressions.Policy { threshold: 2.5 }`. It applies to the nights that are recorded from then on.
 
@@ -75,17 +79,18 @@ NOTES.md has the finer rules.
 ## What's proved
 **Recording a result,** for every ledger, result and policy:
 - It never removes or renumbers a regression, gives it to another benchmark, or moves it except along an arrow above. Other benchmarks and their regressions are left alone.
-- It opens or reopens at most one regression, whose loss is exactly the slowdown, and is more than the threshold. If the benchmark has fixed regressions, the one whose loss was nearest recurs, or the newest of those.
+- It detects at most one new regression, whose loss is exactly the slowdown, and is more than the threshold.
 - A regression starts as detected, and only a later slow result of its own benchmark confirms it, once it has had `nights_to_confirm` slow nights. Its loss is the smallest of their slowdowns, and a night that isn't slow dismisses it. Its nights are counted by the lines in its history.
+- If the benchmark has fixed regressions, then on the night that would confirm it, exactly one of them recurs instead: the one whose loss was nearest, or the newest of those. That takes over the loss and the time before it. The detected one is dismissed, and its last line gives the other's number. Nothing else changes a fixed regression, so one slow night never confirms a regression or makes one recur.
 - It changes at most one confirmed or recurred regression, of its own benchmark, and only by a speedup from the baseline that exceeds the remaining loss by no more than the tolerance. If it's within the tolerance either way, that regression is fixed. Otherwise it stays open, with exactly the speedup taken off its remaining loss. The rules in NOTES.md for which regression is chosen, and for a speedup under the threshold, are proved too.
 - Each change to a regression adds one line to its history, with the night, what happened and the loss that then remained. Earlier lines never change.
 - A result that's slower than the baseline by more than the threshold always leaves its benchmark with an open regression. If it's still that much slower than the new baseline, there's a detected one.
 - A result is refused exactly when its benchmark already has that night or a later one, and then the ledger doesn't change.
 
-The next four assume that a detected regression is measured from its benchmark's baseline, and that the benchmark has no fast nights counted and no other regression that's detected or fixed. That's proved of a new ledger, and to stay true. Editing `ledger.json` by hand can break it, and loading doesn't check it.
+The next four assume that a detected regression is measured from its benchmark's baseline, and that the benchmark has no fast nights counted and no other regression that's detected. That's proved of a new ledger, and to stay true. Editing `ledger.json` by hand can break it, and loading doesn't check it.
 - Every result of a benchmark repeats, confirms or dismisses its detected regression.
 - A speedup that deserves credit gets it.
-- The baseline moves by a confirmed loss, to a recurrence or a credited speedup, or to the slowest of `nights_to_confirm` other fast nights in a row, and in no other way.
+- The baseline moves by a loss that's confirmed or has recurred, to a credited speedup, or to the slowest of `nights_to_confirm` other fast nights in a row, and in no other way.
 - A result that's no slower than the baseline never opens a regression or adds to a loss.
 
 **Every ledger,** including one that's been loaded from its file:

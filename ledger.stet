@@ -8,8 +8,8 @@ import idmap { Groups, Id, IdMap, NamedIdMap }
 import time { Date }
 import ./benchmark { Benchmark, counts_fast_nights }
 import ./lifecycle {
-  Event, Regression, Stage, deserves_credit, falls_short, is_fair_credit, is_follow_up, is_noted,
-  may_become,
+  Event, Regression, Stage, deserves_credit, falls_short, is_fair_credit, is_follow_up,
+  is_last_slow_night, is_noted, may_become,
 }
 import ./policy { Nanoseconds, Policy, Time }
 
@@ -130,7 +130,7 @@ pub fn Ledger.record(edit self, night: Date, benchmark: Str, time: Time, policy:
     if (old @regressions).get(id) is some(was) and not identical(@regressions.at(id), was) {
       @links.owner_of(id) == known
         and if was.stage == :detected {
-          (@regressions.at(id).stage != :dismissed)
+          (@regressions.at(id).stage != :dismissed or is_recurrence(old self, id, time, policy))
             == policy.is_significant(time - was.before, was.before)
         }
     }
@@ -150,8 +150,28 @@ pub fn Ledger.record(edit self, night: Date, benchmark: Str, time: Time, policy:
   // A regression is confirmed on the night that the policy says, and no sooner.
   claim every id: Id<Regression> {
     if is_changed(old self, self, id) and (old @regressions).at(id).stage == :detected {
-      is_follow_up((old @regressions).at(id), @regressions.at(id), time, policy)
+      can_recur = has_fixed(old self, known)
+      is_follow_up((old @regressions).at(id), @regressions.at(id), time, policy, can_recur)
     }
+  }
+
+  // On that night a fixed regression recurs instead, if there is one, and at no other time.
+  claim every id: Id<Regression> {
+    if is_changed(old self, self, id) and is_recurrence(old self, id, time, policy) {
+      any fixed: Id<Regression> { takes_over(old self, self, fixed, id, night) }
+    }
+  }
+
+  claim every fixed: Id<Regression> {
+    if is_reopened(old self, self, fixed) {
+      any id: Id<Regression> {
+        is_recurrence(old self, id, time, policy) and takes_over(old self, self, fixed, id, night)
+      }
+    }
+  }
+
+  claim every a: Id<Regression>, b: Id<Regression> {
+    if is_reopened(old self, self, a) and is_reopened(old self, self, b) { a == b }
   }
 
   // No result passes a detected regression by.
@@ -161,21 +181,19 @@ pub fn Ledger.record(edit self, night: Date, benchmark: Str, time: Time, policy:
     }
   }
 
-  // Only a real slowdown opens a regression or reopens one, and only one, with exactly that loss.
+  // Only a real slowdown opens a regression, and only one, with exactly that loss.
   claim every id: Id<Regression> {
-    if is_opened(old self, self, id) {
-      is_right_opening(old self, self, known, id, night, time, policy)
-    }
+    if is_opened(old self, self, id) { is_right_opening(self, known, id, night, time, policy) }
   }
 
   claim every a: Id<Regression>, b: Id<Regression> {
     if is_opened(old self, self, a) and is_opened(old self, self, b) { a == b }
   }
 
-  // A history tells of every change, and of nothing else.
+  // A history tells of every change, and of nothing else. `takes_over` has a recurrence's line.
   claim every id: Id<Regression> {
-    if is_changed(old self, self, id) {
-      is_noted((old @regressions).at(id), @regressions.at(id), night)
+    if is_changed(old self, self, id) and not is_recurrence(old self, id, time, policy) {
+      is_noted((old @regressions).at(id), @regressions.at(id), night, none)
     }
   }
 
@@ -275,7 +293,8 @@ pub fn Ledger.record(edit self, night: Date, benchmark: Str, time: Time, policy:
 
   baseline = @benchmarks.at(id).baseline
   if policy.is_significant(time - baseline, baseline) {
-    @note_slowdown(id, night, time)
+    @links.put(id, @regressions.add(Regression.detect(night, baseline, time - baseline)))
+    @benchmarks.at(id).fast_run = none
   } else if @find_recovered(id, time, policy) is some(recovered) {
     @regressions.at(recovered).credit(night, baseline, time, policy)
     @benchmarks.at(id).settle_at(time)
@@ -284,30 +303,25 @@ pub fn Ledger.record(edit self, night: Date, benchmark: Str, time: Time, policy:
   }
 }
 
-// Confirms or dismisses the benchmark's detected regression, if it has one and it's time to.
+// Repeats, confirms or dismisses the benchmark's detected regression, if it has one. If it also has
+// a fixed one, that recurs in place of a confirmation.
 fn Ledger.follow_up(edit self, benchmark: Id<Benchmark>, night: Date, time: Time, policy: Policy) {
   require @benchmarks.has(benchmark)
 
-  edit regression = @regressions.at(@find_detected(benchmark) else return)
-  regression.follow_up(night, time, policy)
-  if regression.stage == :confirmed {
-    @benchmarks.at(benchmark).settle_at(regression.before + regression.loss)
-  }
-}
+  detected = @find_detected(benchmark) else return
+  before = @regressions.at(detected).before
+  loss = @regressions.at(detected).loss_to_confirm(time, policy)
+    else return @regressions.at(detected).follow_up(night, time, policy)
 
-// Reopens one of the benchmark's fixed regressions, or else detects a new one.
-fn Ledger.note_slowdown(edit self, benchmark: Id<Benchmark>, night: Date, time: Time) {
-  require @benchmarks.has(benchmark) and time > @benchmarks.at(benchmark).baseline
-
-  baseline = @benchmarks.at(benchmark).baseline
-  loss: Time = time - baseline
   if @find_fixed(benchmark, loss) is some(fixed) {
-    @regressions.at(fixed).recur(night, baseline, loss)
-    @benchmarks.at(benchmark).settle_at(time)
+    number = @number_of(fixed)
+    @regressions.at(fixed).recur(night, before, loss)
+    @regressions.at(detected).dismiss_as_recurrence(night, loss, number)
   } else {
-    @links.put(benchmark, @regressions.add(Regression.detect(night, baseline, loss)))
-    @benchmarks.at(benchmark).fast_run = none
+    @regressions.at(detected).follow_up(night, time, policy)
   }
+
+  @benchmarks.at(benchmark).settle_at(before + loss)
 }
 
 // Chooses the fixed regression whose loss was nearest to this one, and then the newest.
@@ -379,8 +393,14 @@ fn Ledger.entry(self, id: Id<Regression>) -> Entry {
 
   owner = @links.owner_of(id) else never
   Regression { stage, before, loss, remaining, history } = @regressions.at(id)
-  number = @regressions.position_of(id) + 1
+  number = @number_of(id)
   Entry { number, benchmark: @benchmarks.name_of(owner), stage, before, loss, remaining, history }
+}
+
+fn Ledger.number_of(self, id: Id<Regression>) -> Int {
+  require @regressions.has(id)
+
+  @regressions.position_of(id) + 1
 }
 
 // Returns the regressions that are detected, confirmed or recurred, in the order they were

@@ -118,17 +118,21 @@ test "another benchmark's speedup isn't credited" {
 
 test "a fixed regression recurs when its benchmark slows again, and can be fixed again" {
   expect after_regression([1000, 1040]).summary() == "fixed 0"
-  expect after_regression([1000, 1300, 1300, 1300]).summary() == "recurred 300"
-  expect after_regression([1000, 1300, 1200]).summary() == "recurred 200"
+  expect after_regression([1000, 1300, 1300]).summary() == "fixed 0, detected 300"
+  expect after_regression([1000, 1300, 1300, 1300]).summary() == "recurred 300, dismissed 0"
+  expect after_regression([1000, 1300, 1300, 1300, 1200]).summary() == "recurred 200, dismissed 0"
 
-  [entry] = after_regression([1200, 1000, 1300, 1000]).entries() else panic("there's one")
+  [entry, _] =
+    after_regression([1200, 1000, 1300, 1300, 1300, 1000]).entries() else panic("there are two")
   expect entry.history.map(event => event.change.name).join(" ")
     == "detected repeated confirmed partly_recovered fixed recurred fixed"
 }
 
 test "the fixed regression that's nearest in size is the one that recurs" {
-  expect after_regression([2500, 2500, 2500, 1500, 1000, 1600]).summary() == "recurred 600, fixed 0"
-  expect after_regression([2500, 2500, 2500, 1500, 1000, 1750]).summary() == "fixed 0, recurred 750"
+  expect after_regression([2500, 2500, 2500, 1500, 1000, 1600, 1600, 1600]).summary()
+    == "recurred 600, fixed 0, dismissed 0"
+  expect after_regression([2500, 2500, 2500, 1500, 1000, 1750, 1750, 1750]).summary()
+    == "fixed 0, recurred 750, dismissed 0"
 }
 
 test "one noisy night doesn't bring a fixed regression back" {
@@ -150,7 +154,7 @@ test "what one odd night, or a speedup that's too large, leaves behind" {
   expect after_regression([700, 700, 700, 1500, 1500, 1500]).unrecovered() == 1300
   expect after_regression([1400, 1500, 1500, 1500, 1000]).summary()
     == "confirmed 400, confirmed 100"
-  expect after_regression([950, 1000, 1000, 1000]).summary() == "recurred 50"
+  expect after_regression([950, 1000, 1000, 1000]).summary() == "recurred 50, dismissed 0"
 }
 
 test "the open regressions and their unrecovered loss" {

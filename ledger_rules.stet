@@ -39,7 +39,7 @@ spec fn has_lasted(detected: Regression, real: Regression, time: Time, policy: P
 }
 
 // A detected regression is measured from its benchmark's baseline, and that benchmark has no other
-// that's detected or fixed. Only a ledger file that was edited by hand can break this. It isn't
+// that's detected. Only a ledger file that was edited by hand can break this. It isn't
 // refused, since editing the file is the only way to close a regression by hand.
 spec fn is_consistent(ledger: Ledger) -> Bool {
   every id: Id<Regression> {
@@ -48,7 +48,7 @@ spec fn is_consistent(ledger: Ledger) -> Bool {
         and ledger.benchmarks.at(owner).fast_run is none
         and every other: Id<Regression> {
           if other != id and ledger.links.owner_of(other) == owner {
-            ledger.regressions.at(other).stage is not :detected | :fixed
+            ledger.regressions.at(other).stage != :detected
           }
         }
     }
@@ -111,16 +111,12 @@ spec fn is_in_stage(
     and ledger.regressions.at(id).stage == stage
 }
 
-// The regression is new, or it was closed and has been changed in any way.
 spec fn is_opened(was: Ledger, now: Ledger, id: Id<Regression>) -> Bool {
-  now.regressions.has(id)
-    and (not was.regressions.has(id)
-      or (is_changed(was, now, id) and not was.regressions.at(id).stage.is_open))
+  now.regressions.has(id) and not was.regressions.has(id)
 }
 
-// Its loss is the slowdown to `time`. It's a new one only if none of its benchmark's can recur.
+// It's one of this benchmark's, and its loss is the slowdown to `time`.
 spec fn is_right_opening(
-  was: Ledger,
   now: Ledger,
   benchmark: Id<Benchmark>?,
   id: Id<Regression>,
@@ -135,12 +131,48 @@ spec fn is_right_opening(
     and opened.loss == time - opened.before
     and opened.remaining == opened.loss
     and policy.is_significant(opened.loss, opened.before)
-    and if was.regressions.has(id) {
-      opened.stage == :recurred and is_nearest_fixed(was, owner, id, opened.loss)
-    } else {
-      opened.history == [Event { night, change: :detected, remaining: opened.loss }]
-        and every other: Id<Regression> { not is_in_stage(was, owner, other, :fixed) }
-    }
+    and opened.history == [Event { night, change: :detected, remaining: opened.loss }]
+}
+
+// The regression was closed, and has been changed in any way.
+spec fn is_reopened(was: Ledger, now: Ledger, id: Id<Regression>) -> Bool {
+  is_changed(was, now, id) and not was.regressions.at(id).stage.is_open
+}
+
+spec fn has_fixed(ledger: Ledger, benchmark: Id<Benchmark>?) -> Bool {
+  any id: Id<Regression> { is_in_stage(ledger, benchmark, id, :fixed) }
+}
+
+// The regression is detected and `time` would confirm it, but its benchmark has a fixed one.
+spec fn is_recurrence(ledger: Ledger, id: Id<Regression>, time: Time, policy: Policy) -> Bool {
+  ledger.links.owner_of(id) is some(owner)
+    and ledger.regressions.at(id).stage == :detected
+    and is_last_slow_night(ledger.regressions.at(id), time, policy)
+    and has_fixed(ledger, owner)
+}
+
+// The nearest fixed regression has recurred with the loss of the detected one, which names it. All
+// of that loss remains in the first, and none in the second.
+spec fn takes_over(
+  was: Ledger,
+  now: Ledger,
+  fixed: Id<Regression>,
+  detected: Id<Regression>,
+  night: Date,
+) -> Bool {
+  owner = was.links.owner_of(detected) else return false
+  if not now.regressions.has(fixed) or not now.regressions.has(detected) { return false }
+  recurred = now.regressions.at(fixed)
+  dismissed = now.regressions.at(detected)
+
+  is_nearest_fixed(was, owner, fixed, dismissed.loss)
+    and recurred.stage == :recurred
+    and recurred.before == dismissed.before
+    and recurred.loss == dismissed.loss
+    and recurred.remaining == dismissed.loss
+    and dismissed.stage == :dismissed
+    and dismissed.remaining == 0
+    and is_noted(was.regressions.at(detected), dismissed, night, was.number_of(fixed))
 }
 
 // Of the benchmark's fixed regressions, it's the one whose loss was nearest, and then the newest.

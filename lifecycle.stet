@@ -25,7 +25,13 @@ pub type Change = detected | repeated | confirmed | dismissed | partly_recovered
 pub type Recovery = full | partial
 
 // One line of a regression's history, with the loss that remained after it.
-pub data Event { night: Date, change: Change, remaining: Nanoseconds }
+pub data Event {
+  night: Date,
+  change: Change,
+  remaining: Nanoseconds,
+  // If it was dismissed as a recurrence, and not as noise, the number of the one that recurred.
+  recurrence_of: Int? = none,
+}
 
 pub type Regression {
   pub readonly stage: Stage,
@@ -39,7 +45,7 @@ pub type Regression {
   claim every method { may_become(old @stage, @stage) }
 
 // True if `now` has the history of `was`, and then one line that tells what happened on `night`.
-pub spec fn is_noted(was: Regression, now: Regression, night: Date) -> Bool {
+pub spec fn is_noted(was: Regression, now: Regression, night: Date, recurrence_of: Int?) -> Bool {
   change: Change = match now.stage {
     :detected => :repeated
     :confirmed => if was.stage == :confirmed { :partly_recovered } else { :confirmed }
@@ -48,7 +54,7 @@ pub spec fn is_noted(was: Regression, now: Regression, night: Date) -> Bool {
     :dismissed => :dismissed
   }
 
-  now.history == was.history + [Event { night, change, remaining: now.remaining }]
+  now.history == was.history + [Event { night, change, remaining: now.remaining, recurrence_of }]
 }
 
 pub fn Regression.detect(night: Date, before: Time, loss: Time) -> Regression {
@@ -72,18 +78,40 @@ pub fn Regression.restore(
   Regression { stage, before, loss, remaining, history }
 }
 
+// True if `time` is the last of the slow nights that a detected regression needs.
+pub spec fn is_last_slow_night(detected: Regression, time: Time, policy: Policy) -> Bool {
+  policy.is_significant(time - detected.before, detected.before)
+    and detected.history.size + 1 >= policy.nights_to_confirm
+}
+
 // True if `now` is what the next result of its benchmark makes of the detected regression `was`.
-pub spec fn is_follow_up(was: Regression, now: Regression, time: Time, policy: Policy) -> Bool {
-  slow_nights = was.history.size + 1
+pub spec fn is_follow_up(
+  was: Regression,
+  now: Regression,
+  time: Time,
+  policy: Policy,
+  can_recur: Bool,
+) -> Bool {
+  last_stage: Stage = if can_recur { :dismissed } else { :confirmed }
 
   now.before == was.before
     and if policy.is_significant(time - was.before, was.before) {
-      now.stage == (if slow_nights >= policy.nights_to_confirm { :confirmed } else { :detected })
+      now.stage == (if is_last_slow_night(was, time, policy) { last_stage } else { :detected })
         and now.loss == min(was.loss, time - was.before)
-        and now.remaining == now.loss
+        and (now.stage == :dismissed or now.remaining == now.loss)
     } else {
       now.stage == :dismissed and now.loss == was.loss
     }
+}
+
+// Returns the loss that `time` would confirm, or none if it would only repeat or dismiss this one.
+pub fn Regression.loss_to_confirm(self, time: Time, policy: Policy) -> Time? {
+  require @stage == :detected
+
+  // Until it's confirmed, its history has one event for each slow night.
+  if @history.size + 1 < policy.nights_to_confirm { return none }
+  slowdown = time - @before
+  if policy.is_significant(slowdown, @before) { min(@loss, slowdown) } else { none }
 }
 
 // Takes the next result of a benchmark whose regression is only detected.
@@ -97,7 +125,7 @@ pub fn Regression.follow_up(edit self, night: Date, time: Time, policy: Policy) 
     @remaining == @loss and @loss == min(old @loss, time - @before)
   }
 
-  claim is_noted(old self, self, night)
+  claim is_noted(old self, self, night, none)
 
   slowdown = time - @before
   if not policy.is_significant(slowdown, @before) {
@@ -108,11 +136,21 @@ pub fn Regression.follow_up(edit self, night: Date, time: Time, policy: Policy) 
 
   @loss = min(@loss, slowdown)
   @remaining = @loss
-
-  // Until it's confirmed, its history has one event for each slow night.
-  if @history.size + 1 < policy.nights_to_confirm { return @note(night, :repeated) }
+  if @loss_to_confirm(time, policy) is none { return @note(night, :repeated) }
   @stage = :confirmed
   @note(night, :confirmed)
+}
+
+// Ends a detected regression whose loss has been taken over by the one with this number.
+pub fn Regression.dismiss_as_recurrence(edit self, night: Date, loss: Time, number: Int) {
+  require @stage == :detected
+  claim @stage == :dismissed and @before == old @before and @loss == loss
+  claim is_noted(old self, self, night, number)
+
+  @stage = :dismissed
+  @loss = loss
+  @remaining = 0
+  @note(night, :dismissed, recurrence_of: number)
 }
 
 // Returns how many picoseconds a speedup may be from the remaining loss, and still fix it.
@@ -183,7 +221,7 @@ pub spec fn is_fair_credit(was: Regression, now: Regression, speedup: Int, polic
 pub fn Regression.credit(edit self, night: Date, baseline: Time, time: Time, policy: Policy) {
   require @recovery(baseline, time, policy) is not none
   claim is_fair_credit(old self, self, baseline.units - time.units, policy)
-  claim is_noted(old self, self, night)
+  claim is_noted(old self, self, night, none)
 
   match @recovery(baseline, time, policy) else never {
     :full => {
@@ -202,7 +240,7 @@ pub fn Regression.credit(edit self, night: Date, baseline: Time, time: Time, pol
 pub fn Regression.recur(edit self, night: Date, before: Time, loss: Time) {
   require @stage == :fixed
   claim @stage == :recurred and @before == before and @loss == loss and @remaining == loss
-  claim is_noted(old self, self, night)
+  claim is_noted(old self, self, night, none)
 
   @stage = :recurred
   @before = before
@@ -211,6 +249,6 @@ pub fn Regression.recur(edit self, night: Date, before: Time, loss: Time) {
   @note(night, :recurred)
 }
 
-fn Regression.note(edit self, night: Date, change: Change) {
-  @history.push(Event { night, change, remaining: @remaining })
+fn Regression.note(edit self, night: Date, change: Change, recurrence_of: Int? = none) {
+  @history.push(Event { night, change, remaining: @remaining, recurrence_of })
 }

@@ -16,7 +16,7 @@ test "the report on the sample folder" {
       2027-01-03 repeated
       2027-01-04 confirmed
       2027-01-05 fixed
-      2027-01-07 recurred
+      2027-01-09 recurred
     #3 parse_json is confirmed: 180 ns of 295 ns remains
       2027-01-03 detected
       2027-01-04 repeated

@@ -6,7 +6,7 @@ import time { Date }
 
 const benchmark_count = 2_000
 
-// Every benchmark slows on night 10. Then it's fixed on night 20, recurs on night 30, and so on.
+// Every benchmark slows on night 10. It's fixed on night 20, slows again on night 30, and so on.
 fn save_night(folder: Path, night: Int) {
   time = if night / 10 % 2 == 1 { 1500 } else { 1000 }
   var text = "benchmark,nanoseconds\n"
@@ -21,7 +21,7 @@ fn main() -> u8 {
       return io.report(1, "every regression should be fixed")
     }
 
-    save_night(folder, 370)
+    for night in 370..373 { save_night(folder, night) }
     _ = regressions.update(grants.writable(folder))
     ledger = regressions.load(grants.readable(folder))
     recurred = ledger.open_regressions().count(entry => entry.stage == :recurred)

@@ -54,8 +54,7 @@ fn Model.record(edit self, run: Run, next_number: Int) {
       loss = min(was.loss, run.time - @baseline)
       @slowdowns[at] = Slowdown { ..was, loss, remaining: loss, nights: was.nights + 1 }
       if was.nights + 1 < run.policy.nights_to_confirm { return @note(at, run, "repeated") }
-      @slowdowns[at].stage = "confirmed"
-      @note(at, run, "confirmed")
+      @confirm_or_recur(at, run)
       @rebase(@baseline + loss)
     }
   }
@@ -69,26 +68,27 @@ fn Model.record(edit self, run: Run, next_number: Int) {
   }
 }
 
-fn Model.slow_down(edit self, run: Run, number: Int) {
-  loss = run.time - @baseline
+fn Model.confirm_or_recur(edit self, detected: Int, run: Run) {
+  loss = @slowdowns[detected].loss
   fixed = @newest_first().filter(at => @slowdowns[at].stage == "fixed")
   if fixed.sorted_by(at => (@slowdowns[at].loss - loss).abs()).first() is some(at) {
     was = copy @slowdowns[at]
     @slowdowns[at] = Slowdown { ..was, stage: "recurred", before: @baseline, loss, remaining: loss }
     @note(at, run, "recurred")
-    @rebase(run.time)
+    @slowdowns[detected].stage = "dismissed"
+    @slowdowns[detected].remaining = 0
+    @note(detected, run, "dismissed as {was.number}")
   } else {
-    @slowdowns.push(Slowdown {
-      number,
-      stage: "detected",
-      before: @baseline,
-      loss,
-      remaining: loss,
-    })
-
-    @note(@slowdowns.size - 1, run, "detected")
-    @fast_times = []
+    @slowdowns[detected].stage = "confirmed"
+    @note(detected, run, "confirmed")
   }
+}
+
+fn Model.slow_down(edit self, run: Run, number: Int) {
+  loss = run.time - @baseline
+  @slowdowns.push(Slowdown { number, stage: "detected", before: @baseline, loss, remaining: loss })
+  @note(@slowdowns.size - 1, run, "detected")
+  @fast_times = []
 }
 
 fn Model.credit(edit self, run: Run) -> Bool {
@@ -127,9 +127,13 @@ fn record_in(edit models: Map<Text, Model>, run: Run) {
 }
 
 fn as_text(entry: Entry) -> Text {
-  history = entry.history.map(it => "{it.night} {it.change} {it.remaining.units}").join(", ")
+  history = entry.history.map(event => {
+    link = if event.recurrence_of is some(number) { " as {number}" } else { "" }
+    "{event.night} {event.change}{link} {event.remaining.units}"
+  })
+
   "{entry.number} {entry.benchmark} {entry.stage} {entry.before.units} {entry.loss.units} "
-    + "{entry.remaining.units}: {history}"
+    + "{entry.remaining.units}: {history.join(", ")}"
 }
 
 fn Slowdown.as_text(self, name: Str) -> Text {
