@@ -11,6 +11,11 @@ fn Ledger.summary(self) -> Text {
   @entries().map(entry => "{entry.stage} {entry.remaining.to_int(:up)}").join(", ")
 }
 
+// Returns the line that was last added to the history of the regression with this number.
+fn Ledger.last_line(self, number: Int) -> Event {
+  @entries()[number - 1].history.last() else panic("it was detected")
+}
+
 test "noise isn't a regression, and doesn't move the baseline" {
   ledger = after([1000, 1050, 950, 1030])
   expect ledger.entries().is_empty()
@@ -139,6 +144,7 @@ test "one noisy night doesn't bring a fixed regression back" {
   ledger = after_regression([1040, 1100, 1000, 1000, 1000])
   expect ledger.summary() == "fixed 0, dismissed 0"
   expect ledger.entries()[0].loss == 500 and ledger.entries()[0].history.size == 4
+  expect ledger.last_line(2).recurrence_of is none
   expect ledger.unrecovered() == 0 and ledger.baseline("parse") == 1040
 }
 
@@ -146,7 +152,29 @@ test "a spike doesn't hide the recurrence that follows it" {
   ledger = after_regression([1000, 3000, 1150, 1150, 1150])
   expect ledger.summary() == "recurred 150, dismissed 0"
   expect ledger.entries()[0].loss == 150 and ledger.entries()[0].before == 1000
+  expect ledger.last_line(1) == Event { night: night(7), change: :recurred, remaining: 150 }
+  expect ledger.last_line(2)
+    == Event { night: night(7), change: :dismissed, remaining: 0, recurrence_of: 1 }
   expect ledger.unrecovered() == 150 and ledger.baseline("parse") == 1150
+}
+
+test "the one that recurs is chosen by the loss that lasted, and not by the first night's" {
+  both_fixed: List<Time> = [1000, 1100, 1100, 1100, 1600, 1600, 1600, 1100, 1000]
+  expect after(both_fixed).summary() == "fixed 0, fixed 0"
+
+  var times = copy both_fixed
+  times.extend([1500, 1120, 1120])
+  ledger = after(times)
+  expect ledger.summary() == "recurred 120, fixed 0, dismissed 0"
+  expect ledger.last_line(3).recurrence_of == 1 and ledger.unrecovered() == 120
+}
+
+test "a recurrence takes the policy's nights, and one with no result doesn't interrupt them" {
+  policy = Policy { nights_to_confirm: 2 }
+  var ledger = after([1000, 1500, 1500, 1000, 1400], policy)
+  ledger.record(night(6), "parse", 1450, policy)
+  expect ledger.last_line(1) == Event { night: night(6), change: :recurred, remaining: 400 }
+  expect ledger.baseline("parse") == 1400
 }
 
 // These are the examples in the open questions of NOTES.md, and should change with the answers.

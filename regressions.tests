@@ -122,6 +122,53 @@ test "a ledger without checksums goes by sizes, and gains checksums at its next 
   expect update(folder) fails BadResults { problem: :changed, .. }
 }
 
+// Adds a result of `parse` for each night from this day of January.
+fn add_nights(folder: Writable, first_day: Int, times: [Int]) {
+  for at, time in times {
+    add_results(folder, "2027-01-{(first_day + at).zero_pad(2)}.csv", "parse,{time}")
+  }
+}
+
+test "a later update finishes a recurrence, and detects the rest of a much slower night" {
+  folder = grants.fake_folder()
+  add_nights(folder, 1, [1000, 1500, 1500, 1500, 1000, 1200, 1200])
+  waiting = update(folder)
+  expect summary(waiting) == "parse fixed 0.000, parse detected 200.000"
+  expect waiting.unrecovered() == 200 and waiting.baseline("parse") == 1000
+
+  add_nights(folder, 8, [1500])
+  updated = update(folder)
+  expect summary(updated) == "parse recurred 200.000, parse dismissed 0.000, parse detected 300.000"
+  expect updated.entries()[2].before == 1200 and updated.unrecovered() == 500
+
+  loaded = load(folder.readable)
+  expect loaded.entries() == updated.entries() and loaded.unrecovered() == 500
+  expect loaded.entries()[1].history.map(event => event.recurrence_of) == [none, none, 1]
+}
+
+// What an earlier version saved after 1000, 1500, 1500, 1500, 1000 and 1060, less its files.
+const recurred_after_one_night =
+  `{"regressions":[{"number":1,"benchmark":"parse","stage":"recurred","before":1000.000,`
+    + `"loss":60.000,"remaining":60.000,"history":[`
+    + `{"night":"2027-01-02","change":"detected","remaining":500.000},`
+    + `{"night":"2027-01-03","change":"repeated","remaining":500.000},`
+    + `{"night":"2027-01-04","change":"confirmed","remaining":500.000},`
+    + `{"night":"2027-01-05","change":"fixed","remaining":0.000},`
+    + `{"night":"2027-01-06","change":"recurred","remaining":60.000}]}],`
+    + `"benchmarks":{"parse":{"baseline":1060.000,"last_night":"2027-01-06"}},`
+    + `"files_read":{},"checksums":{}}`
+
+test "what recurred after one night in an older ledger stays recurred, and can be fixed" {
+  folder = grants.fake_folder()
+  folder.save(ledger_name, recurred_after_one_night)
+  expect summary(load(folder.readable)) == "parse recurred 60.000"
+  expect update(folder).unrecovered() == 60
+  expect folder.readable.read_text(ledger_name) == json.pretty(recurred_after_one_night) + "\n"
+
+  add_nights(folder, 7, [1000])
+  expect summary(update(folder)) == "parse fixed 0.000"
+}
+
 test "recorded files can be deleted" {
   folder = three_nights()
   _ = update(folder)
