@@ -87,8 +87,9 @@ NOTES.md has the finer rules.
 - A result that's slower than the baseline by more than the threshold always leaves its benchmark with an open regression. If it's still that much slower than the new baseline, there's a detected one.
 - A result is refused exactly when its benchmark already has that night or a later one, and then the ledger doesn't change.
 
-The next four assume that a detected regression is measured from its benchmark's baseline, and that the benchmark has no fast nights counted and no other regression that's detected. That's proved of a new ledger, and to stay true. Editing `ledger.json` by hand can break it, and loading doesn't check it.
+The next five assume that a detected regression is measured from its benchmark's baseline, and that the benchmark has no fast nights counted and no other regression that's detected. That's proved of a new ledger, and to stay true. Editing `ledger.json` by hand can break it, and loading doesn't check it.
 - Every result of a benchmark repeats, confirms or dismisses its detected regression.
+- A slowdown that becomes a recurrence is in the unrecovered total exactly once.
 - A speedup that deserves credit gets it.
 - The baseline moves by a loss that's confirmed or has recurred, to a credited speedup, or to the slowest of `nights_to_confirm` other fast nights in a row, and in no other way.
 - A result that's no slower than the baseline never opens a regression or adds to a loss.

@@ -174,6 +174,18 @@ pub fn Ledger.record(edit self, night: Date, benchmark: Str, time: Time, policy:
     if is_reopened(old self, self, a) and is_reopened(old self, self, b) { a == b }
   }
 
+  // Whichever regression ends up with it, a slowdown that recurs is in the total exactly once.
+  claim if known is some(owner) and is_consistent(old self) {
+    every id: Id<Regression> {
+      if is_changed(old self, self, id) and is_recurrence(old self, id, time, policy) {
+        total_loss(self)
+          == total_loss(old self)
+            - (old @regressions).at(id).remaining.units
+            + slowdown_seen(old self, self, owner, time, policy)
+      }
+    }
+  }
+
   // No result passes a detected regression by.
   claim if succeeds and is_consistent(old self) {
     every id: Id<Regression> {
@@ -413,7 +425,7 @@ pub fn Ledger.open_regressions(self) -> List<Entry> {
 
 // Returns the loss that remains in all the open regressions.
 pub fn Ledger.unrecovered(self) -> Nanoseconds fails TotalTooLarge {
-  spec total = @regressions.values.sum(regression => regression.remaining.units)
+  spec total = total_loss(self)
 
   claim fails == (total > Int.max_value())
   claim if succeeds { result.units == total }

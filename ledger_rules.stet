@@ -175,6 +175,24 @@ spec fn takes_over(
     and is_noted(was.regressions.at(detected), dismissed, night, was.number_of(fixed))
 }
 
+// Returns the picoseconds that remain in all the regressions.
+spec fn total_loss(ledger: Ledger) -> Int {
+  ledger.regressions.values.sum(regression => regression.remaining.units)
+}
+
+// Returns how much slower the benchmark is than its old baseline, less any noise above the new one.
+spec fn slowdown_seen(
+  was: Ledger,
+  now: Ledger,
+  owner: Id<Benchmark>,
+  time: Time,
+  policy: Policy,
+) -> Int {
+  baseline = now.benchmarks.at(owner).baseline
+  level = if policy.is_significant(time - baseline, baseline) { time } else { baseline }
+  level.units - was.benchmarks.at(owner).baseline.units
+}
+
 // Of the benchmark's fixed regressions, it's the one whose loss was nearest, and then the newest.
 spec fn is_nearest_fixed(
   ledger: Ledger,
