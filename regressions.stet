@@ -10,6 +10,7 @@ import csv
 import grants { Readable, Writable }
 import io
 import json
+import time { Date }
 import ./ledger
 import ./ledger_file { LedgerFile }
 import ./lifecycle
@@ -79,7 +80,7 @@ DamagedLedger is Shown {
 //
 // It takes a handle, and not a Path for ports that say `reads` and `writes`, since a package can
 // only call those if its user trusts it with everything that the program can reach.
-pub fn update(folder: Writable, policy: Policy = Policy {}) -> Ledger
+pub fn update(folder: Writable, policy: Policy = Policy {}, today: Date? = none) -> Ledger
     fails io.Error | BadResults | DamagedLedger uses files {
   // Every result is recorded under the caller's policy, and no refusal is hidden.
   claim before ledger.Ledger.record(_, _, _, _, used) { used == policy }

@@ -23,8 +23,8 @@ fn summary(ledger: Ledger) -> Text {
 }
 
 // Returns the message that an update fails with, or "" if it succeeds.
-fn refusal(folder: Writable) -> Text {
-  _ = update(folder) catch e { return "{e}" }
+fn refusal(folder: Writable, today: Date? = none) -> Text {
+  _ = update(folder, today: today) catch e { return "{e}" }
   ""
 }
 
@@ -225,6 +225,40 @@ test "a bad file is named, and nothing is saved" {
 
   expect message.starts_with("\"{name}\": ") and message.contains(reason)
   expect folder.readable.read(ledger_name) == saved
+}
+
+fn january(day: Int) -> Date { Date.of(2027, 1, day) else panic("January has that day") }
+
+test "a mistyped year is refused, and blocks nothing once it's gone" {
+  folder = grants.fake_folder()
+  add_results(folder, "2072-01-03.csv", "parse,100")
+  expect update(folder, today: january(3)) fails BadResults { file: "2072-01-03.csv", .. }
+
+  folder.remove("2072-01-03.csv")
+  add_nights(folder, 3, [100])
+  expect update(folder, today: january(3)).baseline("parse") == 100
+}
+
+test "a new file may be dated tomorrow and no later, and a recorded one isn't judged" {
+  folder = grants.fake_folder()
+  add_nights(folder, 1, [100])
+  _ = update(folder)
+  saved = folder.readable.read(ledger_name)
+
+  add_nights(folder, 2, [120])
+  add_nights(folder, 4, [120])
+  message = refusal(folder, january(2))
+  expect message.starts_with(`"2027-01-04.csv": `) and message.contains("in the future")
+  expect folder.readable.read(ledger_name) == saved
+
+  folder.remove("2027-01-04.csv")
+  add_nights(folder, 3, [120])
+  [entry] = update(folder, today: january(2)).entries() else panic("there's one regression")
+  expect entry.history.map(event => event.night) == [january(2), january(3)]
+
+  with_both = folder.readable.read(ledger_name)
+  expect update(folder, today: january(1)).entries() == [entry]
+  expect folder.readable.read(ledger_name) == with_both
 }
 
 test "a file that can't be read as results isn't passed over" {
