@@ -91,6 +91,11 @@ pub fn update(folder: Writable, policy: Policy = Policy {}, today: Date? = none)
     }
   }
 
+  // No night gets in that's more than a day after today.
+  claim before ledger.Ledger.record(_, night, _, _, _) {
+    if today is some(date) { night.day_number() <= date.day_number() + 1 }
+  }
+
   // The ledger is locked from before it's read until it's saved.
   claim before read_ledger(_) { grants.File.lock(_, :exclusive) returned _ }
   claim before grants.File.lock(_, mode) { mode == :exclusive }

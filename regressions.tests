@@ -261,6 +261,34 @@ test "a new file may be dated tomorrow and no later, and a recorded one isn't ju
   expect folder.readable.read(ledger_name) == with_both
 }
 
+type DaysAhead = Int where -3 <= it <= 3
+
+test "a file is refused exactly when it's new and more than a day after the date that's given" (
+  any_day: Date,
+  near: DaysAhead,
+  far: Date?,
+  is_recorded: Bool,
+  has_rows: Bool,
+) {
+  // The ends of a year, of February and of the calendar, and any other day.
+  today = Date.parse(each("2027-12-31", "2028-02-28", "9999-12-31", "{any_day}")) else never
+  night = far else today.plus_days(near) else today
+  name = "{night}-gpu.csv"
+  folder = grants.fake_folder()
+  _ = update(folder)
+  folder.save(name, "benchmark,nanoseconds\n" + if has_rows { "draw,10\n" } else { "" })
+  if is_recorded { _ = update(folder) }
+  saved = folder.readable.read(ledger_name)
+
+  if not is_recorded and night.day_number() - today.day_number() > 1 {
+    message = refusal(folder, today)
+    expect message.starts_with("\"{name}\": ") and message.contains("in the future")
+    expect folder.readable.read(ledger_name) == saved
+  } else {
+    expect (update(folder, today: today).baseline("draw") == 10) == has_rows
+  }
+}
+
 test "a file that can't be read as results isn't passed over" {
   folder = three_nights()
   folder.save("2027-01-04.CSV", "benchmark,seconds\nparse,1\n")
