@@ -7,7 +7,7 @@
 4. **Does a recurrence have to look like the original?** Settled: it has to repeat, but its size needn't match.
 5. **Can a recurred regression be fixed again?** Taken as yes. The spec calls fixed to recurred a move backward, so recurred to fixed is a move forward.
 6. **Should a speedup have to repeat before it's credited?** The spec doesn't ask for that, so one night is enough, and it becomes the baseline. After a loss from 1000 to 1500, one lucky 1400 and three more nights of 1500 split the loss into 400 and 100, and the real fix is then too large for either (question 2). A fix whose first night is a lucky 950 recurs at 1000. The alternative is to wait for as many nights as confirm a regression.
-7. **Should a file that's dated in the future be refused?** It's accepted, since the package doesn't read the clock. So once 2072 for 2027 has been recorded, its benchmarks refuse every real night, even after that file is deleted, until `ledger.json` is edited or rebuilt. That falls short of rule 7 below. The alternative is for callers to pass today's date, or to grant the clock.
+7. **Should a file that's dated in the future be refused?** Settled: yes, if the caller gives today's date.
 8. **Should a ledger whose baseline was edited by hand be refused?** Loading doesn't check that a detected regression is measured from its benchmark's baseline, since editing is the only way to close a regression by hand. Closing one that way works. But a baseline that's edited while a regression is detected is overwritten when that's confirmed. The alternative is a call that closes a regression, and a stricter check on loading.
 
 ## Rules that must always hold
@@ -19,6 +19,7 @@
 6. No night is counted twice, and no result is skipped without my being told.
 7. A crash, a bad file or a second run at the same time never damages my ledger.
 8. A slowdown that becomes a recurrence is counted exactly once in the unrecovered total.
+9. If I give today's date, no night more than a day after it is added to my ledger.
 
 ## Other rules
 - A night on which a benchmark has no result neither counts toward a confirmation nor interrupts one.

@@ -15,9 +15,10 @@ Then, after each night:
 ```stet
 import grants
 import team/regressions
+import time
 
 fn main() {
-  ledger = regressions.update(grants.writable("results"))
+  ledger = regressions.update(grants.writable("results"), today: time.date(Clock.now()))
   for entry in ledger.open_regressions() {
     Console.print("{entry.benchmark} is {entry.stage}, and {entry.remaining} ns slower")
   }
@@ -26,11 +27,13 @@ fn main() {
 }
 ```
 
+The package doesn't read the clock, so pass `today`. A new file that's dated more than a day after it is then refused, and the one day allows for time zones. Without it, any date is accepted. A mistyped `2072-01-03.csv` would be recorded, and its benchmarks would refuse every real night, even once it's deleted, until you edit or rebuild `ledger.json`. Files that are already recorded aren't judged by their dates.
+
 To try it on nine sample nights, build the demo with `stet build demo/main.stet -o tmp/demo`, and run `tmp/demo demo/results`.
 
 | Call | What it does |
 |-|-|
-| `update(folder, policy)` | Records the files that it hasn't seen, saves the ledger and returns it. The policy is optional. |
+| `update(folder, policy, today)` | Records the files that it hasn't seen, saves the ledger and returns it. The policy and the date are optional. |
 | `load(grants.readable("results"))` | Returns the saved ledger, and changes nothing. |
 | `ledger.open_regressions()` | Lists those that are detected, confirmed or recurred. Each has a `number`, `benchmark`, `stage`, `loss`, `remaining` loss, `history`, and the time `before` it. |
 | `ledger.entries()` | Lists the closed ones too. |
@@ -102,11 +105,12 @@ The next five assume that a detected regression is measured from its benchmark's
 
 **An update,** whatever the disk answers:
 - Before it saves, it has been through every result file that the folder listed. The whole of each new file has been read, and as many results recorded as it has rows, under that file's date and your policy. A file that was recorded before changes no regression or benchmark, and unless it's gone, it has been read again and compared with what was noted of it.
+- If you give today's date, it records no night that's more than a day after it.
 - It saves nothing if a result file was refused or couldn't be read, or if there's a ledger that couldn't be read or was found to be damaged. It only succeeds if the save did.
 - It takes the lock before it reads the ledger, and holds it until it has saved. It writes only `ledger.json` and the lock file.
 
 ## What's only tested
-- **Result files:** which names count, their dates and their order, turning a row's text into a name and a time, and that the comparison tells a changed file from one that's the same. These have examples, and generated rows and edits.
+- **Result files:** which names count, their dates and their order, exactly which are refused as in the future, turning a row's text into a name and a time, and that the comparison tells a changed file from one that's the same. These have examples, and generated rows, dates and edits.
 - **The whole of an update:** that it accepts good files, and that the ledger which it reads is the one that it adds to, saves and returns. A plain model checks the stages, baselines, histories and totals, in memory and through files, under generated policies that change between nights. It checks the default settings too.
 - **The disk:** that a save is all or nothing, and that the lock keeps other updates out. Simulations try crashes, power cuts, an error in each call, and up to three updates at once. A script runs a year of 2,000 benchmarks on a real disk.
 - **Refusals:** that a damaged `ledger.json` is noticed, and what the messages say. Its numbering, benchmark names and remaining losses are checked as it's loaded, but its histories are taken as written.

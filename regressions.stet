@@ -1,7 +1,7 @@
 // Tracks each regression in nightly benchmarks, from detected through confirmed, fixed and
 // recurred.
 //
-//     ledger = regressions.update(grants.writable("results"))
+//     ledger = regressions.update(grants.writable("results"), today: time.date(Clock.now()))
 //     for entry in ledger.open_regressions() { Console.print("{entry.benchmark}: {entry.stage}") }
 
 pub module
@@ -10,7 +10,7 @@ import csv
 import grants { Readable, Writable }
 import io
 import json
-import time { Date }
+import time { Date, days_between }
 import ./ledger
 import ./ledger_file { LedgerFile }
 import ./lifecycle
@@ -45,6 +45,7 @@ pub data BadResults { file: Text, problem: ResultsProblem }
 
 pub type ResultsProblem =
   | undated
+  | in_future
   | changed
   | not_csv(csv.ParseError)
   | missing_column(MissingColumn)
@@ -55,6 +56,7 @@ BadResults is Shown {
   fn text(self) -> LogLine {
     match @problem {
       :undated => "{@file}: the name has to start with a date, as 2027-01-07.csv does"
+      :in_future => "{@file}: its date is in the future, more than a day after today"
       :changed => "{@file}: it has changed since it was recorded in the ledger"
       :not_csv(e) => "{@file}: {e}"
       :missing_column(e) => "{@file}: {e}"
@@ -77,6 +79,7 @@ DamagedLedger is Shown {
 
 // Records the folder's new result files in its ledger, saves that, and returns it. If any file is
 // refused, nothing is saved. Fails with `:busy` while another update of the folder is running.
+// If you give today's date, a new file that's dated more than a day after it is refused.
 //
 // It takes a handle, and not a Path for ports that say `reads` and `writes`, since a package can
 // only call those if its user trusts it with everything that the program can reach.
@@ -127,7 +130,9 @@ pub fn update(folder: Writable, policy: Policy = Policy {}, today: Date? = none)
 
     // The names are sorted and start with their dates, so the nights come in order.
     for name in folder.readable.list_names(".") {
-      if results.is_result_file(name) { record_if_new(edit file, folder.readable, name, policy) }
+      if results.is_result_file(name) {
+        record_if_new(edit file, folder.readable, name, policy, today)
+      }
     }
 
     folder.save(ledger_name, file.encode())
@@ -161,7 +166,7 @@ fn read_ledger(folder: Readable) -> LedgerFile {
   }
 }
 
-fn record_if_new(edit file: LedgerFile, folder: Readable, name: Str, policy: Policy) {
+fn record_if_new(edit file: LedgerFile, folder: Readable, name: Str, policy: Policy, today: Date?) {
   // A file that's been recorded isn't recorded again. A new one has each of its rows recorded.
   claim if (old file.files_read).has(name) {
     identical(file.ledger, old file.ledger) and file.files_read == old file.files_read
@@ -203,6 +208,12 @@ fn record_if_new(edit file: LedgerFile, folder: Readable, name: Str, policy: Pol
   }
 
   night = results.night_of(name) else fail BadResults { file: name, problem: :undated }
+
+  // A mistyped date would make its benchmarks refuse every real night. A day allows for time zones.
+  if today is some(date) and days_between(date, night) > 1 {
+    fail BadResults { file: name, problem: :in_future }
+  }
+
   text = folder.read_text(name)
   {
     for row in results.parse(text) { file.ledger.record(night, row.benchmark, row.time, policy) }
