@@ -104,7 +104,7 @@ The next five assume that a detected regression is measured from its benchmark's
 - If the text that's saved for it is accepted when it's read back, it gives the same regressions, benchmarks and list of recorded files. That it's always accepted is only tested.
 
 **An update,** whatever the disk answers:
-- Before it saves, it has been through every result file that the folder listed. The whole of each new file has been read, and as many results recorded as it has rows, under that file's date and your policy. A file that was recorded before changes no regression or benchmark, and unless it's gone, it has been read again and compared with what was noted of it.
+- Before it saves, it has been through every result file that the folder listed. The whole of each new file has been read, and as many results recorded as it has rows, under that file's date and your policy. Passing over a file that was recorded before changes nothing, except that it may gain a checksum that it lacked. Unless it's gone, it has been read again and compared with what was noted of it. No file changes what was noted of another.
 - If you give today's date, it records no night that's more than a day after it.
 - It saves nothing if a result file was refused or couldn't be read, or if there's a ledger that couldn't be read or was found to be damaged. It only succeeds if the save did.
 - It takes the lock before it reads the ledger, and holds it until it has saved. It writes only `ledger.json` and the lock file.

@@ -31,6 +31,15 @@ pub fn LedgerFile.note_read(edit self, name: Str, contents: [u8]) {
   @checksums[name] = checksum(contents)
 }
 
+// True if the result file had no checksum and now has one, and that's the only difference.
+pub spec fn gains_checksum(was: LedgerFile, now: LedgerFile, name: Str) -> Bool {
+  not was.checksums.has(name)
+    and now.checksums.has(name)
+    and now.checksums.size == was.checksums.size + 1
+    and now.checksums.entry_list()[..was.checksums.size] == was.checksums.entry_list()
+    and identical(now, LedgerFile { ..was, checksums: now.checksums })
+}
+
 // Returns true if the result file was recorded, and these are the contents that it had.
 pub fn LedgerFile.matches(self, name: Str, contents: [u8]) -> Bool {
   if @checksums.get(name) is some(recorded) and recorded != checksum(contents) { return false }

@@ -12,7 +12,7 @@ import io
 import json
 import time { Date, days_between }
 import ./ledger
-import ./ledger_file { LedgerFile }
+import ./ledger_file { LedgerFile, gains_checksum }
 import ./lifecycle
 import ./policy
 import ./results
@@ -167,11 +167,23 @@ fn read_ledger(folder: Readable) -> LedgerFile {
 }
 
 fn record_if_new(edit file: LedgerFile, folder: Readable, name: Str, policy: Policy, today: Date?) {
-  // A file that's been recorded isn't recorded again. A new one has each of its rows recorded.
+  // Passing over a recorded file changes nothing, but it may gain a checksum that it lacked.
   claim if (old file.files_read).has(name) {
-    identical(file.ledger, old file.ledger) and file.files_read == old file.files_read
+    identical(file, old file)
+      or (gains_checksum(old file, file, name)
+        and last grants.Readable.read(_, name) returned contents
+        and file.matches(name, contents))
   }
 
+  // Whether it's new or not, what was noted of the other files stays.
+  claim every other: Text {
+    if other != name {
+      file.files_read.get(other) == (old file.files_read).get(other)
+        and file.checksums.get(other) == (old file.checksums).get(other)
+    }
+  }
+
+  // A new file has each of its rows recorded.
   claim if succeeds {
     file.files_read.has(name) and ledger.Ledger.record never failed
   }
@@ -198,6 +210,9 @@ fn record_if_new(edit file: LedgerFile, folder: Readable, name: Str, policy: Pol
       and row.benchmark == benchmark
       and row.time == time
   }
+
+  // An entry that's set to the value it had leaves its Map as it was.
+  proof maps_go_by_entries()
 
   if file.files_read.has(name) {
     // Results that were added to a recorded file, or replaced, would otherwise be lost without a

@@ -59,6 +59,14 @@ test "a rerun whose times are as wide as before isn't skipped without a word" {
   expect update(folder) fails BadResults { file: "2027-01-03.csv", problem: :changed }
 }
 
+test "passing over one recorded file doesn't hide an edit of the next" {
+  folder = grants.fake_folder()
+  add_nights(folder, 1, [1000, 1000])
+  _ = update(folder)
+  add_nights(folder, 2, [1900])
+  expect update(folder) fails BadResults { file: "2027-01-02.csv", problem: :changed }
+}
+
 // What may become of a file after it's been recorded. Some of these leave its bytes as they were.
 type Edit = rewrite | set(u8, u8) | swap(u8, u8) | insert(u8, u8) | cut(u8)
 
