@@ -1,14 +1,7 @@
 # Notes
 
 ## Open questions about the spec
-1. **What becomes of a slowdown that doesn't repeat?** The spec has no stage for it. Calling it fixed would let the next noisy night report it as recurred, so it ends in a fifth stage, `dismissed`.
-2. **Should a speedup that's too large close anything?** The spec credits a speedup only within the tolerance of the loss, and only against one regression. So a fix that also makes the benchmark much faster than before, or that undoes two regressions in one night, is credited to none. They stay open although the benchmark is fast again, and the spec gives no way to close one by hand. If it then slows again, the loss is counted twice: 1000, then three nights each of 1500, 700 and 1500, leaves 1300 unrecovered. The alternative is to close a regression once its benchmark has been back at its earlier time for a few nights.
-3. **Is a partial recovery "within the tolerance"?** Taken as yes: the tolerance limits how far a speedup may exceed the loss, and how far it may fall short and still count as a fix. A smaller one is a partial recovery.
-4. **Does a recurrence have to look like the original?** Settled: it has to repeat, but its size needn't match.
-5. **Can a recurred regression be fixed again?** Taken as yes. The spec calls fixed to recurred a move backward, so recurred to fixed is a move forward.
-6. **Should a speedup have to repeat before it's credited?** The spec doesn't ask for that, so one night is enough, and it becomes the baseline. After a loss from 1000 to 1500, one lucky 1400 and three more nights of 1500 split the loss into 400 and 100, and the real fix is then too large for either (question 2). A fix whose first night is a lucky 950 recurs at 1000. The alternative is to wait for as many nights as confirm a regression.
-7. **Should a file that's dated in the future be refused?** Settled: yes, if the caller gives today's date.
-8. **Should a ledger whose baseline was edited by hand be refused?** Loading doesn't check that a detected regression is measured from its benchmark's baseline, since editing is the only way to close a regression by hand. Closing one that way works. But a baseline that's edited while a regression is detected is overwritten when that's confirmed. The alternative is a call that closes a regression, and a stricter check on loading.
+None.
 
 ## Rules that must always hold
 1. A regression never moves backward, except from fixed to recurred, and never leaves the ledger.
@@ -22,12 +15,17 @@
 9. If I give today's date, no night more than a day after it is added to my ledger.
 
 ## Other rules
+- A slowdown that doesn't repeat ends in a fifth stage, `dismissed`, which never recurs.
+- The tolerance limits how far a speedup may exceed the loss, and how far it may fall short and still count as a fix. A smaller speedup is a partial recovery.
+- A recurred regression can be fixed again, which is a move forward.
 - A night on which a benchmark has no result neither counts toward a confirmation nor interrupts one.
 - A detected regression's loss is the smallest slowdown of its nights, so a spike doesn't inflate it. If the confirming night is much slower than that, the rest is detected as another regression.
 - A speedup goes to a regression that it would fix before one that it would only reduce, then to the one whose remaining loss is nearest, and then to the newest.
 - A recurrence reopens the fixed regression whose loss was nearest to the one that would be confirmed, or the newest of those, however far off that is. The baseline moves as at a confirmation, and if that night is much slower still, the rest is detected as another regression.
 - A regression that's dismissed as a recurrence still shows the `loss` that it handed over, with none remaining.
 - A regression that an earlier version reopened after one night stays recurred. An earlier version refuses a ledger that has a `recurrence_of`, so remove those to go back.
+- A speedup that's too large is credited to nothing, even if it undoes two regressions in one night. They stay open although the benchmark is fast again, and if it then slows again, the loss is counted twice: 1000, then three nights each of 1500, 700 and 1500, leaves 1300 unrecovered.
+- One night is enough for a credit, and it becomes the baseline, since waiting leaves more regressions wrongly open. So after a loss from 1000 to 1500, one lucky 1400 and three more nights of 1500 split the loss into 400 and 100, and the real fix is then too large for either. A fix whose first night is a lucky 950 recurs after three nights of 1000.
 - A speedup that's under the threshold counts only if it fixes a regression and also returns the benchmark to within the tolerance of its time before that regression. Otherwise the last part of a loss could never be recovered.
 - A speedup that isn't credited moves the baseline only after as many nights in a row as confirm a regression, and then to the slowest of them. Otherwise one lucky night would make every normal night look slow.
 - A benchmark that's no longer run keeps its open regressions, and one that's renamed is a new benchmark.
@@ -35,5 +33,6 @@
 - A file with two `benchmark` columns or two `nanoseconds` columns is refused, and so is a row with more or fewer cells than the header. Other columns may share a name.
 - A result file that's a link is judged by the file that it points to, and counts as deleted once that is.
 - A file that an earlier version recorded has no checksum. The next update judges it by its size, and saves its checksum.
+- Editing `ledger.json` is the only way to close a regression by hand, so loading doesn't check that a detected regression is measured from its benchmark's baseline. A baseline that's edited while a regression is detected is overwritten when that's confirmed or becomes a recurrence.
 - An unknown field in `ledger.json` is refused, since the next save would drop it.
 - An update leaves an empty `.ledger.lock` in the folder. The folder has to exist.

@@ -177,8 +177,8 @@ test "a recurrence takes the policy's nights, and one with no result doesn't int
   expect ledger.baseline("parse") == 1400
 }
 
-// These are the examples in the open questions of NOTES.md, and should change with the answers.
-test "what one odd night, or a speedup that's too large, leaves behind" {
+// These are the known limits in NOTES.md.
+test "what one lucky night, or a speedup that's too large, leaves behind" {
   expect after_regression([700, 700, 700, 1500, 1500, 1500]).unrecovered() == 1300
   expect after_regression([1400, 1500, 1500, 1500, 1000]).summary()
     == "confirmed 400, confirmed 100"
