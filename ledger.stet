@@ -300,8 +300,10 @@ pub fn Ledger.record(edit self, night: Date, benchmark: Str, time: Time, policy:
   if night <= last_night { fail OutOfOrder { benchmark, night, last_night } }
   @benchmarks.at(id).last_night = night
 
-  @follow_up(id, night, time, policy)
-  if @find_detected(id) is not none { return }
+  if @find_detected(id) is some(detected) {
+    @follow_up(id, detected, night, time, policy)
+    if @find_detected(id) is not none { return }
+  }
 
   baseline = @benchmarks.at(id).baseline
   if policy.is_significant(time - baseline, baseline) {
@@ -315,12 +317,28 @@ pub fn Ledger.record(edit self, night: Date, benchmark: Str, time: Time, policy:
   }
 }
 
-// Repeats, confirms or dismisses the benchmark's detected regression, if it has one. If it also has
-// a fixed one, that recurs in place of a confirmation.
-fn Ledger.follow_up(edit self, benchmark: Id<Benchmark>, night: Date, time: Time, policy: Policy) {
-  require @benchmarks.has(benchmark)
+// Repeats, confirms or dismisses the benchmark's detected regression. If the benchmark also has a
+// fixed one, that recurs in place of a confirmation.
+fn Ledger.follow_up(
+  edit self,
+  benchmark: Id<Benchmark>,
+  detected: Id<Regression>,
+  night: Date,
+  time: Time,
+  policy: Policy,
+) {
+  proved require @benchmarks.has(benchmark) and is_in_stage(self, benchmark, detected, :detected)
+  claim if is_recurrence(old self, detected, time, policy) {
+    any fixed: Id<Regression> { takes_over(old self, self, fixed, detected, night) }
+  }
 
-  detected = @find_detected(benchmark) else return
+  claim if is_recurrence(old self, detected, time, policy) {
+    total_loss(self)
+      == total_loss(old self)
+        - (old @regressions).at(detected).remaining.units
+        + @regressions.at(detected).loss.units
+  }
+
   before = @regressions.at(detected).before
   loss = @regressions.at(detected).loss_to_confirm(time, policy)
     else return @regressions.at(detected).follow_up(night, time, policy)
