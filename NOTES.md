@@ -1,18 +1,21 @@
 # Notes
 
 ## Open questions about the spec
-None.
+1. Should accepting a large regression be able to clear a small one that nobody fixed? After 1000 and three nights each of 1060 and 9000, accepting the second makes the healthy time 8940. 9000 is within 2% of that, so three more nights of it clear the first. That follows the ticket, and is how it works now.
 
 ## Rules that must always hold
 1. A regression never moves backward, except from fixed to recurred, and never leaves the ledger.
 2. One slow night never confirms a regression or makes one recur.
 3. A speedup is credited only if it's within the tolerance of the loss, and only against one regression, of its own benchmark.
-4. A partial recovery leaves the regression open, with exactly the loss that's left.
+4. A partial recovery leaves the regression open, with exactly the loss that's left. Clearing isn't a credit, and may follow on the same night.
 5. Every regression belongs to a benchmark that's in the ledger.
 6. No night is counted twice, and no result is skipped without my being told.
 7. A crash, a bad file or a second run at the same time never damages my ledger.
 8. A slowdown that becomes a recurrence is counted exactly once in the unrecovered total.
 9. If I give today's date, no night more than a day after it is added to my ledger.
+10. A regression is cleared only after its own benchmark has had enough healthy results in a row, and once cleared or accepted it never changes.
+11. Accepting a regression takes exactly its remaining loss off the unrecovered total, and changes no other regression.
+12. An acceptance that succeeded is never lost to a crash, or to an update running at the same time.
 
 ## Other rules
 - A slowdown that doesn't repeat ends in a fifth stage, `dismissed`, which never recurs.
@@ -24,15 +27,20 @@ None.
 - A recurrence reopens the fixed regression whose loss was nearest to the one that would be confirmed, or the newest of those, however far off that is. The baseline moves as at a confirmation, and if that night is much slower still, the rest is detected as another regression.
 - A regression that's dismissed as a recurrence still shows the `loss` that it handed over, with none remaining.
 - A regression that an earlier version reopened after one night stays recurred. An earlier version refuses a ledger that has a `recurrence_of`, so remove those to go back.
-- A speedup that's too large is credited to nothing, even if it undoes two regressions in one night. They stay open although the benchmark is fast again, and if it then slows again, the loss is counted twice: 1000, then three nights each of 1500, 700 and 1500, leaves 1300 unrecovered.
-- One night is enough for a credit, and it becomes the baseline, since waiting leaves more regressions wrongly open. So after a loss from 1000 to 1500, one lucky 1400 and three more nights of 1500 split the loss into 400 and 100, and the real fix is then too large for either. A fix whose first night is a lucky 950 recurs after three nights of 1000.
+- A speedup that's too large is credited to nothing, even if it undoes two regressions in one night. They stay open until they're cleared or accepted.
+- One night is enough for a credit, and it becomes the baseline, since waiting leaves more regressions wrongly open. So after a loss from 1000 to 1500, one lucky 1400 and three more nights of 1500 split the loss into 400 and 100, and the real fix is then too large for either, and clears them instead. A fix whose first night is a lucky 950 recurs after three nights of 1000.
 - A speedup that's under the threshold counts only if it fixes a regression and also returns the benchmark to within the tolerance of its time before that regression. Otherwise the last part of a loss could never be recovered.
 - A speedup that isn't credited moves the baseline only after as many nights in a row as confirm a regression, and then to the slowest of them. Otherwise one lucky night would make every normal night look slow.
-- A benchmark that's no longer run keeps its open regressions, and one that's renamed is a new benchmark.
+- A benchmark that's no longer run keeps its open regressions until they're accepted, and one that's renamed is a new benchmark.
+- A result is judged healthy or not after the other rules have been applied to it. So the night that confirms a regression is never healthy, one that only detects or repeats a slowdown may be, and a regression that's partly recovered and cleared on one night gets a line for each.
+- A healthy result is judged, and the count is compared with `nights_to_confirm`, under that night's policy. Earlier results aren't judged again when the policy or the healthy time changes.
+- Accepting a detected regression moves the baseline by its loss, which is the smallest slowdown of its nights. It makes no fixed one recur, and if later nights are much slower still, the rest is detected as another regression.
+- A reason is kept exactly as it's given. White space includes Unicode's spaces and the zero-width ones. If several refusals apply, an unknown number comes first, and then a closed regression.
 - A `.csv` file whose name doesn't start with a date is refused, and so is a time of 0 or less.
 - A file with two `benchmark` columns or two `nanoseconds` columns is refused, and so is a row with more or fewer cells than the header. Other columns may share a name.
 - A result file that's a link is judged by the file that it points to, and counts as deleted once that is.
 - A file that an earlier version recorded has no checksum. The next update judges it by its size, and saves its checksum.
-- Editing `ledger.json` is the only way to close a regression by hand, so loading doesn't check that a detected regression is measured from its benchmark's baseline. A baseline that's edited while a regression is detected is overwritten when that's confirmed or becomes a recurrence.
+- A ledger is refused as damaged if a detected regression isn't measured from its benchmark's baseline, or its benchmark has fast nights counted or another that's detected. Of two that are detected, the later is named.
+- A healthy time in `ledger.json` is dropped on loading if its benchmark has nothing standing. An earlier version refuses a ledger that has a healthy time, or a cleared or accepted regression.
 - An unknown field in `ledger.json` is refused, since the next save would drop it.
-- An update leaves an empty `.ledger.lock` in the folder. The folder has to exist.
+- An update or an acceptance leaves an empty `.ledger.lock` in the folder, even if it's refused. The folder has to exist.
