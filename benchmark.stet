@@ -2,7 +2,16 @@
 import time { Date }
 import ./policy { Policy, Time }
 
-pub data Benchmark { baseline: Time, last_night: Date, fast_run: FastRun? = none }
+pub data Benchmark {
+  baseline: Time,
+  last_night: Date,
+  fast_run: FastRun? = none,
+  // It has this only while it has standing regressions.
+  health: Health? = none,
+}
+
+// The time that the benchmark has to get back to, and how many results in a row have.
+pub data Health { time: Time, nights: Int = 0 } where nights >= 0
 
 // The latest nights in a row that were faster than the baseline, but recovered no regression.
 pub data FastRun { nights: Int, slowest: Time } where nights >= 1
@@ -29,6 +38,12 @@ pub spec fn counts_fast_nights(was: Benchmark, now: Benchmark, time: Time, polic
 pub fn Benchmark.settle_at(edit self, time: Time) {
   @baseline = time
   @fast_run = none
+}
+
+// Takes the time before a regression that has just been confirmed or has recurred. A night that's
+// slow enough for that isn't healthy, so the count starts again.
+pub fn Benchmark.note_standing(edit self, before: Time) {
+  @health = Health { time: min(before, @health?.time else before) }
 }
 
 // Takes a result that changed no regression. A speedup has to repeat before it moves the baseline,

@@ -6,7 +6,7 @@ must only panic explicitly
 
 import idmap { Groups, Id, IdMap, NamedIdMap }
 import time { Date }
-import ./benchmark { Benchmark, counts_fast_nights }
+import ./benchmark { Benchmark, Health, counts_fast_nights }
 import ./lifecycle {
   Event, Regression, Stage, deserves_credit, falls_short, is_fair_credit, is_follow_up,
   is_last_slow_night, is_noted, may_become,
@@ -87,13 +87,17 @@ internal fn Ledger.restore(benchmarks: Map<Text, Benchmark>, entries: [Entry]) -
       }
     }
 
-    _ = ledger.benchmarks.add(name, benchmark)
+    _ = ledger.benchmarks.add(name, Benchmark { ..benchmark, health: none })
   }
 
   for at, entry in entries {
     invariant lists_regressions(entries[..at], ledger) and lists_benchmarks(benchmarks, ledger)
 
     ledger.restore_entry(entry)
+  }
+
+  for id in ledger.benchmarks.by_id.ids() {
+    ledger.restore_health(id, benchmarks.get(ledger.benchmarks.name_of(id))?.health)
   }
 
   ledger
@@ -106,6 +110,22 @@ fn Ledger.restore_entry(edit self, entry: Entry) fails BadEntry {
   regression = Regression.restore(stage, before, loss, remaining, history)
     else fail BadEntry { number, reason: :wrong_remaining }
   @links.put(owner, @regressions.add(regression))
+  if stage.is_standing { @benchmarks.at(owner).note_standing(before) }
+}
+
+// Gives a benchmark with standing regressions the health that was saved for it. An earlier version
+// saved none, so then its healthy time is the lowest before any of its standing or fixed ones.
+fn Ledger.restore_health(edit self, benchmark: Id<Benchmark>, saved: Health?) {
+  require @benchmarks.has(benchmark)
+
+  if @benchmarks.at(benchmark).health is none { return }
+  @benchmarks.at(benchmark).health = saved else {
+    lowest = @links.members_of(benchmark)
+        .filter(id => @regressions.at(id).stage is :confirmed | :recurred | :fixed)
+        .min_by(id => @regressions.at(id).before)
+      else never
+    Health { time: @regressions.at(lowest).before }
+  }
 }
 
 // Records what a benchmark took on a night. Its first result becomes its baseline.
@@ -312,6 +332,9 @@ pub fn Ledger.record(edit self, night: Date, benchmark: Str, time: Time, policy:
   } else if @find_recovered(id, time, policy) is some(recovered) {
     @regressions.at(recovered).credit(night, baseline, time, policy)
     @benchmarks.at(id).settle_at(time)
+    if standing_among(@links.members_of(id), @regressions).is_empty() {
+      @benchmarks.at(id).health = none
+    }
   } else {
     @benchmarks.at(id).track_uncredited(time, policy)
   }
@@ -352,6 +375,14 @@ fn Ledger.follow_up(
   }
 
   @benchmarks.at(benchmark).settle_at(before + loss)
+  @benchmarks.at(benchmark).note_standing(before)
+}
+
+// This isn't a method, since it's also called halfway through a change to the ledger.
+fn standing_among(ids: [Id<Regression>], regressions: IdMap<Regression>) -> List<Id<Regression>> {
+  proved require every id in ids { regressions.has(id) }
+
+  ids.filter(id => regressions.at(id).stage.is_standing)
 }
 
 // Chooses the fixed regression whose loss was nearest to this one, and then the newest.
@@ -403,6 +434,12 @@ pub fn Ledger.baseline(self, benchmark: Str) -> Time? {
   }
 
   @benchmarks.at(try @benchmarks.find(benchmark)).baseline
+}
+
+// Returns the time that the benchmark has to get back to, or none if it has no regression that's
+// confirmed or recurred.
+pub fn Ledger.healthy_time(self, benchmark: Str) -> Time? {
+  @benchmarks.at(try @benchmarks.find(benchmark)).health?.time
 }
 
 internal fn Ledger.benchmarks_by_name(self) -> Map<Text, Benchmark> {

@@ -177,6 +177,16 @@ test "a recurrence takes the policy's nights, and one with no result doesn't int
   expect ledger.baseline("parse") == 1400
 }
 
+test "the healthy time is the lowest before what's been standing, until nothing is" {
+  expect after([1000, 1500, 1500]).healthy_time("parse") is none
+  expect after_regression([]).healthy_time("parse") == 1000
+  expect after_regression([]).healthy_time("render") is none
+  expect after_regression([1300]).healthy_time("parse") == 1000
+  expect after_regression([1800, 1800, 1800]).healthy_time("parse") == 1000
+  expect after_regression([1040]).healthy_time("parse") is none
+  expect after_regression([1040, 1300, 1300, 1300]).healthy_time("parse") == 1040
+}
+
 // These are the known limits in NOTES.md.
 test "what one lucky night, or a speedup that's too large, leaves behind" {
   expect after_regression([700, 700, 700, 1500, 1500, 1500]).unrecovered() == 1300

@@ -37,6 +37,36 @@ test "any names, times and policy read back as they were saved" (
   expect read_back.files_read == file.files_read and read_back.checksums == file.checksums
 }
 
+// Returns what an earlier version would have saved after these times, which has no healthy time.
+fn saved_without_health(times: [Time]) -> Text {
+  var ledger = Ledger.new()
+  for day, time in times { ledger.record(Date.from_day_number(day), "parse", time) }
+  var benchmarks = ledger.benchmarks_by_name()
+  if edit benchmarks.get("parse") is some(benchmark) { benchmark.health = none }
+  json.encode(Saved { regressions: ledger.entries(), benchmarks, files_read: Map() })
+}
+
+fn estimate_after(times: [Time]) -> Time? {
+  decode(saved_without_health(times)).ledger.healthy_time("parse")
+}
+
+test "an older ledger's healthy time is the lowest before a standing or fixed regression" {
+  expect estimate_after([1000, 1500, 1500, 1500, 1800, 1800, 1800]) == 1000
+  expect estimate_after([1000, 1500, 1500, 1500, 1800, 1800, 1800, 1300]) == 1000
+  expect estimate_after([1000, 1500, 1500, 1500, 1040, 1300, 1300, 1300]) == 1040
+
+  expect estimate_after([1000, 1500, 1000]) is none
+  expect estimate_after([1000, 1500, 1500, 1500, 1000, 1500]) is none
+
+  // The first is dismissed, so its 1000 doesn't count.
+  expect estimate_after([1000, 1500, 1000, 1500, 1500, 1500, 1040, 1300, 1300, 1300]) == 1040
+}
+
+test "a healthy time is dropped if nothing is standing" {
+  edited = sample.replace(`"baseline":100.000`, `"baseline":100.000,"health":{"time":50}`)
+  expect decode(edited).encode() == json.pretty(sample) + "\n"
+}
+
 test "a regression has to name a benchmark in the ledger" {
   expect decode(sample.replace(`"benchmark":"parse"`, `"benchmark":"sort"`)) fails BadEntry {
     number: 1,

@@ -2,12 +2,13 @@
 import time { Date }
 import ./policy { Nanoseconds, Policy, Time }
 
-pub table Stage | is_open: Bool {
-  detected      | true
-  confirmed     | true
-  fixed         | false
-  recurred      | true
-  dismissed     | false
+// A standing regression is one that's open and known to be real.
+pub table Stage | is_open: Bool | is_standing: Bool {
+  detected      | true          | false
+  confirmed     | true          | true
+  fixed         | false         | false
+  recurred      | true          | true
+  dismissed     | false         | false
 }
 
 pub table moves_forward(from: Stage, to: Stage) -> Bool {

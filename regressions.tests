@@ -171,7 +171,11 @@ test "what recurred after one night in an older ledger stays recurred, and can b
   folder.save(ledger_name, recurred_after_one_night)
   expect summary(load(folder.readable)) == "parse recurred 60.000"
   expect update(folder).unrecovered() == 60
-  expect folder.readable.read_text(ledger_name) == json.pretty(recurred_after_one_night) + "\n"
+  with_health = recurred_after_one_night.replace(
+    `"last_night":"2027-01-06"`,
+    `"last_night":"2027-01-06","health":{"time":1000.000,"nights":0}`,
+  )
+  expect folder.readable.read_text(ledger_name) == json.pretty(with_health) + "\n"
 
   add_nights(folder, 7, [1000])
   expect summary(update(folder)) == "parse fixed 0.000"

@@ -18,7 +18,12 @@ data Slowdown {
   history: List<Text> = [],
 }
 
-data Model { baseline: Int, fast_times: List<Int> = [], slowdowns: List<Slowdown> = [] }
+data Model {
+  baseline: Int,
+  fast_times: List<Int> = [],
+  slowdowns: List<Slowdown> = [],
+  healthy_time: Int? = none,
+}
 
 // One benchmark's result on a night, and the policy that it's recorded under.
 data Run { night: Date, name: Text, time: Int, policy: Policy }
@@ -44,7 +49,16 @@ fn Model.note(edit self, at: Int, run: Run, change: Str) {
   @slowdowns[at].history.push("{run.night} {change} {@slowdowns[at].remaining}")
 }
 
+fn Model.standing(self) -> List<Int> {
+  @newest_first().filter(at => @slowdowns[at].stage is "confirmed" | "recurred")
+}
+
 fn Model.record(edit self, run: Run, next_number: Int) {
+  @apply_usual_rules(run, next_number)
+  if @standing().is_empty() { @healthy_time = none }
+}
+
+fn Model.apply_usual_rules(edit self, run: Run, next_number: Int) {
   if @slowdowns.find_where(slowdown => slowdown.stage == "detected") is some(at) {
     was = copy @slowdowns[at]
     if not run.is_large(run.time - @baseline, @baseline) {
@@ -55,6 +69,7 @@ fn Model.record(edit self, run: Run, next_number: Int) {
       @slowdowns[at] = Slowdown { ..was, loss, remaining: loss, nights: was.nights + 1 }
       if was.nights + 1 < run.policy.nights_to_confirm { return @note(at, run, "repeated") }
       @confirm_or_recur(at, run)
+      @healthy_time = min(@baseline, @healthy_time else @baseline)
       @rebase(@baseline + loss)
     }
   }
@@ -95,9 +110,7 @@ fn Model.credit(edit self, run: Run) -> Bool {
   speedup = @baseline - run.time
   if speedup <= 0 { return false }
 
-  nearest_first = @newest_first()
-    .filter(at => @slowdowns[at].stage is "confirmed" | "recurred")
-    .sorted_by(at => (@slowdowns[at].remaining - speedup).abs())
+  nearest_first = @standing().sorted_by(at => (@slowdowns[at].remaining - speedup).abs())
 
   for at in nearest_first {
     was = copy @slowdowns[at]
@@ -144,6 +157,7 @@ fn expect_same(ledger: Ledger, models: Map<Text, Model>) {
   var all = List<(Slowdown, Text)>()
   for name, model in models {
     expect ledger.baseline(name)?.units == model.baseline
+    expect ledger.healthy_time(name)?.units == model.healthy_time
     for slowdown in model.slowdowns { all.push((slowdown, slowdown.as_text(name))) }
   }
 
