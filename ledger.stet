@@ -131,6 +131,18 @@ fn Ledger.restore_health(edit self, benchmark: Id<Benchmark>, saved: Health?) {
 // Records what a benchmark took on a night. Its first result becomes its baseline.
 pub fn Ledger.record(edit self, night: Date, benchmark: Str, time: Time, policy: Policy = Policy {})
     fails OutOfOrder {
+  id = @compare(night, benchmark, time, policy)
+  @judge_health(id, night, time, policy)
+}
+
+// Compares a result with its benchmark's baseline, which is all of `record` but the clearing.
+fn Ledger.compare(
+  edit self,
+  night: Date,
+  benchmark: Str,
+  time: Time,
+  policy: Policy,
+) -> Id<Benchmark> fails OutOfOrder {
   spec known = (old @benchmarks).find(benchmark)
 
   claim fails == (known is some(id) and night <= (old @benchmarks).at(id).last_night)
@@ -312,8 +324,7 @@ pub fn Ledger.record(edit self, night: Date, benchmark: Str, time: Time, policy:
   }
 
   id = @benchmarks.find(benchmark) else {
-    _ = @benchmarks.add(benchmark, Benchmark { baseline: time, last_night: night })
-    return
+    return @benchmarks.add(benchmark, Benchmark { baseline: time, last_night: night }) else never
   }
 
   last_night = @benchmarks.at(id).last_night
@@ -322,7 +333,7 @@ pub fn Ledger.record(edit self, night: Date, benchmark: Str, time: Time, policy:
 
   if @find_detected(id) is some(detected) {
     @follow_up(id, detected, night, time, policy)
-    if @find_detected(id) is not none { return }
+    if @find_detected(id) is not none { return id }
   }
 
   baseline = @benchmarks.at(id).baseline
@@ -337,6 +348,32 @@ pub fn Ledger.record(edit self, night: Date, benchmark: Str, time: Time, policy:
     }
   } else {
     @benchmarks.at(id).track_uncredited(time, policy)
+  }
+
+  id
+}
+
+// Counts a healthy result, and clears the benchmark's standing regressions once it's had enough.
+fn Ledger.judge_health(
+  edit self,
+  benchmark: Id<Benchmark>,
+  night: Date,
+  time: Time,
+  policy: Policy,
+) {
+  proved require @benchmarks.has(benchmark)
+
+  health = @benchmarks.at(benchmark).health else return
+  if not policy.is_healthy(time, health.time) {
+    @benchmarks.at(benchmark).health = Health { ..health, nights: 0 }
+  } else if health.nights < policy.nights_to_confirm - 1 {
+    @benchmarks.at(benchmark).health = Health { ..health, nights: health.nights + 1 }
+  } else {
+    for id in standing_among(@links.members_of(benchmark), @regressions) {
+      @regressions.at(id).clear(night)
+    }
+
+    @benchmarks.at(benchmark).health = none
   }
 }
 

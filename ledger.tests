@@ -79,9 +79,12 @@ test "a smaller speedup leaves the rest of the loss open" {
 
 test "a larger speedup isn't credited, and becomes the baseline if it lasts" {
   expect after_regression([949, 900]).baseline("parse") == 1500
+  expect after_regression([949, 900]).summary() == "confirmed 500"
 
   ledger = after_regression([949, 900, 920])
-  expect ledger.summary() == "confirmed 500" and ledger.baseline("parse") == 949
+  expect ledger.summary() == "cleared 0" and ledger.baseline("parse") == 949
+  expect ledger.entries()[0].history.map(event => event.change.name).join(" ")
+    == "detected repeated confirmed cleared"
 }
 
 test "one lucky night doesn't make the next ones a regression" {
@@ -187,11 +190,70 @@ test "the healthy time is the lowest before what's been standing, until nothing 
   expect after_regression([1040, 1300, 1300, 1300]).healthy_time("parse") == 1040
 }
 
+test "one fix that undoes two regressions clears both, after enough healthy results in a row" {
+  var ledger = after([1000, 1100, 1100, 1100, 1500, 1500, 1500, 1020, 1021, 1020])
+  ledger.record(night(11), "parse", 1020)
+  expect ledger.summary() == "confirmed 100, confirmed 400" and ledger.unrecovered() == 500
+
+  ledger.record(night(12), "parse", 1020)
+  expect ledger.summary() == "cleared 0, cleared 0"
+  expect ledger.last_line(each(1, 2)) == Event { night: night(12), change: :cleared, remaining: 0 }
+  expect ledger.unrecovered() == 0 and ledger.baseline("parse") == 1021
+}
+
+test "a benchmark that's still slower than its healthy time clears nothing" {
+  expect after([1000, 1100, 1100, 1100, 1040, 1040, 1040, 1040]).summary() == "confirmed 40"
+
+  ledger = after_regression([1800, 1800, 1800, 1300, 1300, 1300, 1300])
+  expect ledger.summary() == "fixed 0, confirmed 300" and ledger.healthy_time("parse") == 1000
+}
+
+test "a cleared regression never recurs, so its loss isn't counted twice" {
+  expect after_regression([700, 700, 700, 1500, 1500, 1500]).summary() == "cleared 0, confirmed 800"
+}
+
+test "a recurred regression is cleared too" {
+  expect after_regression([1000, 1300, 1300, 1300, 800, 800, 800]).summary()
+    == "cleared 0, dismissed 0"
+}
+
+test "another benchmark's healthy results clear nothing" {
+  var ledger = after_regression([900, 900])
+  for number in 0..9 { ledger.record(night(number), "render", 900) }
+  expect ledger.summary() == "confirmed 500"
+}
+
+// Like `after`, with two losses of 500 standing, a healthy time of 1000 and a baseline of 1200.
+fn after_uncredited_speedup(times: [Time]) -> Ledger {
+  var all: List<Time> = [2000, 2000, 2000, 1200, 1200, 1200]
+  all.extend(times)
+  after_regression(all)
+}
+
+test "a night that detects or repeats a slowdown may be healthy, but doesn't clear that one" {
+  expect after_uncredited_speedup([900, 1000]).summary()
+    == "confirmed 500, confirmed 200, detected 100"
+  expect after_uncredited_speedup([900, 1000, 1000]).summary()
+    == "cleared 0, cleared 0, detected 100"
+}
+
+test "the last healthy night is credited first, if it deserves to be" {
+  ledger = after_uncredited_speedup([1000, 1000, 900])
+  expect ledger.summary() == "cleared 0, cleared 0"
+  expect ledger.entries()[1].history.last_items(2) == [
+    Event { night: night(12), change: :partly_recovered, remaining: 200 },
+    Event { night: night(12), change: :cleared, remaining: 0 },
+  ]
+
+  expect after_uncredited_speedup([1000, 1000, 700]).summary() == "cleared 0, fixed 0"
+}
+
 // These are the known limits in NOTES.md.
-test "what one lucky night, or a speedup that's too large, leaves behind" {
-  expect after_regression([700, 700, 700, 1500, 1500, 1500]).unrecovered() == 1300
+test "what one lucky night leaves behind" {
   expect after_regression([1400, 1500, 1500, 1500, 1000]).summary()
     == "confirmed 400, confirmed 100"
+  expect after_regression([1400, 1500, 1500, 1500, 1000, 1000, 1000]).summary()
+    == "cleared 0, cleared 0"
   expect after_regression([950, 1000, 1000, 1000]).summary() == "recurred 50, dismissed 0"
 }
 

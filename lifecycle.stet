@@ -9,11 +9,12 @@ pub table Stage | is_open: Bool | is_standing: Bool {
   fixed         | false         | false
   recurred      | true          | true
   dismissed     | false         | false
+  cleared       | false         | false
 }
 
 pub table moves_forward(from: Stage, to: Stage) -> Bool {
   :detected               | :confirmed or :dismissed => true
-  :confirmed or :recurred | :fixed                   => true
+  :confirmed or :recurred | :fixed or :cleared       => true
   _                       | _                        => false
 }
 
@@ -21,7 +22,15 @@ pub spec fn may_become(from: Stage, to: Stage) -> Bool {
   from == to or moves_forward(from, to) or (from == :fixed and to == :recurred)
 }
 
-pub type Change = detected | repeated | confirmed | dismissed | partly_recovered | fixed | recurred
+pub type Change =
+  | detected
+  | repeated
+  | confirmed
+  | dismissed
+  | partly_recovered
+  | fixed
+  | recurred
+  | cleared
 
 pub type Recovery = full | partial
 
@@ -53,6 +62,7 @@ pub spec fn is_noted(was: Regression, now: Regression, night: Date, recurrence_o
     :recurred => if was.stage == :recurred { :partly_recovered } else { :recurred }
     :fixed => :fixed
     :dismissed => :dismissed
+    :cleared => :cleared
   }
 
   now.history == was.history + [Event { night, change, remaining: now.remaining, recurrence_of }]
@@ -248,6 +258,15 @@ pub fn Regression.recur(edit self, night: Date, before: Time, loss: Time) {
   @loss = loss
   @remaining = loss
   @note(night, :recurred)
+}
+
+// Closes a standing regression whose benchmark is healthy again.
+pub fn Regression.clear(edit self, night: Date) {
+  require @stage.is_standing
+
+  @stage = :cleared
+  @remaining = 0
+  @note(night, :cleared)
 }
 
 fn Regression.note(edit self, night: Date, change: Change, recurrence_of: Int? = none) {

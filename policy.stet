@@ -15,12 +15,12 @@ pub type NightCount = Int where it >= 2
 pub data Policy {
   // A change counts if it's more than this percentage of the baseline.
   threshold: Percent = 5,
-  // How many nights in a row confirm a slowdown, counting the first.
+  // How many nights in a row confirm a slowdown, counting the first. As many healthy ones clear it.
   nights_to_confirm: NightCount = 3,
   // A speedup may miss a loss by this percentage of the loss, either way, and still fix it.
   tolerance: Percent = 10,
   // Or by this percentage of the time before the regression, if that's more. Without it, ordinary
-  // noise would make the fix of a small regression miss.
+  // noise would make the fix of a small regression miss. A healthy result gets the same allowance.
   noise: Percent = 2,
 } where noise <= threshold
 
@@ -36,6 +36,13 @@ pub fn Policy.margin(self, loss: Time, before: Time) -> Nanoseconds {
   claim result.units == max(loss.units * @tolerance.units, before.units * @noise.units) / 10_000
 
   max(share(loss, @tolerance), share(before, @noise))
+}
+
+// Returns true if `time` is no slower than the healthy time, allowing for noise.
+pub fn Policy.is_healthy(self, time: Time, healthy_time: Time) -> Bool {
+  claim result == (time.units * 10_000 <= healthy_time.units * (10_000 + @noise.units))
+
+  time - healthy_time <= share(healthy_time, @noise)
 }
 
 fn share(whole: Time, percent: Percent) -> Nanoseconds {

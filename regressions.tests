@@ -181,6 +181,48 @@ test "what recurred after one night in an older ledger stays recurred, and can b
   expect summary(update(folder)) == "parse fixed 0.000"
 }
 
+test "a fix that overshoots clears its regression, with a count that lasts between updates" {
+  folder = grants.fake_folder()
+  add_nights(folder, 1, [1000, 1500, 1500, 1500, 900, 900])
+  waiting = update(folder)
+  expect summary(waiting) == "parse confirmed 500.000" and waiting.healthy_time("parse") == 1000
+
+  add_nights(folder, 7, [900])
+  healthy = update(folder)
+  [cleared] = healthy.entries() else panic("there's one regression")
+  expect cleared.stage == :cleared and cleared.loss == 500
+  expect cleared.history.last() == Event { night: january(7), change: :cleared, remaining: 0 }
+  expect healthy.unrecovered() == 0 and healthy.baseline("parse") == 900
+  expect healthy.healthy_time("parse") is none
+
+  add_nights(folder, 8, [1400, 1400, 1400])
+  slow = update(folder)
+  expect slow.entries()[0] == cleared and slow.healthy_time("parse") == 900
+  expect summary(slow) == "parse cleared 0.000, parse confirmed 500.000"
+}
+
+// What an earlier version saved after 1000, three nights of 1500 and five of 900, less its files.
+const stuck_open =
+  `{"regressions":[{"number":1,"benchmark":"parse","stage":"confirmed","before":1000.000,`
+    + `"loss":500.000,"remaining":500.000,"history":[`
+    + `{"night":"2027-01-02","change":"detected","remaining":500.000},`
+    + `{"night":"2027-01-03","change":"repeated","remaining":500.000},`
+    + `{"night":"2027-01-04","change":"confirmed","remaining":500.000}]}],`
+    + `"benchmarks":{"parse":{"baseline":900.000,"last_night":"2027-01-09"}},`
+    + `"files_read":{},"checksums":{}}`
+
+test "an older ledger starts with no healthy results counted" {
+  folder = grants.fake_folder()
+  folder.save(ledger_name, stuck_open)
+  loaded = load(folder.readable)
+  expect summary(loaded) == "parse confirmed 500.000" and loaded.healthy_time("parse") == 1000
+
+  add_nights(folder, 10, [900, 900])
+  expect summary(update(folder)) == "parse confirmed 500.000"
+  add_nights(folder, 12, [900])
+  expect summary(update(folder)) == "parse cleared 0.000"
+}
+
 test "recorded files can be deleted" {
   folder = three_nights()
   _ = update(folder)

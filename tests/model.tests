@@ -23,6 +23,7 @@ data Model {
   fast_times: List<Int> = [],
   slowdowns: List<Slowdown> = [],
   healthy_time: Int? = none,
+  healthy_nights: Int = 0,
 }
 
 // One benchmark's result on a night, and the policy that it's recorded under.
@@ -55,7 +56,23 @@ fn Model.standing(self) -> List<Int> {
 
 fn Model.record(edit self, run: Run, next_number: Int) {
   @apply_usual_rules(run, next_number)
-  if @standing().is_empty() { @healthy_time = none }
+  if @healthy_time is some(healthy) {
+    is_healthy = (run.time - healthy) * 10_000 <= healthy * run.policy.noise.units
+    @healthy_nights = if is_healthy { @healthy_nights + 1 } else { 0 }
+  }
+
+  if @healthy_nights >= run.policy.nights_to_confirm {
+    for at in @standing() {
+      @slowdowns[at].stage = "cleared"
+      @slowdowns[at].remaining = 0
+      @note(at, run, "cleared")
+    }
+  }
+
+  if @standing().is_empty() {
+    @healthy_time = none
+    @healthy_nights = 0
+  }
 }
 
 fn Model.apply_usual_rules(edit self, run: Run, next_number: Int) {
@@ -162,7 +179,7 @@ fn expect_same(ledger: Ledger, models: Map<Text, Model>) {
   }
 
   all.sort_by(it => it.0.number)
-  open = all.filter(it => it.0.stage is not "fixed" | "dismissed")
+  open = all.filter(it => it.0.stage is "detected" | "confirmed" | "recurred")
   expect ledger.entries().map(as_text) == all.map(it => copy it.1)
   expect ledger.open_regressions().map(as_text) == open.map(it => copy it.1)
   expect ledger.unrecovered().units == open.sum(it => it.0.remaining)
@@ -318,6 +335,23 @@ test "a real slowdown and its fix are found through noise of under 1%" (
   }
 
   expect ledger.entries().map(entry => entry.stage) == [:fixed]
+}
+
+type Overshoot = Int where 0 <= it <= 900
+
+test "nothing stays open once a benchmark has settled at its first time, or a faster one" (
+  losses: List<Loss>,
+  overshoot: Overshoot,
+) {
+  var ledger = Ledger.new(), day = 0, time = 1000
+  stay_at(edit ledger, edit day, [time])
+  for loss in losses {
+    time += loss
+    stay_at(edit ledger, edit day, [time])
+  }
+
+  stay_at(edit ledger, edit day, [1000 - overshoot])
+  expect ledger.open_regressions().is_empty() and ledger.healthy_time("parse") is none
 }
 
 // Takes the benchmark to each of these times, for long enough that it becomes the baseline.
