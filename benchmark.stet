@@ -1,6 +1,6 @@
 // What's remembered about a benchmark from one night to the next.
 import time { Date }
-import ./policy { Policy, Time }
+import ./policy { Nanoseconds, Policy, Time }
 
 pub data Benchmark {
   baseline: Time,
@@ -44,6 +44,17 @@ pub fn Benchmark.settle_at(edit self, time: Time) {
 // slow enough for that isn't healthy, so the count starts again.
 pub fn Benchmark.note_standing(edit self, before: Time) {
   @health = Health { time: min(before, @health?.time else before) }
+}
+
+// Takes the picoseconds that are still lost to standing regressions, after an acceptance. Whatever
+// else the baseline has gained is now part of being healthy.
+pub fn Benchmark.raise_healthy_time(edit self, standing_loss: i128) {
+  require standing_loss >= 0
+
+  edit health = @health else return
+  if standing_loss < @baseline.units - health.time.units {
+    health.time = @baseline - Nanoseconds.units(Int(standing_loss))
+  }
 }
 
 // Takes a result that changed no regression. A speedup has to repeat before it moves the baseline,

@@ -54,6 +54,18 @@ TotalTooLarge is Shown {
   }
 }
 
+pub data NotAccepted { number: Int, problem: AcceptProblem }
+
+pub table AcceptProblem | message: LogLine {
+  unknown_number        | "isn't in the ledger"
+  closed                | "is already closed"
+  blank_reason          | "can't be accepted without a reason"
+}
+
+NotAccepted is Shown {
+  fn text(self) -> LogLine { "regression {@number} {@problem.message}" }
+}
+
 pub data BadEntry { number: Int, reason: EntryProblem }
 
 pub table EntryProblem | message: LogLine {
@@ -461,6 +473,35 @@ fn Ledger.find_recovered(
     is_partial = regression.recovery(baseline, time, policy) == :partial
     (is_partial, (baseline - time - regression.remaining).abs(), -@regressions.position_of(id))
   })
+}
+
+// Closes an open regression that no speedup is going to fix, and notes why in its history.
+pub fn Ledger.accept(edit self, number: Int, reason: Str) fails NotAccepted {
+  if not 1 <= number <= @regressions.size() {
+    fail NotAccepted { number, problem: :unknown_number }
+  }
+
+  id = @regressions.id_at(number - 1)
+  edit regression = @regressions.at(id)
+  if not regression.stage.is_open { fail NotAccepted { number, problem: :closed } }
+  if reason.is_blank() { fail NotAccepted { number, problem: :blank_reason } }
+
+  owner = @links.owner_of(id) else never
+  edit benchmark = @benchmarks.at(owner)
+  if regression.stage == :detected {
+    slowed = regression.before.checked_add(regression.loss) else panic("a result was that slow")
+    benchmark.settle_at(slowed)
+  }
+
+  regression.accept(benchmark.last_night, reason)
+  standing = standing_among(@links.members_of(owner), @regressions)
+  if standing.is_empty() {
+    benchmark.health = none
+  } else {
+    benchmark.raise_healthy_time(
+      standing.sum(other => i128(@regressions.at(other).remaining.units))
+    )
+  }
 }
 
 // Returns the time that the benchmark's next result will be compared with.

@@ -248,6 +248,100 @@ test "the last healthy night is credited first, if it deserves to be" {
   expect after_uncredited_speedup([1000, 1000, 700]).summary() == "cleared 0, fixed 0"
 }
 
+// Records these times for the benchmark, on the nights after its latest.
+fn Ledger.carry_on(edit self, times: [Time]) {
+  latest = @benchmarks_by_name().get("parse")?.last_night else panic("it has a result")
+  for at, time in times {
+    @record(Date.from_day_number(latest.day_number() + 1 + at), "parse", time)
+  }
+}
+
+test "an accepted regression keeps its loss, gives the reason, and never recurs" {
+  var ledger = after_regression([1300])
+  ledger.record(night(9), "render", 50)
+  ledger.accept(1, " worth it ")
+  expect ledger.summary() == "accepted 0" and ledger.entries()[0].loss == 500
+  expect ledger.last_line(1)
+    == Event { night: night(4), change: :accepted, remaining: 0, reason: " worth it " }
+  expect ledger.baseline("parse") == 1300 and ledger.healthy_time("parse") is none
+
+  ledger.carry_on([1000, 1000, 1000, 1500, 1500, 1500])
+  expect ledger.summary() == "accepted 0, confirmed 500"
+}
+
+test "accepting a detected regression moves the baseline by its loss, and reopens nothing" {
+  var ledger = after_regression([1000, 1200, 1500])
+  ledger.accept(2, "worth it")
+  expect ledger.baseline("parse") == 1200 and ledger.healthy_time("parse") is none
+
+  ledger.carry_on([1200, 1500])
+  expect ledger.summary() == "fixed 0, accepted 0, detected 300"
+}
+
+test "an accepted loss becomes part of the healthy time of what's still standing" {
+  var ledger = after_regression([1800])
+  ledger.accept(2, "worth it")
+  expect ledger.baseline("parse") == 1800 and ledger.healthy_time("parse") == 1300
+}
+
+test "an acceptance never lowers the healthy time" {
+  var ledger = after([1000, 1100, 1100, 1100, 1600, 1600, 1600, 1900, 1900, 1900, 1300, 1300, 1300])
+  expect ledger.summary() == "confirmed 100, confirmed 500, confirmed 300"
+  expect ledger.unrecovered() == 900 and ledger.baseline("parse") == 1300
+
+  for number in [1, 2] {
+    ledger.accept(number, "worth it")
+    expect ledger.healthy_time("parse") == 1000
+  }
+
+  ledger.carry_on([1300, 1300, 1300])
+  expect ledger.summary() == "accepted 0, accepted 0, confirmed 300" and ledger.unrecovered() == 300
+}
+
+test "the healthy results that came before an acceptance still count" {
+  var ledger = after_regression([1800, 1800, 1800, 1000, 1000])
+  ledger.accept(1, "worth it")
+  ledger.carry_on([1400])
+  expect ledger.summary() == "accepted 0, cleared 0"
+}
+
+test "standing losses that are too large to add up leave the healthy time as it is" {
+  half = Nanoseconds.units(Int.max_value() / 2)
+  longest = Nanoseconds.units(Int.max_value())
+  var ledger = after([1000, half, half, half, longest, longest, longest, 2000, 2000, 2000])
+  ledger.carry_on([longest, longest, longest, longest])
+  expect ledger.unrecovered() fails TotalTooLarge {}
+
+  ledger.accept(1, "worth it")
+  expect ledger.unrecovered() fails TotalTooLarge {}
+  expect ledger.healthy_time("parse") == 1000
+}
+
+test "each refusal of an acceptance says which it is, and changes nothing" {
+  (number, reason, problem) = each(
+    (0, "worth it", AcceptProblem.unknown_number),
+    (4, "", AcceptProblem.unknown_number),
+    (Int.min_value(), "worth it", AcceptProblem.unknown_number),
+    (1, "worth it", AcceptProblem.closed),
+    (2, "", AcceptProblem.closed),
+    (3, "", AcceptProblem.blank_reason),
+    (3, " \t\r\n\u{a0}\u{3000}", AcceptProblem.blank_reason),
+  )
+  var ledger = after_regression([1000, 1200, 1000, 1200])
+  was = copy ledger
+  expect ledger.accept(number, reason) fails NotAccepted(e) and e == NotAccepted { number, problem }
+  expect ledger.entries() == was.entries()
+  expect ledger.benchmarks_by_name() == was.benchmarks_by_name()
+}
+
+// This is the open question in NOTES.md.
+test "accepting a large loss can leave a small one within the noise, and so clear it" {
+  var ledger = after([1000, 1060, 1060, 1060, 9000, 9000, 9000])
+  ledger.accept(2, "worth it")
+  ledger.carry_on([9000, 9000, 9000])
+  expect ledger.summary() == "cleared 0, accepted 0"
+}
+
 // These are the known limits in NOTES.md.
 test "what one lucky night leaves behind" {
   expect after_regression([1400, 1500, 1500, 1500, 1000]).summary()

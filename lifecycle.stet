@@ -10,12 +10,14 @@ pub table Stage | is_open: Bool | is_standing: Bool {
   recurred      | true          | true
   dismissed     | false         | false
   cleared       | false         | false
+  accepted      | false         | false
 }
 
 pub table moves_forward(from: Stage, to: Stage) -> Bool {
-  :detected               | :confirmed or :dismissed => true
-  :confirmed or :recurred | :fixed or :cleared       => true
-  _                       | _                        => false
+  :detected                            | :confirmed or :dismissed => true
+  :confirmed or :recurred              | :fixed or :cleared       => true
+  :detected or :confirmed or :recurred | :accepted                => true
+  _                                    | _                        => false
 }
 
 pub spec fn may_become(from: Stage, to: Stage) -> Bool {
@@ -31,6 +33,7 @@ pub type Change =
   | fixed
   | recurred
   | cleared
+  | accepted
 
 pub type Recovery = full | partial
 
@@ -41,6 +44,8 @@ pub data Event {
   remaining: Nanoseconds,
   // If it was dismissed as a recurrence, and not as noise, the number of the one that recurred.
   recurrence_of: Int? = none,
+  // If it was accepted, why.
+  reason: Text? = none,
 }
 
 pub type Regression {
@@ -63,6 +68,7 @@ pub spec fn is_noted(was: Regression, now: Regression, night: Date, recurrence_o
     :fixed => :fixed
     :dismissed => :dismissed
     :cleared => :cleared
+    :accepted => return false
   }
 
   now.history == was.history + [Event { night, change, remaining: now.remaining, recurrence_of }]
@@ -267,6 +273,15 @@ pub fn Regression.clear(edit self, night: Date) {
   @stage = :cleared
   @remaining = 0
   @note(night, :cleared)
+}
+
+// Closes an open regression that someone has chosen to live with.
+pub fn Regression.accept(edit self, night: Date, reason: Str) {
+  require @stage.is_open
+
+  @stage = :accepted
+  @remaining = 0
+  @history.push(Event { night, change: :accepted, remaining: 0, reason })
 }
 
 fn Regression.note(edit self, night: Date, change: Change, recurrence_of: Int? = none) {

@@ -32,6 +32,8 @@ pub type Time = policy.Time
 
 pub type OutOfOrder = ledger.OutOfOrder
 pub type TotalTooLarge = ledger.TotalTooLarge
+pub type NotAccepted = ledger.NotAccepted
+pub type AcceptProblem = ledger.AcceptProblem
 pub type BadEntry = ledger.BadEntry
 pub type EntryProblem = ledger.EntryProblem
 pub type MissingColumn = results.MissingColumn

@@ -2,7 +2,7 @@
 // in whole picoseconds, and calls none of the package's code.
 import grants
 import random { Rng }
-import regressions { Entry, Ledger, Nanoseconds, Percent, Policy }
+import regressions { Entry, Ledger, Nanoseconds, NotAccepted, Percent, Policy }
 import system { FakeDisk }
 import time { Date }
 
@@ -20,6 +20,7 @@ data Slowdown {
 
 data Model {
   baseline: Int,
+  last_night: Date,
   fast_times: List<Int> = [],
   slowdowns: List<Slowdown> = [],
   healthy_time: Int? = none,
@@ -55,6 +56,7 @@ fn Model.standing(self) -> List<Int> {
 }
 
 fn Model.record(edit self, run: Run, next_number: Int) {
+  @last_night = run.night
   @apply_usual_rules(run, next_number)
   if @healthy_time is some(healthy) {
     is_healthy = (run.time - healthy) * 10_000 <= healthy * run.policy.noise.units
@@ -69,6 +71,10 @@ fn Model.record(edit self, run: Run, next_number: Int) {
     }
   }
 
+  @forget_unless_standing()
+}
+
+fn Model.forget_unless_standing(edit self) {
   if @standing().is_empty() {
     @healthy_time = none
     @healthy_nights = 0
@@ -150,16 +156,41 @@ fn Model.credit(edit self, run: Run) -> Bool {
   false
 }
 
+fn Model.accept(edit self, at: Int, reason: Str) {
+  was = copy @slowdowns[at]
+  if was.stage == "detected" { @rebase(@baseline + was.loss) }
+  @slowdowns[at] = Slowdown { ..was, stage: "accepted", remaining: 0 }
+  @slowdowns[at].history.push("{@last_night} accepted for {reason} 0")
+  if @healthy_time is some(healthy) {
+    @healthy_time = max(healthy, @baseline - @standing().sum(other => @slowdowns[other].remaining))
+  }
+
+  @forget_unless_standing()
+}
+
+// Returns whether there was an open regression with this number.
+fn accept_in(edit models: Map<Text, Model>, number: Int, reason: Str) -> Bool {
+  for _, edit model in models {
+    at = model.slowdowns.find_where(slowdown => slowdown.number == number) else continue
+    if model.slowdowns[at].stage is not "detected" | "confirmed" | "recurred" { return false }
+    model.accept(at, reason)
+    return true
+  }
+
+  false
+}
+
 fn record_in(edit models: Map<Text, Model>, run: Run) {
   next_number = models.values().sum(model => model.slowdowns.size) + 1
   if edit models.get(run.name) is some(model) { return model.record(run, next_number) }
-  models[run.name] = Model { baseline: run.time }
+  models[run.name] = Model { baseline: run.time, last_night: run.night }
 }
 
 fn as_text(entry: Entry) -> Text {
   history = entry.history.map(event => {
     link = if event.recurrence_of is some(number) { " as {number}" } else { "" }
-    "{event.night} {event.change}{link} {event.remaining.units}"
+    why = if event.reason is some(reason) { " for {reason}" } else { "" }
+    "{event.night} {event.change}{link}{why} {event.remaining.units}"
   })
 
   "{entry.number} {entry.benchmark} {entry.stage} {entry.before.units} {entry.loss.units} "
@@ -277,6 +308,28 @@ test "a long history agrees too" (seed: u64) {
   }
 
   expect_same(ledger, models)
+}
+
+// Returns one of the latest regressions' numbers, or one just outside them.
+fn random_number(edit rng: Rng, ledger: Ledger) -> Int { ledger.entries().size + 1 - rng.below(6) }
+
+test "a history with acceptances agrees too" (seed: u64) {
+  var rng = random.new(seed), ledger = Ledger.new(), models = Map<Text, Model>()
+  spells = List.filled_by(60, _ => random_spell(edit rng, Name.all[rng.below(2)], true))
+  for run in runs_of(spells) {
+    ledger.record(run.night, run.name, Nanoseconds.units(run.time), run.policy)
+    record_in(edit models, run)
+    if rng.below(5) > 0 { continue }
+
+    number = random_number(edit rng, ledger)
+    if accept_in(edit models, number, "{run.time}") {
+      ledger.accept(number, "{run.time}")
+    } else {
+      expect ledger.accept(number, "{run.time}") fails NotAccepted { .. }
+    }
+
+    expect_same(ledger, models)
+  }
 }
 
 test "a call that's given no policy has the default one" (seed: u64) {
