@@ -29,21 +29,34 @@ fn main() {
 
 The package doesn't read the clock, so pass `today`. A new file that's dated more than a day after it is then refused, and the one day allows for time zones. Without it, any date is accepted. A mistyped `2072-01-03.csv` would be recorded, and its benchmarks would refuse every real night, even once it's deleted, until you edit or rebuild `ledger.json`. Files that are already recorded aren't judged by their dates.
 
+If you choose to live with a regression, or its benchmark is retired, accept it by its number:
+
+```stet
+ledger = regressions.accept(grants.writable("results"), 7, "the new parser is safer")
+```
+
 To try it on nine sample nights, build the demo with `stet build demo/main.stet -o tmp/demo`, and run `tmp/demo demo/results`.
 
 | Call | What it does |
 |-|-|
 | `update(folder, policy, today)` | Records the files that it hasn't seen, saves the ledger and returns it. The policy and the date are optional. |
+| `accept(folder, number, reason)` | Closes an open regression, saves the ledger and returns it. It records no files. |
 | `load(grants.readable("results"))` | Returns the saved ledger, and changes nothing. |
 | `ledger.open_regressions()` | Lists those that are detected, confirmed or recurred. Each has a `number`, `benchmark`, `stage`, `loss`, `remaining` loss, `history`, and the time `before` it. |
 | `ledger.entries()` | Lists the closed ones too. |
 | `ledger.unrecovered()` | Adds up the remaining loss of the open ones. |
 | `ledger.baseline(benchmark)` | Returns the time that its next result will be compared with. |
-| `Ledger.new()`, `ledger.record(night, benchmark, time, policy)` | Keep a ledger in memory, with no files. |
+| `ledger.healthy_time(benchmark)` | Returns the time that it has to get back to, or none if it has nothing standing. |
+| `Ledger.new()`, `ledger.record(night, benchmark, time, policy)`, `ledger.accept(number, reason)` | Keep a ledger in memory, with no files. |
 
 ## The life of a regression
     detected ──► confirmed ──► fixed ◄──► recurred
         └──► dismissed
+
+    confirmed or recurred ──► cleared
+    detected, confirmed or recurred ──► accepted
+
+A regression that's confirmed or recurred is *standing*. Cleared and accepted are final. They keep the regression's `loss`, with none remaining, and neither is a credit.
 
 A benchmark's first result is its baseline. The baseline then follows each confirmed slowdown, recurrence and credited speedup, and any other speedup that lasts. With the default policy, and a benchmark that starts at 1000:
 
@@ -56,27 +69,34 @@ A benchmark's first result is its baseline. The baseline then follows each confi
 | … then 1300 | That's a partial recovery. It stays open, with 300 remaining. |
 | … or anything from 950 to 1050 | It's **fixed**. |
 | … or 700 | That's too far from the loss to be its fix. Nothing is credited, and it stays open. |
+| … or 700, 700, 700 | It's **cleared**, since the benchmark is healthy again. |
 | 1500, 1500, 1500, 1000, 1200 | The first regression is fixed, and a second is detected. |
 | … then 1200, 1200 | The first has **recurred**, with a loss of 200, and the second is dismissed. |
 
 So a recurrence has to repeat, as a first slowdown does. Each line of a `history` has a `night`, a `change` and the loss then `remaining`. If a regression was dismissed as a recurrence, and not as noise, its last line also has `recurrence_of`, the number of the one that recurred. On every other line that's none.
+
+**Clearing.** While a benchmark has standing regressions, it has a *healthy time*. When one is confirmed or recurs, the time before it becomes the healthy time, unless that's lower already. A result is healthy if it's at most that plus the `noise` percentage of it, and `nights_to_confirm` of those in a row clear all that are standing. Any other result restarts the count, and a night with no result is passed over. Clearing doesn't move the baseline. Once nothing is standing, the healthy time and the count are forgotten.
+
+**Accepting.** The regression's last line has your `reason`, which is none on every other line, and is dated with its benchmark's latest night. If it was only detected, the baseline moves as at a confirmation. If any are still standing, the healthy time becomes the baseline less their remaining loss, if that's higher, and the count carries on.
 
 To change a setting, pass a policy such as `regressions.Policy { threshold: 2.5 }`. It applies to the nights that are recorded from then on.
 
 | Setting | Default | Meaning |
 |-|-|-|
 | `threshold` | 5 | A change counts if it's more than this percentage of the baseline. |
-| `nights_to_confirm` | 3 | How many slow nights in a row confirm a regression. At least 2. |
+| `nights_to_confirm` | 3 | How many slow nights in a row confirm a regression, and how many healthy ones clear it. At least 2. |
 | `tolerance` | 10 | A speedup fixes a regression if it misses what remains by at most this percentage of the whole loss. |
-| `noise` | 2 | The tolerance is never less than this percentage of the time before the regression. At most `threshold`, so a `threshold` under 2 needs a lower `noise` too. |
+| `noise` | 2 | The tolerance is never less than this percentage of the time before the regression, and a healthy result may be this much over the healthy time. At most `threshold`, so a `threshold` under 2 needs a lower `noise` too. |
 
 NOTES.md has the finer rules.
 
 ## Files and failures
 - Other columns are ignored, and so are hidden files and those that don't end in `.csv`. A result file may be a link to another file below the folder. Times are rounded up to the picosecond.
 - Each file is recorded once, and you can delete it afterward. So write it under a hidden name, and rename it when it's complete. Every update reads the recorded files that are still there, and refuses one whose size or checksum has changed. Put it back as it was, or delete it.
-- A benchmark has one result a night, in date order. A late file is fine unless one of its benchmarks already has that night or a later one. To correct the past, mend the files and delete `ledger.json`, which starts a new ledger from the files that are there.
-- `update` fails with `BadResults`, which names the file and what's wrong, with `DamagedLedger`, or with an `io.Error`, which is `:busy` if another update is running. A refusal saves nothing. `unrecovered` fails if the total is over about 106 days.
+- A benchmark has one result a night, in date order. A late file is fine unless one of its benchmarks already has that night or a later one. To correct the past, mend the files and delete `ledger.json`, which starts a new ledger from the files that are there. **Rebuilding a ledger loses what was accepted,** since no result file has that.
+- `update` fails with `BadResults`, which names the file and what's wrong, with `DamagedLedger`, or with an `io.Error`, which is `:busy` if another update or an acceptance is running. A refusal saves nothing. `unrecovered` fails if the total is over about 106 days.
+- `accept` fails with `NotAccepted`, whose `problem` is `:unknown_number`, `:closed` or `:blank_reason`, with `DamagedLedger`, or with an `io.Error`, which is `:missing` if there's no ledger yet, or `:busy`. A refusal saves nothing. After a disk error or a crash it may have been saved, and then another try gives `:closed`.
+- A ledger from an earlier version has no healthy times, so **an older ledger's healthy time is an estimate:** the lowest time before any of the benchmark's standing or fixed regressions. No healthy results are counted yet.
 - A new `ledger.json` is private to its owner, unless you pass `new_files: :default` to `grants.writable`.
 
 ## What's proved

@@ -19,16 +19,21 @@ test "a saved ledger is read, and written again as it was" {
   expect file.encode() == json.pretty(sample) + "\n"
 }
 
-test "any names, times and policy read back as they were saved" (
+test "any names, times, reason and policy read back as they were saved" (
   names: [Text; 2],
   nights: List<(Bool, Time)>,
   policy: Policy,
+  reason: Text,
 ) {
   var file = LedgerFile {}
   for day, (is_first, time) in nights {
     name = names[Int(is_first)]
     file.ledger.record(Date.from_day_number(day), name, time, policy)
     file.note_read("{day}{name}", "{time}")
+  }
+
+  if file.ledger.open_regressions().first() is some(entry) and not reason.is_blank() {
+    file.ledger.accept(entry.number, reason)
   }
 
   read_back = decode(file.encode())

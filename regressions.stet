@@ -80,7 +80,7 @@ DamagedLedger is Shown {
 }
 
 // Records the folder's new result files in its ledger, saves that, and returns it. If any file is
-// refused, nothing is saved. Fails with `:busy` while another update of the folder is running.
+// refused, nothing is saved. Fails with `:busy` while another update or an acceptance is running.
 // If you give today's date, a new file that's dated more than a day after it is refused.
 //
 // It takes a handle, and not a Path for ports that say `reads` and `writes`, since a package can
@@ -142,7 +142,21 @@ pub fn update(folder: Writable, policy: Policy = Policy {}, today: Date? = none)
   })
 }
 
-// Returns the ledger that the last update saved. Fails with `:missing` if there hasn't been one.
+// Accepts an open regression in the folder's ledger, saves that, and returns it. It records no
+// result files. Fails with `:missing` if there's no ledger yet, and with `:busy` while an update or
+// another acceptance is running.
+pub fn accept(folder: Writable, number: Int, reason: Str) -> Ledger
+    fails io.Error | NotAccepted | DamagedLedger uses files {
+  folder.with_open(lock_name, f: lock => {
+    lock.lock(:exclusive)
+    var file = read_ledger(folder.readable)
+    file.ledger.accept(number, reason)
+    folder.save(ledger_name, file.encode())
+    file.ledger
+  })
+}
+
+// Returns the ledger that was last saved. Fails with `:missing` if there hasn't been an update.
 pub fn load(folder: Readable) -> Ledger fails io.Error | DamagedLedger uses files.read {
   read_ledger(folder).ledger
 }

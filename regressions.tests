@@ -490,3 +490,127 @@ test "three nightly jobs that wait their turn all get their results in" {
   expect benchmarks.all(benchmark => saved.baseline(benchmark) == 10)
   expect_to_catch_up(folder)
 }
+
+test "an acceptance is saved with its reason, and what's still standing can then be cleared" {
+  folder = grants.fake_folder()
+  add_nights(folder, 1, [1000, 1500, 1500, 1500, 1800, 1800, 1800])
+  _ = update(folder)
+  reason = `new "safe" parser, café build`
+  returned = accept(folder, 1, reason)
+
+  loaded = load(folder.readable)
+  expect loaded.entries() == returned.entries()
+  expect summary(loaded) == "parse accepted 0.000, parse confirmed 300.000"
+  expect loaded.entries()[0].history.last()
+    == Event { night: january(7), change: :accepted, remaining: 0, reason }
+  expect loaded.unrecovered() == 300 and loaded.baseline("parse") == 1800
+  expect loaded.healthy_time("parse") == 1500
+
+  add_nights(folder, 8, [1800, 1800, 1800])
+  expect summary(update(folder)) == "parse accepted 0.000, parse confirmed 300.000"
+  add_nights(folder, 11, [1400, 1400, 1400])
+  expect update(folder).entries()[1].history.last()
+    == Event { night: january(13), change: :cleared, remaining: 0 }
+}
+
+test "accepting records no waiting file, and a refusal leaves the saved ledger as it was" {
+  folder = grants.fake_folder()
+  add_nights(folder, 1, [1000, 1500])
+  _ = update(folder)
+  add_nights(folder, 3, [1500])
+  saved = folder.readable.read(ledger_name)
+  expect accept(folder, 1, "  ") fails NotAccepted { number: 1, problem: :blank_reason }
+  expect folder.readable.read(ledger_name) == saved
+  expect accept(folder, 2, "worth it") fails NotAccepted { number: 2, problem: :unknown_number }
+  expect folder.readable.read(ledger_name) == saved
+
+  accepted = accept(folder, 1, "worth it")
+  expect accepted.entries()[0].history.last()?.night == january(2)
+  expect accepted.baseline("parse") == 1500
+  with_acceptance = folder.readable.read(ledger_name)
+  expect accept(folder, 1, "again") fails NotAccepted { number: 1, problem: :closed }
+  expect folder.readable.read(ledger_name) == with_acceptance
+
+  expect update(folder).entries() == accepted.entries()
+  expect read_ledger(folder.readable).files_read.has("2027-01-03.csv")
+}
+
+test "accepting needs a ledger that's there and isn't damaged" {
+  folder = three_nights()
+  expect accept(folder, 1, "worth it") fails io.Error { reason: :missing, .. }
+  expect not folder.readable.exists(ledger_name)
+
+  folder.save(ledger_name, "")
+  expect accept(folder, 1, "worth it") fails DamagedLedger.bad_json(_)
+  expect folder.readable.read(ledger_name).is_empty()
+}
+
+test "an acceptance doesn't start while another run holds the lock" {
+  folder = about_to_confirm()
+  folder.with_open(lock_name, f: lock => {
+    lock.lock(:exclusive)
+    expect accept(folder, 1, "worth it") fails io.Error { reason: :busy, .. }
+  })
+
+  expect_to_catch_up(folder)
+}
+
+// Returns whether the regression was accepted.
+fn try_to_accept(folder: Writable, number: Int) -> Bool {
+  _ = accept(folder, number, "worth it") catch _ { return false }
+  true
+}
+
+// The ledger has the acceptance if that succeeded. Otherwise it may, or it's as it was.
+fn expect_not_lost(folder: Writable, is_accepted: Bool) {
+  saved = summary(load(folder.readable))
+  if not is_accepted and saved == "parse detected 20.000" { return expect_to_catch_up(folder) }
+  expect saved == "parse accepted 0.000" and summary(update(folder)) == saved
+}
+
+test "crashes and disk errors don't lose an acceptance that succeeded" {
+  folder = about_to_confirm()
+  is_accepted = simulate(() => sim.with_crashes(() => try_to_accept(folder, 1)))
+  Disk.restart(Sim.below(9))
+  expect_not_lost(folder, is_accepted)
+}
+
+test "nor does a power cut, during the acceptance or after it" {
+  folder = about_to_confirm()
+  changes = each(0..=12)
+  Disk.power_loss_after = changes
+  is_accepted = try_to_accept(folder, 1)
+  if changes == 12 { expect is_accepted }
+  Disk.restart(each(0..9))
+  expect_not_lost(folder, is_accepted)
+}
+
+test "nor does an error in any of its calls" {
+  folder = about_to_confirm()
+  calls = each(0..=max_calls)
+  Disk.failing_calls = [calls]
+  is_accepted = try_to_accept(folder, 1)
+  if calls == max_calls { expect is_accepted and not Disk.failing_calls.is_empty() }
+
+  Disk.failing_calls = []
+  expect_not_lost(folder, is_accepted)
+}
+
+test "two acceptances and an update at the same time don't undo each other" {
+  folder = three_nights()
+  add_results(folder, "2027-01-04.csv", "render,80")
+  _ = update(folder)
+  (has_first, has_second, has_sort) = simulate(() => {
+    tasks.all(
+      () => try_to_accept(folder, 1),
+      () => try_to_accept(folder, 2),
+      () => add_and_update(folder, "sort"),
+    )
+  })
+
+  Disk.restart(Sim.below(9))
+  saved = load(folder.readable)
+  if has_first { expect saved.entries()[0].stage == :accepted }
+  if has_second { expect saved.entries()[1].stage == :accepted }
+  if has_sort { expect saved.baseline("sort") == 10 }
+}

@@ -332,6 +332,21 @@ test "a history with acceptances agrees too" (seed: u64) {
   }
 }
 
+test "so does one whose acceptances are made in a folder, between updates" (seed: u64) {
+  folder = grants.fake_folder()
+  var rng = random.new(seed), models = Map<Text, Model>()
+  for run in runs_of(List.filled_by(6, _ => random_spell(edit rng, :parse, true))) {
+    folder.save("{run.night}.csv", "benchmark,nanoseconds\n{run.name},{run.time}e-3\n")
+    record_in(edit models, run)
+    number = random_number(edit rng, regressions.update(folder, run.policy))
+    if accept_in(edit models, number, "{run.time}") {
+      expect_same(regressions.accept(folder, number, "{run.time}"), models)
+    }
+
+    expect_same(regressions.load(folder.readable), models)
+  }
+}
+
 test "a call that's given no policy has the default one" (seed: u64) {
   folder = grants.fake_folder()
   var rng = random.new(seed), ledger = Ledger.new(), models = Map<Text, Model>()
