@@ -72,6 +72,9 @@ pub table EntryProblem | message: LogLine {
   misnumbered          | "is out of sequence"
   unknown_benchmark    | "names a benchmark that isn't in the ledger"
   wrong_remaining      | "has a remaining loss that doesn't fit its stage or its loss"
+  off_baseline         | "is detected, but isn't measured from its benchmark's baseline"
+  fast_nights_counted  | "is detected, but its benchmark has fast nights counted"
+  second_detected      | "is detected, but so is another of its benchmark's"
 }
 
 BadEntry is Shown {
@@ -121,6 +124,14 @@ fn Ledger.restore_entry(edit self, entry: Entry) fails BadEntry {
   owner = @benchmarks.find(benchmark) else fail BadEntry { number, reason: :unknown_benchmark }
   regression = Regression.restore(stage, before, loss, remaining, history)
     else fail BadEntry { number, reason: :wrong_remaining }
+
+  if stage == :detected {
+    Benchmark { baseline, fast_run, .. } = @benchmarks.at(owner)
+    if before != baseline { fail BadEntry { number, reason: :off_baseline } }
+    if fast_run is not none { fail BadEntry { number, reason: :fast_nights_counted } }
+    if @find_detected(owner) is not none { fail BadEntry { number, reason: :second_detected } }
+  }
+
   @links.put(owner, @regressions.add(regression))
   if stage.is_standing { @benchmarks.at(owner).note_standing(before) }
 }

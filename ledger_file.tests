@@ -1,4 +1,5 @@
 import time { Date }
+import ./ledger { EntryProblem }
 import ./policy { Policy, Time }
 
 const sample =
@@ -86,6 +87,23 @@ test "a regression that contradicts itself is refused" {
     (`"remaining":20.500`, `"remaining":0`),
   )
   expect decode(sample.replace(was, now)) fails BadEntry { number: 1, reason: :wrong_remaining }
+}
+
+test "a detected regression that contradicts its benchmark is refused" {
+  second = `{"number":2,"benchmark":"parse","stage":"detected","before":100,"loss":9,`
+    + `"remaining":9,"history":[]}`
+  (was, now, number, reason) = each(
+    (`"baseline":100.000`, `"baseline":100.001`, 1, EntryProblem.off_baseline),
+    (`"before":100.000`, `"before":100.001`, 1, EntryProblem.off_baseline),
+    (
+      `"baseline":100.000`,
+      `"baseline":100,"fast_run":{"nights":1,"slowest":7}`,
+      1,
+      EntryProblem.fast_nights_counted,
+    ),
+    (`],"benchmarks"`, ",{second}],\"benchmarks\"", 2, EntryProblem.second_detected),
+  )
+  expect decode(sample.replace(was, now)) fails BadEntry(e) and e == BadEntry { number, reason }
 }
 
 expect decode(sample.replace(`"number":1`, `"number":2`)) fails BadEntry {

@@ -363,6 +363,18 @@ test "a ledger that contradicts itself isn't replaced" {
   expect folder.readable.read_text(ledger_name) == damaged
 }
 
+test "a baseline that's edited while a regression is detected is refused as damage" {
+  folder = grants.fake_folder()
+  add_nights(folder, 1, [1000, 1500])
+  _ = update(folder)
+  edited = folder.readable.read_text(ledger_name).replace(`"baseline": 1000`, `"baseline": 1200`)
+  folder.save(ledger_name, edited)
+  expect load(folder.readable) fails DamagedLedger.bad_entry(BadEntry { number: 1, .. })
+  expect accept(folder, 1, "worth it") fails DamagedLedger.bad_entry(BadEntry { number: 1, .. })
+  expect refusal(folder).contains("is damaged: regression 1 is detected, but isn't measured from")
+  expect folder.readable.read_text(ledger_name) == edited
+}
+
 test "a damaged ledger isn't replaced" {
   folder = three_nights()
   folder.save(ledger_name, "")
