@@ -100,27 +100,39 @@ NOTES.md has the finer rules.
 - A new `ledger.json` is private to its owner, unless you pass `new_files: :default` to `grants.writable`.
 
 ## What's proved
-**Recording a result,** for every ledger, result and policy:
-- It never removes or renumbers a regression, gives it to another benchmark, or moves it except along an arrow above. Other benchmarks and their regressions are left alone.
+**Recording a result or accepting a regression,** for every ledger, result and policy:
+- It never removes or renumbers a regression, gives it to another benchmark, or moves it except along an arrow above. Once cleared or accepted, a regression never changes. Other benchmarks and their regressions are left alone.
+- A result is refused exactly when its benchmark already has that night or a later one. An acceptance is refused exactly when its number is unknown, its regression is closed or its reason is blank, and says which. Either way the ledger doesn't change.
+- A result is compared with its baseline and then judged for health, and nothing else happens.
+
+**Comparing a result with its baseline:**
 - It detects at most one new regression, whose loss is exactly the slowdown, and is more than the threshold.
 - A regression starts as detected, and only a later slow result of its own benchmark confirms it, once it has had `nights_to_confirm` slow nights. Its loss is the smallest of their slowdowns, and a night that isn't slow dismisses it. Its nights are counted by the lines in its history.
 - If the benchmark has fixed regressions, then on the night that would confirm it, exactly one of them recurs instead: the one whose loss was nearest, or the newest of those. That takes over the loss and the time before it. The detected one is dismissed, and its last line gives the other's number. Nothing else changes a fixed regression, so one slow night never confirms a regression or makes one recur.
 - It changes at most one confirmed or recurred regression, of its own benchmark, and only by a speedup from the baseline that exceeds the remaining loss by no more than the tolerance. If it's within the tolerance either way, that regression is fixed. Otherwise it stays open, with exactly the speedup taken off its remaining loss. The rules in NOTES.md for which regression is chosen, and for a speedup under the threshold, are proved too.
 - Each change to a regression adds one line to its history, with the night, what happened and the loss that then remained. Earlier lines never change.
-- A result that's slower than the baseline by more than the threshold always leaves its benchmark with an open regression. If it's still that much slower than the new baseline, there's a detected one.
-- A result is refused exactly when its benchmark already has that night or a later one, and then the ledger doesn't change.
-
-The next five assume that a detected regression is measured from its benchmark's baseline, and that the benchmark has no fast nights counted and no other regression that's detected. That's proved of a new ledger, and to stay true. Editing `ledger.json` by hand can break it, and loading doesn't check it.
+- A result that's slower than the baseline by more than the threshold always leaves its benchmark with an open regression, even once it's been judged. If it's still that much slower than the new baseline, there's a detected one.
 - Every result of a benchmark repeats, confirms or dismisses its detected regression.
 - A slowdown that becomes a recurrence is in the unrecovered total exactly once.
 - A speedup that deserves credit gets it.
 - The baseline moves by a loss that's confirmed or has recurred, to a credited speedup, or to the slowest of `nights_to_confirm` other fast nights in a row, and in no other way.
 - A result that's no slower than the baseline never opens a regression or adds to a loss.
+- A confirmation or a recurrence makes the time before it the healthy time, unless that's lower already, and that night clears nothing. A credit leaves the healthy time as it is, while anything is standing.
+
+**Judging a result:**
+- A healthy one adds one to its own benchmark's count, and any other restarts it. Exactly when the count reaches `nights_to_confirm`, all of that benchmark's standing regressions are cleared. Each keeps its loss, and gains a line for that night.
+- Nothing else clears a regression, and judging changes no other regression and no baseline.
+
+**Accepting a regression:**
+- It takes exactly that regression's remaining loss off the unrecovered total, and changes no other. It keeps its loss, and gains a line with the reason and its benchmark's latest night.
+- The baseline moves by the loss if it was only detected, and otherwise stays. If any are still standing, the healthy time rises as described above, and the count stays.
 
 **Every ledger,** including one that's been loaded from its file:
 - Every regression belongs to a benchmark in the ledger.
+- A detected regression is measured from its benchmark's baseline, and that benchmark has no fast nights counted and no other that's detected.
+- A benchmark has a healthy time exactly while it has a standing regression. If none was saved, it's the lowest time before its standing or fixed ones, with no results counted.
 - A regression is open exactly when some loss remains, and that's never more than the whole loss.
-- `entries` lists every regression as it is, `open_regressions` lists exactly the open ones, and `baseline` gives the benchmark's own. `unrecovered` is the exact total, and fails only if that doesn't fit.
+- `entries` lists every regression as it is, `open_regressions` lists exactly the open ones, and `baseline` and `healthy_time` give the benchmark's own. `unrecovered` is the exact total, and fails only if that doesn't fit.
 - If the text that's saved for it is accepted when it's read back, it gives the same regressions, benchmarks and list of recorded files. That it's always accepted is only tested.
 
 **An update,** whatever the disk answers:
@@ -129,10 +141,14 @@ The next five assume that a detected regression is measured from its benchmark's
 - It saves nothing if a result file was refused or couldn't be read, or if there's a ledger that couldn't be read or was found to be damaged. It only succeeds if the save did.
 - It takes the lock before it reads the ledger, and holds it until it has saved. It writes only `ledger.json` and the lock file.
 
+**An acceptance in a folder,** whatever the disk answers:
+- It holds the same lock as an update, from before it reads the ledger until it has saved. It records no result, and writes only `ledger.json` and the lock file.
+- It saves only once it has read the ledger and accepted your regression in it. What it saves has that regression as accepted, and the same recorded files. It only succeeds if the save did.
+
 ## What's only tested
 - **Result files:** which names count, their dates and their order, exactly which are refused as in the future, turning a row's text into a name and a time, and that the comparison tells a changed file from one that's the same. These have examples, and generated rows, dates and edits.
-- **The whole of an update:** that it accepts good files, and that the ledger which it reads is the one that it adds to, saves and returns. A plain model checks the stages, baselines, histories and totals, in memory and through files, under generated policies that change between nights. It checks the default settings too.
-- **The disk:** that a save is all or nothing, and that the lock keeps other updates out. Simulations try crashes, power cuts, an error in each call, and up to three updates at once. A script runs a year of 2,000 benchmarks on a real disk.
-- **Refusals:** that a damaged `ledger.json` is noticed, and what the messages say. Its numbering, benchmark names and remaining losses are checked as it's loaded, but its histories are taken as written.
+- **The whole of an update or an acceptance:** that an update takes good files, and that the ledger which either reads is the one that it changes, saves and returns. A plain model checks the stages, baselines, healthy times, histories and totals, in memory and through files, under generated policies that change between nights. It checks the default settings too.
+- **The disk:** that a save is all or nothing, and that the lock keeps other runs out, so that an acceptance which succeeded is never lost. Simulations try crashes, power cuts, an error in each call, and up to three updates and acceptances at once. A script runs a year of 2,000 benchmarks on a real disk.
+- **Refusals:** that a damaged `ledger.json` is noticed, and what the messages say. Its numbering, benchmark names, remaining losses and detected regressions are checked as it's loaded, but its histories, healthy times and counts are taken as written.
 
 The ranges of a `Policy` and a `Time` are checked at run time, where your own code doesn't prove them. A few checks for overflow also remain, and would panic.

@@ -8,8 +8,8 @@ import idmap { Groups, Id, IdMap, NamedIdMap }
 import time { Date }
 import ./benchmark { Benchmark, Health, counts_fast_nights }
 import ./lifecycle {
-  Event, Regression, Stage, deserves_credit, falls_short, is_fair_credit, is_follow_up,
-  is_last_slow_night, is_noted, may_become,
+  Event, Regression, Stage, deserves_credit, falls_short, is_closed_with, is_fair_credit,
+  is_follow_up, is_last_slow_night, is_noted, may_become,
 }
 import ./policy { Nanoseconds, Policy, Time }
 
@@ -22,10 +22,10 @@ pub type Ledger {
   claim every id: Id<Regression> {
     if @regressions.has(id) { @links.owner_of(id) is not none }
   }
+  claim is_consistent(self)
+  claim has_health_while_standing(self)
   claim every pub method { only_moves_forward(old self, self) }
-  claim every pub method {
-    if is_consistent(old self) { is_consistent(self) }
-  }
+  claim every pub method { leaves_final_alone(old self, self) }
 
 // A regression as callers see it. Its number counts from 1, and never changes.
 pub data Entry {
@@ -81,23 +81,28 @@ BadEntry is Shown {
   fn text(self) -> LogLine { "regression {@number} {@reason.message}" }
 }
 
-pub fn Ledger.new() -> Ledger {
-  claim is_consistent(result)
-
-  Ledger {}
-}
+pub fn Ledger.new() -> Ledger { Ledger {} }
 
 // Rebuilds a ledger from its `benchmarks_by_name` and its `entries`.
 internal fn Ledger.restore(benchmarks: Map<Text, Benchmark>, entries: [Entry]) -> Ledger
     fails BadEntry {
   claim if succeeds { lists_regressions(entries, result) }
-  claim if succeeds { lists_benchmarks(benchmarks, result) }
+  claim if succeeds { lists_all_but_health(benchmarks, result) }
+  claim if succeeds {
+    every name: Text {
+      if result.benchmarks.find(name) is some(id) {
+        has_restored_health(result, id, benchmarks.get(name)?.health)
+      }
+    }
+  }
 
   var ledger = Ledger.new()
   for name, benchmark in benchmarks {
     invariant every key: Text {
       match ledger.benchmarks.find(key) {
-        some(id) => not _rest.has(key) and benchmarks.get(key) == ledger.benchmarks.at(id)
+        some(id) => not _rest.has(key)
+          and benchmarks.get(key) is some(saved)
+          and is_same_but_health(saved, ledger.benchmarks.at(id))
         none => _rest.has(key) or not benchmarks.has(key)
       }
     }
@@ -106,12 +111,29 @@ internal fn Ledger.restore(benchmarks: Map<Text, Benchmark>, entries: [Entry]) -
   }
 
   for at, entry in entries {
-    invariant lists_regressions(entries[..at], ledger) and lists_benchmarks(benchmarks, ledger)
+    invariant lists_regressions(entries[..at], ledger) and lists_all_but_health(benchmarks, ledger)
 
+    spec earlier = ledger
     ledger.restore_entry(entry)
+    prove every name: Text {
+      ledger.benchmarks.find(name) == earlier.benchmarks.find(name)
+    }
+
+    prove lists_regressions(entries[..at + 1], ledger)
   }
 
-  for id in ledger.benchmarks.by_id.ids() {
+  ids = ledger.benchmarks.by_id.ids()
+  for at, id in ids {
+    invariant lists_regressions(entries, ledger) and lists_all_but_health(benchmarks, ledger)
+    invariant every done in ids[..at] {
+      ledger.benchmarks.has(done)
+        and has_restored_health(
+          ledger,
+          done,
+          benchmarks.get(ledger.benchmarks.name_of(done))?.health,
+        )
+    }
+
     ledger.restore_health(id, benchmarks.get(ledger.benchmarks.name_of(id))?.health)
   }
 
@@ -140,6 +162,9 @@ fn Ledger.restore_entry(edit self, entry: Entry) fails BadEntry {
 // saved none, so then its healthy time is the lowest before any of its standing or fixed ones.
 fn Ledger.restore_health(edit self, benchmark: Id<Benchmark>, saved: Health?) {
   require @benchmarks.has(benchmark)
+  claim has_restored_health(self, benchmark, saved)
+  claim identical(@regressions, old @regressions) and changes_within(old self, self, benchmark)
+  claim is_same_but_health((old @benchmarks).at(benchmark), @benchmarks.at(benchmark))
 
   if @benchmarks.at(benchmark).health is none { return }
   @benchmarks.at(benchmark).health = saved else {
@@ -154,8 +179,77 @@ fn Ledger.restore_health(edit self, benchmark: Id<Benchmark>, saved: Health?) {
 // Records what a benchmark took on a night. Its first result becomes its baseline.
 pub fn Ledger.record(edit self, night: Date, benchmark: Str, time: Time, policy: Policy = Policy {})
     fails OutOfOrder {
+  spec known = (old @benchmarks).find(benchmark)
+
+  claim fails == (known is some(id) and night <= (old @benchmarks).at(id).last_night)
+  claim if fails { identical(self, old self) }
+
+  // The result is judged after the other rules, and that's all that happens.
+  claim if succeeds {
+    @benchmarks.find(benchmark) is some(owner)
+      and is_judged(
+        compared(old self, night, benchmark, time, policy),
+        self,
+        owner,
+        night,
+        time,
+        policy,
+      )
+  }
+
+  // Only a standing regression is cleared, and only by its own benchmark's last healthy result.
+  claim every id: Id<Regression> {
+    if @regressions.get(id)?.stage == :cleared and (old @regressions).get(id)?.stage != :cleared {
+      known is some(owner)
+        and is_standing(old self, owner, id)
+        and is_last_healthy_night((old @benchmarks).at(owner), time, policy)
+    }
+  }
+
+  // The count is of healthy results in a row.
+  claim if succeeds and known is some(owner) and @benchmarks.at(owner).health is some(health) {
+    counted = (old @benchmarks).at(owner).health?.nights else 0
+    health.nights == if policy.is_healthy(time, health.time) { counted + 1 } else { 0 }
+  }
+
+  // Whatever the rules are, a slowdown is never cleared as soon as it's taken as real, and a
+  // benchmark that has just slowed down is never left with nothing open.
+  claim if succeeds {
+    unjudged = compared(old self, night, benchmark, time, policy)
+    every id: Id<Regression> {
+      if is_taken_as_real(old self, unjudged, id) { identical(@regressions, unjudged.regressions) }
+    }
+  }
+
+  claim if succeeds and known is some(owner) {
+    baseline = (old @benchmarks).at(owner).baseline
+    if policy.is_significant(time - baseline, baseline) {
+      any id in @links.members_of(owner) { @regressions.at(id).stage.is_open }
+    }
+  }
+
   id = @compare(night, benchmark, time, policy)
+  spec halfway = self
+  prove identical(halfway, compared(old self, night, benchmark, time, policy))
+  prove if is_last_healthy_night(@benchmarks.at(id), time, policy) {
+    known == id
+      and @benchmarks.at(id).health == (old @benchmarks).at(id).health
+      and every other: Id<Regression> { not is_taken_as_real(old self, self, other) }
+  }
+
+  prove every other: Id<Regression> {
+    if is_last_healthy_night(@benchmarks.at(id), time, policy) and is_standing(self, id, other) {
+      is_standing(old self, id, other)
+    }
+  }
+
   @judge_health(id, night, time, policy)
+  prove every other: Id<Regression> {
+    if is_in_stage(halfway, id, other, :detected)
+        or (is_standing(halfway, id, other) and is_taken_as_real(old self, halfway, other)) {
+      @links.members_of(id).has(other) and @regressions.at(other).stage.is_open
+    }
+  }
 }
 
 // Compares a result with its benchmark's baseline, which is all of `record` but the clearing.
@@ -171,7 +265,7 @@ fn Ledger.compare(
   claim fails == (known is some(id) and night <= (old @benchmarks).at(id).last_night)
   claim if fails { identical(self, old self) }
   claim if succeeds {
-    @benchmarks.find(benchmark) is some(id) and @benchmarks.at(id).last_night == night
+    @benchmarks.find(benchmark) == result and @benchmarks.at(result).last_night == night
   }
 
   // One slow night confirms nothing, and neither does another benchmark's.
@@ -230,7 +324,7 @@ fn Ledger.compare(
   }
 
   // Whichever regression ends up with it, a slowdown that recurs is in the total exactly once.
-  claim if known is some(owner) and is_consistent(old self) {
+  claim if known is some(owner) {
     every id: Id<Regression> {
       if is_changed(old self, self, id) and is_recurrence(old self, id, time, policy) {
         total_loss(self)
@@ -242,7 +336,7 @@ fn Ledger.compare(
   }
 
   // No result passes a detected regression by.
-  claim if succeeds and is_consistent(old self) {
+  claim if succeeds {
     every id: Id<Regression> {
       if is_in_stage(old self, known, id, :detected) { is_changed(old self, self, id) }
     }
@@ -282,7 +376,7 @@ fn Ledger.compare(
   }
 
   // A speedup that deserves credit gets it, and the regression that fits it best is chosen.
-  claim if succeeds and is_consistent(old self) {
+  claim if succeeds {
     every id: Id<Regression> {
       if may_be_credited(old self, known, id, time, policy) {
         any chosen: Id<Regression> { is_credited(old self, self, chosen) }
@@ -294,11 +388,14 @@ fn Ledger.compare(
     if is_credited(old self, self, chosen) { is_best_credit(old self, known, chosen, time, policy) }
   }
 
-  // A benchmark that has just slowed down never looks healthy.
+  // A slowdown is either detected or taken as real.
   claim if succeeds and known is some(owner) {
     baseline = (old @benchmarks).at(owner).baseline
     if policy.is_significant(time - baseline, baseline) {
-      any id in @links.members_of(owner) { @regressions.at(id).stage.is_open }
+      any id: Id<Regression> {
+        is_in_stage(self, owner, id, :detected)
+          or (is_standing(self, owner, id) and is_taken_as_real(old self, self, id))
+      }
     }
   }
 
@@ -319,9 +416,25 @@ fn Ledger.compare(
     @benchmarks.at(id).fast_run is none
   }
 
-  claim if succeeds and known is some(owner) and is_consistent(old self) {
-    moves_baseline(old self, self, owner, time, policy)
+  claim if succeeds and known is some(owner) { moves_baseline(old self, self, owner, time, policy) }
+
+  // It clears nothing, and moves nothing backward.
+  claim only_moves_forward(old self, self) and leaves_final_alone(old self, self)
+  claim every id: Id<Regression> {
+    if @regressions.get(id)?.stage == :cleared { (old @regressions).get(id)?.stage == :cleared }
   }
+
+  // The night of a confirmation or a recurrence isn't healthy.
+  claim every id: Id<Regression> {
+    if is_taken_as_real(old self, self, id) {
+      known is some(owner)
+        and @benchmarks.at(owner).health is some(health)
+        and not policy.is_healthy(time, health.time)
+    }
+  }
+
+  // Only a confirmation or a recurrence sets the healthy time. A credit leaves it, and the count.
+  claim if succeeds and known is some(owner) { moves_healthy_time(old self, self, owner) }
 
   // Other benchmarks are left alone.
   claim every name: Text {
@@ -336,9 +449,7 @@ fn Ledger.compare(
   }
 
   // Whatever the rules are, a night that's no slower than the baseline never adds to a loss.
-  claim if known is some(owner)
-      and time <= (old @benchmarks).at(owner).baseline
-      and is_consistent(old self) {
+  claim if known is some(owner) and time <= (old @benchmarks).at(owner).baseline {
     every id: Id<Regression> {
       if @regressions.get(id) is some(now) {
         (old @regressions).get(id) is some(was) and now.remaining <= was.remaining
@@ -355,25 +466,77 @@ fn Ledger.compare(
   @benchmarks.at(id).last_night = night
 
   if @find_detected(id) is some(detected) {
+    prove has_fixed(self, id) == has_fixed(old self, id)
+    prove every other: Id<Regression> {
+      is_recurrence(self, other, time, policy) == is_recurrence(old self, other, time, policy)
+    }
+
     @follow_up(id, detected, night, time, policy)
+    prove every other: Id<Regression> {
+      if other != detected and is_changed(old self, self, other) {
+        is_recurrence(old self, detected, time, policy)
+          and takes_over(old self, self, other, detected, night)
+      }
+    }
+
+    prove every other: Id<Regression> {
+      if other != detected and is_changed(old self, self, other) {
+        is_noted((old @regressions).at(other), @regressions.at(other), night, none)
+      }
+    }
+
     if @find_detected(id) is not none { return id }
   }
 
   baseline = @benchmarks.at(id).baseline
   if policy.is_significant(time - baseline, baseline) {
+    spec followed = self
     @links.put(id, @regressions.add(Regression.detect(night, baseline, time - baseline)))
     @benchmarks.at(id).fast_run = none
-  } else if @find_recovered(id, time, policy) is some(recovered) {
-    @regressions.at(recovered).credit(night, baseline, time, policy)
-    @benchmarks.at(id).settle_at(time)
-    if standing_among(@links.members_of(id), @regressions).is_empty() {
-      @benchmarks.at(id).health = none
+    prove every other: Id<Regression> {
+      if (old @regressions).has(other) {
+        identical(@regressions.get(other), followed.regressions.get(other))
+      }
     }
+  } else if @find_recovered(id, time, policy) is some(recovered) {
+    @credit(id, recovered, night, time, policy)
   } else {
     @benchmarks.at(id).track_uncredited(time, policy)
   }
 
   id
+}
+
+// Credits the fall from the benchmark's baseline to `time` against one of its regressions.
+fn Ledger.credit(
+  edit self,
+  benchmark: Id<Benchmark>,
+  recovered: Id<Regression>,
+  night: Date,
+  time: Time,
+  policy: Policy,
+) {
+  proved require may_be_credited(self, benchmark, recovered, time, policy)
+  proved require every id: Id<Regression> { not is_in_stage(self, benchmark, id, :detected) }
+  spec was = (old @regressions).at(recovered)
+  spec earlier = (old @benchmarks).at(benchmark)
+
+  claim changes_within(old self, self, benchmark)
+  claim every id: Id<Regression> {
+    if id != recovered { identical(@regressions.get(id), (old @regressions).get(id)) }
+  }
+
+  claim is_fair_credit(was, @regressions.at(recovered), earlier.baseline.units - time.units, policy)
+  claim is_noted(was, @regressions.at(recovered), night, none)
+  claim @benchmarks.at(benchmark).is_settled_at(time.units)
+  claim if @benchmarks.at(benchmark).health is some(health) { earlier.health == health }
+
+  baseline = @benchmarks.at(benchmark).baseline
+  @regressions.at(recovered).credit(night, baseline, time, policy)
+  @benchmarks.at(benchmark).settle_at(time)
+  if standing_among(@links.members_of(benchmark), @regressions).is_empty() {
+    @benchmarks.at(benchmark).health = none
+  }
 }
 
 // Counts a healthy result, and clears the benchmark's standing regressions once it's had enough.
@@ -385,6 +548,10 @@ fn Ledger.judge_health(
   policy: Policy,
 ) {
   proved require @benchmarks.has(benchmark)
+  claim is_judged(old self, self, benchmark, night, time, policy)
+  claim if not is_last_healthy_night((old @benchmarks).at(benchmark), time, policy) {
+    identical(@regressions, old @regressions)
+  }
 
   health = @benchmarks.at(benchmark).health else return
   if not policy.is_healthy(time, health.time) {
@@ -392,7 +559,17 @@ fn Ledger.judge_health(
   } else if health.nights < policy.nights_to_confirm - 1 {
     @benchmarks.at(benchmark).health = Health { ..health, nights: health.nights + 1 }
   } else {
-    for id in standing_among(@links.members_of(benchmark), @regressions) {
+    standing = standing_among(@links.members_of(benchmark), @regressions)
+    for at, id in standing {
+      invariant has_same_ids(old @regressions, @regressions)
+      invariant every other: Id<Regression> {
+        if standing[..at].has(other) {
+          is_cleared((old @regressions).at(other), @regressions.at(other), night)
+        } else {
+          identical(@regressions.get(other), (old @regressions).get(other))
+        }
+      }
+
       @regressions.at(id).clear(night)
     }
 
@@ -411,6 +588,31 @@ fn Ledger.follow_up(
   policy: Policy,
 ) {
   proved require @benchmarks.has(benchmark) and is_in_stage(self, benchmark, detected, :detected)
+  spec was = (old @regressions).at(detected)
+  spec earlier = (old @benchmarks).at(benchmark)
+
+  claim changes_within(old self, self, benchmark)
+  claim is_follow_up(was, @regressions.at(detected), time, policy, has_fixed(old self, benchmark))
+  claim if not is_recurrence(old self, detected, time, policy) {
+    is_noted(was, @regressions.at(detected), night, none)
+  }
+
+  claim if is_last_slow_night(was, time, policy) {
+    @benchmarks.at(benchmark).is_settled_at(was.before.units + @regressions.at(detected).loss.units)
+      and @benchmarks.at(benchmark).health
+        == Health { time: min(was.before, earlier.health?.time else was.before) }
+  } else {
+    @benchmarks.at(benchmark) == earlier
+  }
+
+  claim every id: Id<Regression> {
+    if id != detected and is_changed(old self, self, id) {
+      is_recurrence(old self, detected, time, policy)
+        and takes_over(old self, self, id, detected, night)
+        and is_noted((old @regressions).at(id), @regressions.at(id), night, none)
+    }
+  }
+
   claim if is_recurrence(old self, detected, time, policy) {
     any fixed: Id<Regression> { takes_over(old self, self, fixed, detected, night) }
   }
@@ -458,6 +660,11 @@ fn Ledger.find_fixed(self, benchmark: Id<Benchmark>, loss: Time) -> Id<Regressio
 }
 
 fn Ledger.find_detected(self, benchmark: Id<Benchmark>) -> Id<Regression>? {
+  claim if result is some(found) { is_in_stage(self, benchmark, found, :detected) }
+  claim if result is none {
+    every id: Id<Regression> { not is_in_stage(self, benchmark, id, :detected) }
+  }
+
   @links.members_of(benchmark).first_where(id => @regressions.at(id).stage == :detected)
 }
 
@@ -488,6 +695,39 @@ fn Ledger.find_recovered(
 
 // Closes an open regression that no speedup is going to fix, and notes why in its history.
 pub fn Ledger.accept(edit self, number: Int, reason: Str) fails NotAccepted {
+  spec chosen = numbered(old self, number)
+
+  claim match refusal_of(old self, number, reason) {
+    some(expected) => fails NotAccepted(e) and e.number == number and e.problem == expected
+    none => succeeds
+  }
+
+  claim if fails { identical(self, old self) }
+
+  // Exactly its remaining loss comes off the total, and no other regression changes.
+  claim if succeeds {
+    chosen is some(id)
+      and total_loss(self) == total_loss(old self) - (old @regressions).at(id).remaining.units
+  }
+
+  claim every id: Id<Regression> {
+    if chosen != id { identical(@regressions.get(id), (old @regressions).get(id)) }
+  }
+
+  claim if succeeds and chosen is some(id) and @links.owner_of(id) is some(owner) {
+    night = (old @benchmarks).at(owner).last_night
+    line = Event { night, change: :accepted, remaining: 0, reason }
+    is_closed_with((old @regressions).at(id), @regressions.at(id), :accepted, line)
+  }
+
+  claim if succeeds and chosen is some(id) and @links.owner_of(id) is some(owner) {
+    allows_for((old @regressions).at(id), old self, self, owner)
+  }
+
+  claim if chosen is some(id) and @links.owner_of(id) is some(owner) {
+    leaves_other_benchmarks(old self, self, owner)
+  }
+
   if not 1 <= number <= @regressions.size() {
     fail NotAccepted { number, problem: :unknown_number }
   }
@@ -528,11 +768,20 @@ pub fn Ledger.baseline(self, benchmark: Str) -> Time? {
 // Returns the time that the benchmark has to get back to, or none if it has no regression that's
 // confirmed or recurred.
 pub fn Ledger.healthy_time(self, benchmark: Str) -> Time? {
+  claim match @benchmarks.find(benchmark) {
+    some(id) => result == @benchmarks.at(id).health?.time
+    none => result is none
+  }
+
   @benchmarks.at(try @benchmarks.find(benchmark)).health?.time
 }
 
 internal fn Ledger.benchmarks_by_name(self) -> Map<Text, Benchmark> {
   claim lists_benchmarks(result, self)
+  claim every name: Text {
+    (result.get(name)?.health is not none)
+      == @entries().any(entry => entry.benchmark == name and entry.stage.is_standing)
+  }
 
   Map.of(@benchmarks.by_id.ids(), id => (copy @benchmarks.name_of(id), @benchmarks.at(id)))
 }

@@ -14,6 +14,12 @@ spec fn only_moves_forward(was: Ledger, now: Ledger) -> Bool {
   }
 }
 
+spec fn leaves_final_alone(was: Ledger, now: Ledger) -> Bool {
+  every id: Id<Regression> {
+    if was.regressions.get(id)?.stage is some(:cleared | :accepted) { not is_changed(was, now, id) }
+  }
+}
+
 spec fn is_changed(was: Ledger, now: Ledger, id: Id<Regression>) -> Bool {
   was.regressions.has(id) and not identical(now.regressions.get(id), was.regressions.get(id))
 }
@@ -39,8 +45,7 @@ spec fn has_lasted(detected: Regression, real: Regression, time: Time, policy: P
 }
 
 // A detected regression is measured from its benchmark's baseline, and that benchmark has no other
-// that's detected. Only a ledger file that was edited by hand can break this. It isn't
-// refused, since editing the file is the only way to close a regression by hand.
+// that's detected.
 spec fn is_consistent(ledger: Ledger) -> Bool {
   every id: Id<Regression> {
     if ledger.links.owner_of(id) is some(owner) and ledger.regressions.at(id).stage == :detected {
@@ -243,6 +248,140 @@ spec fn sets_baseline(was: Ledger, now: Ledger, id: Id<Regression>) -> Bool {
   is_changed(was, now, id) and now.regressions.at(id).stage is :confirmed | :fixed | :recurred
 }
 
+spec fn is_standing(ledger: Ledger, benchmark: Id<Benchmark>, id: Id<Regression>) -> Bool {
+  ledger.links.owner_of(id) == benchmark
+    and ledger.regressions.at(id).stage is :confirmed | :recurred
+}
+
+// A benchmark has a healthy time and a count exactly while it has a standing regression.
+spec fn has_health_while_standing(ledger: Ledger) -> Bool {
+  every owner: Id<Benchmark> {
+    if ledger.benchmarks.has(owner) {
+      (ledger.benchmarks.at(owner).health is not none)
+        == any id: Id<Regression> { is_standing(ledger, owner, id) }
+    }
+  }
+}
+
+// The time before a confirmation or a recurrence becomes the healthy time, unless that's lower.
+// Otherwise it stays as it is, with its count, for as long as there is one.
+spec fn moves_healthy_time(was: Ledger, now: Ledger, owner: Id<Benchmark>) -> Bool {
+  health = now.benchmarks.at(owner).health else return true
+  earlier = was.benchmarks.at(owner).health
+
+  if any id: Id<Regression> { is_taken_as_real(was, now, id) } {
+    before = was.benchmarks.at(owner).baseline
+    health.time == min(before, earlier?.time else before) and health.nights == 0
+  } else {
+    earlier == health
+  }
+}
+
+// Returns the ledger as it is between the two halves of `record`.
+fn compared(ledger: Ledger, night: Date, benchmark: Str, time: Time, policy: Policy) -> Ledger {
+  var halfway = copy ledger
+  _ = halfway.compare(night, benchmark, time, policy)
+  halfway
+}
+
+spec fn is_last_healthy_night(benchmark: Benchmark, time: Time, policy: Policy) -> Bool {
+  benchmark.health is some(health)
+    and policy.is_healthy(time, health.time)
+    and health.nights + 1 >= policy.nights_to_confirm
+}
+
+spec fn is_cleared(was: Regression, now: Regression, night: Date) -> Bool {
+  is_closed_with(was, now, :cleared, Event { night, change: :cleared, remaining: 0 })
+}
+
+// The last healthy night clears all that's standing in its benchmark, and any other is counted or
+// restarts the count. Nothing else changes.
+spec fn is_judged(
+  was: Ledger,
+  now: Ledger,
+  owner: Id<Benchmark>,
+  night: Date,
+  time: Time,
+  policy: Policy,
+) -> Bool {
+  if not was.benchmarks.has(owner) or not now.benchmarks.has(owner) { return false }
+  earlier = was.benchmarks.at(owner)
+  later = now.benchmarks.at(owner)
+  is_last = is_last_healthy_night(earlier, time, policy)
+
+  changes_within(was, now, owner)
+    and is_same_but_health(earlier, later)
+    and (if earlier.health is some(health) and not is_last {
+      nights = if policy.is_healthy(time, health.time) { health.nights + 1 } else { 0 }
+      later.health is some(counted) and counted.time == health.time and counted.nights == nights
+    } else {
+      later.health is none
+    })
+    and every id: Id<Regression> {
+      if is_last and is_standing(was, owner, id) {
+        is_cleared(was.regressions.at(id), now.regressions.at(id), night)
+      } else {
+        identical(now.regressions.get(id), was.regressions.get(id))
+      }
+    }
+}
+
+// Nothing is added or removed, no night is recorded, and other benchmarks are left alone.
+spec fn changes_within(was: Ledger, now: Ledger, owner: Id<Benchmark>) -> Bool {
+  identical(now.links, was.links)
+    and has_same_ids(was.regressions, now.regressions)
+    and leaves_other_benchmarks(was, now, owner)
+    and now.benchmarks.get(owner)?.last_night == was.benchmarks.get(owner)?.last_night
+}
+
+spec fn has_same_ids(was: IdMap<Regression>, now: IdMap<Regression>) -> Bool {
+  now.size() == was.size() and every id: Id<Regression> {
+    now.has(id) == was.has(id) and if was.has(id) { now.position_of(id) == was.position_of(id) }
+  }
+}
+
+spec fn leaves_other_benchmarks(was: Ledger, now: Ledger, owner: Id<Benchmark>) -> Bool {
+  (every name: Text { now.benchmarks.find(name) == was.benchmarks.find(name) })
+    and every id: Id<Benchmark> {
+      if id != owner { identical(now.benchmarks.get(id), was.benchmarks.get(id)) }
+    }
+}
+
+spec fn is_same_but_health(a: Benchmark, b: Benchmark) -> Bool {
+  a.baseline == b.baseline and a.last_night == b.last_night and a.fast_run == b.fast_run
+}
+
+spec fn numbered(ledger: Ledger, number: Int) -> Id<Regression>? {
+  if 1 <= number <= ledger.regressions.size() { ledger.regressions.id_at(number - 1) } else { none }
+}
+
+spec fn refusal_of(ledger: Ledger, number: Int, reason: Str) -> AcceptProblem? {
+  id = numbered(ledger, number) else return :unknown_number
+  if ledger.regressions.at(id).stage is not :detected | :confirmed | :recurred { return :closed }
+  if reason.is_blank() { :blank_reason } else { none }
+}
+
+// The benchmark's baseline and healthy time allow for the regression that has been accepted.
+spec fn allows_for(accepted: Regression, was: Ledger, now: Ledger, owner: Id<Benchmark>) -> Bool {
+  earlier = was.benchmarks.at(owner)
+  later = now.benchmarks.at(owner)
+  standing_loss = now.links.members_of(owner)
+    .filter(id => now.regressions.at(id).stage is :confirmed | :recurred)
+    .sum(id => now.regressions.at(id).remaining.units)
+
+  later.last_night == earlier.last_night
+    and (if accepted.stage == :detected {
+      later.is_settled_at(earlier.baseline.units + accepted.loss.units)
+    } else {
+      is_same_but_health(earlier, later)
+    })
+    and if later.health is some(health) {
+      earlier.health is some(counted)
+        and health.nights == counted.nights
+        and health.time.units == max(counted.time.units, later.baseline.units - standing_loss)
+    }
+}
+
 spec fn is_no_older(ledger: Ledger, a: Id<Regression>, b: Id<Regression>) -> Bool {
   ledger.regressions.position_of(a) >= ledger.regressions.position_of(b)
 }
@@ -272,4 +411,35 @@ spec fn lists_benchmarks(benchmarks: Map<Text, Benchmark>, ledger: Ledger) -> Bo
       none => not benchmarks.has(name)
     }
   }
+}
+
+spec fn lists_all_but_health(benchmarks: Map<Text, Benchmark>, ledger: Ledger) -> Bool {
+  every name: Text {
+    match ledger.benchmarks.find(name) {
+      some(id) =>
+        benchmarks.get(name) is some(saved) and is_same_but_health(saved, ledger.benchmarks.at(id))
+      none => not benchmarks.has(name)
+    }
+  }
+}
+
+// If the benchmark has a health, it's the one that was saved, or else an estimate with no count.
+spec fn has_restored_health(ledger: Ledger, owner: Id<Benchmark>, saved: Health?) -> Bool {
+  health = ledger.benchmarks.get(owner)?.health else return true
+  if saved is not none { return saved == health }
+  health.nights == 0 and is_lowest_before(ledger, owner, health.time)
+}
+
+// Of the benchmark's standing and fixed regressions, one has this time before it, and none a lower.
+spec fn is_lowest_before(ledger: Ledger, owner: Id<Benchmark>, time: Time) -> Bool {
+  (any id: Id<Regression> {
+    was_real(ledger, owner, id) and ledger.regressions.at(id).before == time
+  })
+    and every id: Id<Regression> {
+      if was_real(ledger, owner, id) { time <= ledger.regressions.at(id).before }
+    }
+}
+
+spec fn was_real(ledger: Ledger, owner: Id<Benchmark>, id: Id<Regression>) -> Bool {
+  is_standing(ledger, owner, id) or is_in_stage(ledger, owner, id, :fixed)
 }

@@ -67,8 +67,7 @@ pub spec fn is_noted(was: Regression, now: Regression, night: Date, recurrence_o
     :recurred => if was.stage == :recurred { :partly_recovered } else { :recurred }
     :fixed => :fixed
     :dismissed => :dismissed
-    :cleared => :cleared
-    :accepted => return false
+    :cleared | :accepted => return false  // `is_closed_with` has their lines.
   }
 
   now.history == was.history + [Event { night, change, remaining: now.remaining, recurrence_of }]
@@ -266,9 +265,19 @@ pub fn Regression.recur(edit self, night: Date, before: Time, loss: Time) {
   @note(night, :recurred)
 }
 
+// True if `now` is `was` in this stage, with no loss remaining and one more line in its history.
+pub spec fn is_closed_with(was: Regression, now: Regression, stage: Stage, line: Event) -> Bool {
+  now.stage == stage
+    and now.before == was.before
+    and now.loss == was.loss
+    and now.remaining == 0
+    and now.history == was.history + [line]
+}
+
 // Closes a standing regression whose benchmark is healthy again.
 pub fn Regression.clear(edit self, night: Date) {
   require @stage.is_standing
+  claim is_closed_with(old self, self, :cleared, Event { night, change: :cleared, remaining: 0 })
 
   @stage = :cleared
   @remaining = 0
@@ -278,6 +287,12 @@ pub fn Regression.clear(edit self, night: Date) {
 // Closes an open regression that someone has chosen to live with.
 pub fn Regression.accept(edit self, night: Date, reason: Str) {
   require @stage.is_open
+  claim is_closed_with(old self, self, :accepted, Event {
+    night,
+    change: :accepted,
+    remaining: 0,
+    reason,
+  })
 
   @stage = :accepted
   @remaining = 0
