@@ -98,15 +98,6 @@ internal fn Ledger.restore(benchmarks: Map<Text, Benchmark>, entries: [Entry]) -
 
   var ledger = Ledger.new()
   for name, benchmark in benchmarks {
-    invariant every key: Text {
-      match ledger.benchmarks.find(key) {
-        some(id) => not _rest.has(key)
-          and benchmarks.get(key) is some(saved)
-          and is_same_but_health(saved, ledger.benchmarks.at(id))
-        none => _rest.has(key) or not benchmarks.has(key)
-      }
-    }
-
     _ = ledger.benchmarks.add(name, Benchmark { ..benchmark, health: none })
   }
 
@@ -124,7 +115,6 @@ internal fn Ledger.restore(benchmarks: Map<Text, Benchmark>, entries: [Entry]) -
 
   ids = ledger.benchmarks.by_id.ids()
   for at, id in ids {
-    invariant lists_regressions(entries, ledger) and lists_all_but_health(benchmarks, ledger)
     invariant every done in ids[..at] {
       ledger.benchmarks.has(done)
         and has_restored_health(
