@@ -8,7 +8,10 @@ const benchmark_count = 2_000
 
 // Every benchmark slows on night 10. It's fixed on night 20, slows again on night 30, and so on.
 fn save_night(folder: Path, night: Int) {
-  time = if night / 10 % 2 == 1 { 1500 } else { 1000 }
+  save_time(folder, night, if night / 10 % 2 == 1 { 1500 } else { 1000 })
+}
+
+fn save_time(folder: Path, night: Int, time: Int) {
   var text = "benchmark,nanoseconds\n"
   for number in 0..benchmark_count { text.add("suite/case_{number},{time}\n") }
   io.save("{folder}/{Date.from_day_number(20_000 + night)}.csv", text, durable: false)
@@ -28,6 +31,14 @@ fn main() -> u8 {
     if recurred != benchmark_count
         or ledger.unrecovered() != regressions.Nanoseconds(500 * recurred) {
       return io.report(1, "every regression should have recurred, with a loss of 500")
+    }
+
+    _ = regressions.accept(grants.writable(folder), benchmark_count, "worth it")
+    for night in 373..376 { save_time(folder, night, 700) }
+    entries = regressions.update(grants.writable(folder)).entries()
+    if entries.count(entry => entry.stage == :accepted) != 1
+        or entries.count(entry => entry.stage == :cleared) != benchmark_count - 1 {
+      return io.report(1, "one regression should be accepted, and the others cleared")
     }
 
     0
