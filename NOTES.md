@@ -1,7 +1,7 @@
 # Notes
 
 ## Open questions about the spec
-1. Should accepting a large regression be able to clear a small one that nobody fixed? After 1000 and three nights each of 1060 and 9000, accepting the second makes the healthy time 8940. 9000 is within 2% of that, so three more nights of it clear the first. That follows the ticket, and is how it works now.
+1. What should a rename do if the new name is another benchmark's, now or earlier? It's refused, as `:name_taken`, since joining two benchmarks would have to drop one's baseline and nights. So if an update records the new name before the rename is made, that name has started a benchmark of its own, and the old one can't take it. Should the two be joined then, and by what rule?
 
 ## Rules that must always hold
 1. A regression never moves backward, except from fixed to recurred, and never leaves the ledger.
@@ -15,7 +15,9 @@
 9. If I give today's date, no night more than a day after it is added to my ledger.
 10. A regression is cleared only after its own benchmark has had enough healthy results in a row, and once cleared or accepted it never changes.
 11. Accepting a regression takes exactly its remaining loss off the unrecovered total, and changes no other regression.
-12. An acceptance that succeeded is never lost to a crash, or to an update running at the same time.
+12. An acceptance or a rename that succeeded is never lost to a crash, or to an update running at the same time.
+13. A rename changes no regression's number, stage, loss or history, nor the unrecovered total.
+14. A name that has meant a benchmark always means that one, and no other.
 
 ## Other rules
 - A slowdown that doesn't repeat ends in a fifth stage, `dismissed`, which never recurs.
@@ -31,9 +33,12 @@
 - One night is enough for a credit, and it becomes the baseline, since waiting leaves more regressions wrongly open. So after a loss from 1000 to 1500, one lucky 1400 and three more nights of 1500 split the loss into 400 and 100, and the real fix is then too large for either, and clears them instead. A fix whose first night is a lucky 950 recurs after three nights of 1000.
 - A speedup that's under the threshold counts only if it fixes a regression and also returns the benchmark to within the tolerance of its time before that regression. Otherwise the last part of a loss could never be recovered.
 - A speedup that isn't credited moves the baseline only after as many nights in a row as confirm a regression, and then to the slowest of them. Otherwise one lucky night would make every normal night look slow.
-- A benchmark that's no longer run keeps its open regressions until they're accepted, and one that's renamed is a new benchmark.
+- A benchmark that's no longer run keeps its open regressions until they're accepted. A name that the ledger doesn't know starts a new benchmark.
+- A benchmark has one result a night under all of its names together. A second is refused like any repeated night, under the name that it came with.
+- A rename drops only ASCII white space around the new name, as a result file does, but refuses one that's all white space of any kind. The benchmark's own name is looked up exactly as it's given. If several refusals apply, an unknown benchmark comes first, and then a blank name.
 - A result is judged healthy or not after the other rules have been applied to it. So the night that confirms a regression is never healthy, one that only detects or repeats a slowdown may be, and a regression that's partly recovered and cleared on one night gets a line for each.
 - A healthy result is judged, and the count is compared with `nights_to_confirm`, under that night's policy. Earlier results aren't judged again when the policy or the healthy time changes.
+- Accepting a large regression may let a small one clear that nobody fixed, since it's within the noise of the new time. After 1000 and three nights each of 1060 and 9000, accepting the second makes the healthy time 8940, and three more nights of 9000 clear the first. That's a known limit.
 - Accepting a detected regression moves the baseline by its loss, which is the smallest slowdown of its nights. It makes no fixed one recur, and if later nights are much slower still, the rest is detected as another regression.
 - A reason is kept exactly as it's given. White space includes Unicode's spaces and the zero-width ones. If several refusals apply, an unknown number comes first, and then a closed regression.
 - A `.csv` file whose name doesn't start with a date is refused, and so is a time of 0 or less.
@@ -42,5 +47,6 @@
 - A file that an earlier version recorded has no checksum. The next update judges it by its size, and saves its checksum.
 - A ledger is refused as damaged if a detected regression isn't measured from its benchmark's baseline, or its benchmark has fast nights counted or another that's detected. Of two that are detected, the later is named.
 - A healthy time in `ledger.json` is dropped on loading if its benchmark has nothing standing. An earlier version refuses a ledger that has a healthy time, or a cleared or accepted regression.
+- A ledger is refused as damaged if an earlier name is for a benchmark that isn't in it, or is also a benchmark's present name. An earlier version refuses a ledger in which a benchmark has been renamed.
 - An unknown field in `ledger.json` is refused, since the next save would drop it.
-- An update or an acceptance leaves an empty `.ledger.lock` in the folder, even if it's refused. The folder has to exist.
+- An update, an acceptance or a rename leaves an empty `.ledger.lock` in the folder, even if it's refused. The folder has to exist.

@@ -334,7 +334,7 @@ test "each refusal of an acceptance says which it is, and changes nothing" {
   expect ledger.benchmarks_by_name() == was.benchmarks_by_name()
 }
 
-// This is the open question in NOTES.md.
+// This and the next are the known limits in NOTES.md.
 test "accepting a large loss can leave a small one within the noise, and so clear it" {
   var ledger = after([1000, 1060, 1060, 1060, 9000, 9000, 9000])
   ledger.accept(2, "worth it")
@@ -342,7 +342,6 @@ test "accepting a large loss can leave a small one within the noise, and so clea
   expect ledger.summary() == "cleared 0, accepted 0"
 }
 
-// These are the known limits in NOTES.md.
 test "what one lucky night leaves behind" {
   expect after_regression([1400, 1500, 1500, 1500, 1000]).summary()
     == "confirmed 400, confirmed 100"
