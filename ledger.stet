@@ -15,6 +15,8 @@ import ./policy { Nanoseconds, Policy, Time }
 
 pub type Ledger {
   benchmarks: NamedIdMap<Text, Benchmark> = NamedIdMap.new(),
+  // The names that benchmarks had before they were renamed, which still mean them.
+  earlier_names: Map<Text, Id<Benchmark>> = Map(),
   regressions: IdMap<Regression> = IdMap.new(),
   links: Groups<Benchmark, Regression> = Groups.new(),
 }
@@ -64,6 +66,20 @@ pub table AcceptProblem | message: LogLine {
 
 NotAccepted is Shown {
   fn text(self) -> LogLine { "regression {@number} {@problem.message}" }
+}
+
+pub data NotRenamed { benchmark: Text, new_name: Text, problem: RenameProblem }
+
+pub table RenameProblem | message: LogLine {
+  unknown_benchmark     | "it isn't in the ledger"
+  blank_name            | "that's blank"
+  name_taken            | "that name means another benchmark"
+}
+
+NotRenamed is Shown {
+  fn text(self) -> LogLine {
+    "{@benchmark} can't be renamed to {@new_name}, since {@problem.message}"
+  }
 }
 
 pub data BadEntry { number: Int, reason: EntryProblem }
@@ -169,14 +185,14 @@ fn Ledger.restore_health(edit self, benchmark: Id<Benchmark>, saved: Health?) {
 // Records what a benchmark took on a night. Its first result becomes its baseline.
 pub fn Ledger.record(edit self, night: Date, benchmark: Str, time: Time, policy: Policy = Policy {})
     fails OutOfOrder {
-  spec known = (old @benchmarks).find(benchmark)
+  spec known = (old self).find(benchmark)
 
   claim fails == (known is some(id) and night <= (old @benchmarks).at(id).last_night)
   claim if fails { identical(self, old self) }
 
   // The result is judged after the other rules, and that's all that happens.
   claim if succeeds {
-    @benchmarks.find(benchmark) is some(owner)
+    @find(benchmark) is some(owner)
       and is_judged(
         compared(old self, night, benchmark, time, policy),
         self,
@@ -250,12 +266,12 @@ fn Ledger.compare(
   time: Time,
   policy: Policy,
 ) -> Id<Benchmark> fails OutOfOrder {
-  spec known = (old @benchmarks).find(benchmark)
+  spec known = (old self).find(benchmark)
 
   claim fails == (known is some(id) and night <= (old @benchmarks).at(id).last_night)
   claim if fails { identical(self, old self) }
   claim if succeeds {
-    @benchmarks.find(benchmark) == result and @benchmarks.at(result).last_night == night
+    @find(benchmark) == result and @benchmarks.at(result).last_night == night
   }
 
   // One slow night confirms nothing, and neither does another benchmark's.
@@ -402,9 +418,7 @@ fn Ledger.compare(
     @baseline(benchmark) == time and identical(@regressions, old @regressions)
   }
 
-  claim if known is none and @benchmarks.find(benchmark) is some(id) {
-    @benchmarks.at(id).fast_run is none
-  }
+  claim if known is none and @find(benchmark) is some(id) { @benchmarks.at(id).fast_run is none }
 
   claim if succeeds and known is some(owner) { moves_baseline(old self, self, owner, time, policy) }
 
@@ -431,7 +445,7 @@ fn Ledger.compare(
     if name != benchmark { @benchmarks.find(name) == (old @benchmarks).find(name) }
   }
 
-  claim if known is not none { @benchmarks.find(benchmark) == known }
+  claim if known is not none { @find(benchmark) == known }
   claim every id: Id<Benchmark> {
     if (old @benchmarks).has(id) and known != id {
       identical(@benchmarks.get(id), (old @benchmarks).get(id))
@@ -447,7 +461,7 @@ fn Ledger.compare(
     }
   }
 
-  id = @benchmarks.find(benchmark) else {
+  id = @find(benchmark) else {
     return @benchmarks.add(benchmark, Benchmark { baseline: time, last_night: night }) else never
   }
 
@@ -745,25 +759,50 @@ pub fn Ledger.accept(edit self, number: Int, reason: Str) fails NotAccepted {
   }
 }
 
+// Gives a benchmark a new name, less any white space around it. It keeps its past, and its earlier
+// names go on meaning it.
+pub fn Ledger.rename(edit self, benchmark: Str, new_name: Str) fails NotRenamed {
+  id = @find(benchmark) else fail NotRenamed { benchmark, new_name, problem: :unknown_benchmark }
+  name = new_name.trim()
+  if name.is_blank() {
+    fail NotRenamed { benchmark, new_name, problem: :blank_name }
+  }
+
+  // Two benchmarks can't be joined, since one would lose its baseline and its nights.
+  if @find(name) is some(holder) and holder != id {
+    fail NotRenamed { benchmark, new_name, problem: :name_taken }
+  }
+
+  if @benchmarks.name_of(id) == name { return }
+  @earlier_names.swap_remove(name)
+  @earlier_names[@benchmarks.name_of(id)] = id
+  _ = @benchmarks.rename(id, name)
+}
+
+// Returns the benchmark that has this name, or had it earlier.
+fn Ledger.find(self, name: Str) -> Id<Benchmark>? {
+  @benchmarks.find(name) else @earlier_names.get(name)
+}
+
 // Returns the time that the benchmark's next result will be compared with.
 pub fn Ledger.baseline(self, benchmark: Str) -> Time? {
-  claim match @benchmarks.find(benchmark) {
+  claim match @find(benchmark) {
     some(id) => result == @benchmarks.at(id).baseline
     none => result is none
   }
 
-  @benchmarks.at(try @benchmarks.find(benchmark)).baseline
+  @benchmarks.at(try @find(benchmark)).baseline
 }
 
 // Returns the time that the benchmark has to get back to, or none if it has no regression that's
 // confirmed or recurred.
 pub fn Ledger.healthy_time(self, benchmark: Str) -> Time? {
-  claim match @benchmarks.find(benchmark) {
+  claim match @find(benchmark) {
     some(id) => result == @benchmarks.at(id).health?.time
     none => result is none
   }
 
-  @benchmarks.at(try @benchmarks.find(benchmark)).health?.time
+  @benchmarks.at(try @find(benchmark)).health?.time
 }
 
 internal fn Ledger.benchmarks_by_name(self) -> Map<Text, Benchmark> {

@@ -249,10 +249,10 @@ test "the last healthy night is credited first, if it deserves to be" {
 }
 
 // Records these times for the benchmark, on the nights after its latest.
-fn Ledger.carry_on(edit self, times: [Time]) {
-  latest = @benchmarks_by_name().get("parse")?.last_night else panic("it has a result")
+fn Ledger.carry_on(edit self, times: [Time], benchmark: Str = "parse") {
+  latest = @benchmarks_by_name().get(benchmark)?.last_night else panic("it has a result")
   for at, time in times {
-    @record(Date.from_day_number(latest.day_number() + 1 + at), "parse", time)
+    @record(Date.from_day_number(latest.day_number() + 1 + at), benchmark, time)
   }
 }
 
@@ -369,4 +369,85 @@ test "a total that's too large is refused" {
   }
 
   expect ledger.unrecovered() fails TotalTooLarge {}
+}
+
+// Like `after`, and then the benchmark is renamed from `parse` to `parse_json`.
+fn renamed_after(times: [Time]) -> Ledger {
+  var ledger = after(times)
+  ledger.rename("parse", "parse_json")
+  ledger
+}
+
+test "a renamed benchmark's regressions, open or closed, change only their benchmark's name" {
+  times: List<Time> = [1000, 1100, 1000, 1500, 1500, 1500, 1300, 2000, 2000, 2000, 1300, 1600]
+  was = after(times)
+  ledger = renamed_after(times)
+  expect ledger.summary() == "dismissed 0, confirmed 300, fixed 0, detected 300"
+  expect ledger.entries() == was.entries().map(entry => Entry { ..entry, benchmark: "parse_json" })
+  for name in ["parse", "parse_json"] {
+    expect ledger.baseline(name) == 1300 and ledger.healthy_time(name) == 1000
+  }
+}
+
+test "a renamed benchmark's healthy nights and fast nights carry on" {
+  var ledger = renamed_after([1000, 1500, 1500, 1500, 900, 900])
+  ledger.carry_on([900], "parse_json")
+  expect ledger.last_line(1) == Event { night: night(6), change: :cleared, remaining: 0 }
+  expect ledger.baseline("parse_json") == 900
+}
+
+test "a regression that was fixed under one name recurs under the next" {
+  var ledger = renamed_after([1000, 1500, 1500, 1500, 1000])
+  ledger.carry_on([1200, 1200, 1200], "parse_json")
+  expect ledger.summary() == "recurred 200, dismissed 0" and ledger.entries()[0].loss == 200
+  expect ledger.last_line(2).recurrence_of == 1
+}
+
+test "a night can't be recorded once under each name" {
+  (first, second) = each(("parse", "parse_json"), ("parse_json", "parse"))
+  var ledger = renamed_after([1000])
+  ledger.record(night(1), first, 1500)
+  expect ledger.record(night(1), second, 1500) fails OutOfOrder(e) and e.benchmark == second
+  expect ledger.entries().map(entry => "{entry.benchmark} {entry.history.size}") == ["parse_json 1"]
+}
+
+fn expect_unchanged(ledger: Ledger, was: Ledger) {
+  expect ledger.entries() == was.entries() and ledger.earlier_names == was.earlier_names
+  expect ledger.benchmarks_by_name() == was.benchmarks_by_name()
+}
+
+test "a benchmark may go back to an earlier name, or be given the one that it has" {
+  var ledger = renamed_after([1000, 1500])
+  was = copy ledger
+  ledger.rename(each("parse", "parse_json"), each("parse_json", " parse_json\t"))
+  expect_unchanged(ledger, was)
+
+  ledger.rename(each("parse", "parse_json"), "parse")
+  expect ledger.entries()[0].benchmark == "parse" and ledger.baseline("parse_json") == 1000
+}
+
+test "a new name is trimmed just as a result file's is" {
+  var ledger = after([1000, 1500])
+  ledger.rename("parse", " \t\u{a0}parse json\r\n")
+  expect ledger.entries()[0].benchmark == "\u{a0}parse json"
+}
+
+test "each refusal of a rename says which it is, and changes nothing" {
+  (benchmark, new_name, problem) = each(
+    ("nothing", "something", RenameProblem.unknown_benchmark),
+    ("nothing", "", RenameProblem.unknown_benchmark),
+    ("nothing", "render", RenameProblem.unknown_benchmark),
+    (" render", "draw", RenameProblem.unknown_benchmark),
+    ("parse", "", RenameProblem.blank_name),
+    ("render", " \t\r\n\u{a0}\u{3000}", RenameProblem.blank_name),
+    ("parse", "render", RenameProblem.name_taken),
+    ("render", " parse_json ", RenameProblem.name_taken),
+    ("render", "parse", RenameProblem.name_taken),
+  )
+  var ledger = renamed_after([1000, 1500])
+  ledger.record(night(0), "render", 50)
+  was = copy ledger
+  expect ledger.rename(benchmark, new_name) fails NotRenamed(e)
+    and e == NotRenamed { benchmark, new_name, problem }
+  expect_unchanged(ledger, was)
 }

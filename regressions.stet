@@ -34,6 +34,8 @@ pub type OutOfOrder = ledger.OutOfOrder
 pub type TotalTooLarge = ledger.TotalTooLarge
 pub type NotAccepted = ledger.NotAccepted
 pub type AcceptProblem = ledger.AcceptProblem
+pub type NotRenamed = ledger.NotRenamed
+pub type RenameProblem = ledger.RenameProblem
 pub type BadEntry = ledger.BadEntry
 pub type EntryProblem = ledger.EntryProblem
 pub type MissingColumn = results.MissingColumn
