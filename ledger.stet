@@ -24,6 +24,7 @@ pub type Ledger {
   claim every id: Id<Regression> {
     if @regressions.has(id) { @links.owner_of(id) is not none }
   }
+  claim every name, id in @earlier_names { @benchmarks.has(id) and @benchmarks.find(name) is none }
   claim is_consistent(self)
   claim has_health_while_standing(self)
   claim every pub method { only_moves_forward(old self, self) }
@@ -97,11 +98,25 @@ BadEntry is Shown {
   fn text(self) -> LogLine { "regression {@number} {@reason.message}" }
 }
 
+pub data BadEarlierName { name: Text, reason: EarlierNameProblem }
+
+pub table EarlierNameProblem | message: LogLine {
+  unknown_benchmark          | "is for a benchmark that isn't in the ledger"
+  in_use                     | "is also a benchmark's present name"
+}
+
+BadEarlierName is Shown {
+  fn text(self) -> LogLine { "the earlier name {@name} {@reason.message}" }
+}
+
 pub fn Ledger.new() -> Ledger { Ledger {} }
 
-// Rebuilds a ledger from its `benchmarks_by_name` and its `entries`.
-internal fn Ledger.restore(benchmarks: Map<Text, Benchmark>, entries: [Entry]) -> Ledger
-    fails BadEntry {
+// Rebuilds a ledger from its `benchmarks_by_name`, its `entries` and its `renames`.
+internal fn Ledger.restore(
+  benchmarks: Map<Text, Benchmark>,
+  entries: [Entry],
+  renames: Map<Text, Text>,
+) -> Ledger fails BadEntry | BadEarlierName {
   claim if succeeds { lists_regressions(entries, result) }
   claim if succeeds { lists_all_but_health(benchmarks, result) }
   claim if succeeds {
@@ -143,7 +158,16 @@ internal fn Ledger.restore(benchmarks: Map<Text, Benchmark>, entries: [Entry]) -
     ledger.restore_health(id, benchmarks.get(ledger.benchmarks.name_of(id))?.health)
   }
 
+  ledger.restore_earlier_names(renames)
   ledger
+}
+
+fn Ledger.restore_earlier_names(edit self, renames: Map<Text, Text>) fails BadEarlierName {
+  for name, present in renames {
+    if @benchmarks.find(name) is not none { fail BadEarlierName { name, reason: :in_use } }
+    id = @benchmarks.find(present) else fail BadEarlierName { name, reason: :unknown_benchmark }
+    @earlier_names[name] = id
+  }
 }
 
 fn Ledger.restore_entry(edit self, entry: Entry) fails BadEntry {
@@ -813,6 +837,13 @@ internal fn Ledger.benchmarks_by_name(self) -> Map<Text, Benchmark> {
   }
 
   Map.of(@benchmarks.by_id.ids(), id => (copy @benchmarks.name_of(id), @benchmarks.at(id)))
+}
+
+// Returns the present name for each earlier one.
+internal fn Ledger.renames(self) -> Map<Text, Text> {
+  var renames = Map<Text, Text>()
+  for name, id in @earlier_names { renames[name] = @benchmarks.name_of(id) }
+  renames
 }
 
 // Returns every regression, open or not, in the order they were detected.

@@ -2,7 +2,7 @@
 import crc
 import json { Json }
 import ./benchmark { Benchmark }
-import ./ledger { BadEntry, Entry, Ledger }
+import ./ledger { BadEarlierName, BadEntry, Entry, Ledger }
 
 pub data LedgerFile {
   ledger: Ledger = Ledger.new(),
@@ -15,6 +15,9 @@ pub data LedgerFile {
 data Saved {
   regressions: List<Entry>,
   benchmarks: Map<Text, Benchmark>,
+  // The present name for each earlier one. It's left out if there are none, so that an earlier
+  // version can still read the ledger.
+  renames: Map<Text, Text>? = none,
   files_read: Map<Text, Size>,
   checksums: Map<Text, Text> = Map(),
 }
@@ -47,9 +50,11 @@ pub fn LedgerFile.matches(self, name: Str, contents: [u8]) -> Bool {
 }
 
 pub fn LedgerFile.encode(self) -> Text {
+  renames = @ledger.renames()
   saved = Saved {
     regressions: @ledger.entries(),
     benchmarks: @ledger.benchmarks_by_name(),
+    renames: if renames.is_empty() { none } else { renames },
     files_read: @files_read,
     checksums: @checksums,
   }
@@ -58,9 +63,10 @@ pub fn LedgerFile.encode(self) -> Text {
 }
 
 // Unknown fields are refused, since the next save would drop them.
-pub fn decode(contents: [u8]) -> LedgerFile fails json.Error | BadEntry {
-  Saved { regressions, benchmarks, files_read, checksums } = json.decode_strict<Saved>(contents)
-  LedgerFile { ledger: Ledger.restore(benchmarks, regressions), files_read, checksums }
+pub fn decode(contents: [u8]) -> LedgerFile fails json.Error | BadEntry | BadEarlierName {
+  saved = json.decode_strict<Saved>(contents)
+  ledger = Ledger.restore(saved.benchmarks, saved.regressions, saved.renames else Map())
+  LedgerFile { ledger, files_read: saved.files_read, checksums: saved.checksums }
 }
 
 // Whatever is read back from a saved ledger has its regressions, its benchmarks and its files.

@@ -1,5 +1,5 @@
 import time { Date }
-import ./ledger { EntryProblem }
+import ./ledger { EarlierNameProblem, EntryProblem }
 import ./policy { Policy, Time }
 
 const sample =
@@ -25,6 +25,7 @@ test "any names, times, reason and policy read back as they were saved" (
   nights: List<(Bool, Time)>,
   policy: Policy,
   reason: Text,
+  new_names: List<(Bool, Text)>,
 ) {
   var file = LedgerFile {}
   for day, (is_first, time) in nights {
@@ -37,11 +38,40 @@ test "any names, times, reason and policy read back as they were saved" (
     file.ledger.accept(entry.number, reason)
   }
 
+  for (is_first, new_name) in new_names {
+    file.ledger.rename(names[Int(is_first)], new_name) catch _ {}  // A refusal changes nothing.
+  }
+
   read_back = decode(file.encode())
+  expect read_back.ledger.renames() == file.ledger.renames()
   expect read_back.ledger.entries() == file.ledger.entries()
   expect read_back.ledger.benchmarks_by_name() == file.ledger.benchmarks_by_name()
   expect read_back.files_read == file.files_read and read_back.checksums == file.checksums
 }
+
+fn with_renames(renames: Str) -> Text {
+  sample.replace(`"files_read"`, `"renames":{` + renames + `},"files_read"`)
+}
+
+test "earlier names are read, and written again as they were" {
+  saved = with_renames(`"draw":"render","scan":"parse","paint":"render"`)
+  file = decode(saved)
+  expect file.ledger.baseline("scan") == 100 and file.ledger.baseline("paint") == 9
+  expect file.encode() == json.pretty(saved) + "\n"
+}
+
+test "an earlier name has to mean exactly one benchmark" {
+  (renames, name, reason) = each(
+    (`"scan":"sort"`, "scan", EarlierNameProblem.unknown_benchmark),
+    (`"draw":"render","paint":"draw"`, "paint", EarlierNameProblem.unknown_benchmark),
+    (`"parse":"render"`, "parse", EarlierNameProblem.in_use),
+    (`"parse":"parse"`, "parse", EarlierNameProblem.in_use),
+  )
+  expect decode(with_renames(renames)) fails BadEarlierName(e)
+    and e == BadEarlierName { name, reason }
+}
+
+expect decode(with_renames(`"scan":"parse","scan":"render"`)) fails json.Error { .. }
 
 // Returns what an earlier version would have saved after these times, which has no healthy time.
 fn saved_without_health(times: [Time]) -> Text {

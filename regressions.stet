@@ -38,6 +38,8 @@ pub type NotRenamed = ledger.NotRenamed
 pub type RenameProblem = ledger.RenameProblem
 pub type BadEntry = ledger.BadEntry
 pub type EntryProblem = ledger.EntryProblem
+pub type BadEarlierName = ledger.BadEarlierName
+pub type EarlierNameProblem = ledger.EarlierNameProblem
 pub type MissingColumn = results.MissingColumn
 pub type BadRow = results.BadRow
 pub type RowProblem = results.RowProblem
@@ -70,13 +72,17 @@ BadResults is Shown {
   }
 }
 
-pub type DamagedLedger = bad_json(json.Error) | bad_entry(BadEntry)
+pub type DamagedLedger =
+  | bad_json(json.Error)
+  | bad_entry(BadEntry)
+  | bad_earlier_name(BadEarlierName)
 
 DamagedLedger is Shown {
   fn text(self) -> LogLine {
     match self {
       :bad_json(e) => "{ledger_name} is damaged: {e}"
       :bad_entry(e) => "{ledger_name} is damaged: {e}"
+      :bad_earlier_name(e) => "{ledger_name} is damaged: {e}"
     }
   }
 }
@@ -217,6 +223,7 @@ fn read_ledger(folder: Readable) -> LedgerFile {
     fail match e {
       json.Error(cause) => DamagedLedger.bad_json(cause)
       BadEntry(cause) => DamagedLedger.bad_entry(cause)
+      BadEarlierName(cause) => DamagedLedger.bad_earlier_name(cause)
     }
   }
 }

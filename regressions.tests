@@ -375,6 +375,15 @@ test "a baseline that's edited while a regression is detected is refused as dama
   expect folder.readable.read_text(ledger_name) == edited
 }
 
+test "an earlier name that's for no benchmark is refused as damage" {
+  folder = three_nights()
+  damaged = `{"regressions":[],"benchmarks":{},"renames":{"scan":"parse"},"files_read":{}}`
+  folder.save(ledger_name, damaged)
+  expect refusal(folder).contains("is damaged: the earlier name scan is for a benchmark that")
+  expect load(folder.readable) fails DamagedLedger.bad_earlier_name(_)
+  expect folder.readable.read_text(ledger_name) == damaged
+}
+
 test "a damaged ledger isn't replaced" {
   folder = three_nights()
   folder.save(ledger_name, "")
