@@ -79,7 +79,7 @@ pub table RenameProblem | message: LogLine {
 
 NotRenamed is Shown {
   fn text(self) -> LogLine {
-    "{@benchmark} can't be renamed to {@new_name}, since {@problem.message}"
+    "can't rename {@benchmark} to {@new_name}, since {@problem.message}"
   }
 }
 

@@ -88,7 +88,7 @@ DamagedLedger is Shown {
 }
 
 // Records the folder's new result files in its ledger, saves that, and returns it. If any file is
-// refused, nothing is saved. Fails with `:busy` while another update or an acceptance is running.
+// refused, nothing is saved. Fails with `:busy` while another run is changing the ledger.
 // If you give today's date, a new file that's dated more than a day after it is refused.
 //
 // It takes a handle, and not a Path for ports that say `reads` and `writes`, since a package can
@@ -151,8 +151,8 @@ pub fn update(folder: Writable, policy: Policy = Policy {}, today: Date? = none)
 }
 
 // Accepts an open regression in the folder's ledger, saves that, and returns it. It records no
-// result files. Fails with `:missing` if there's no ledger yet, and with `:busy` while an update or
-// another acceptance is running.
+// result files. Fails with `:missing` if there's no ledger yet, and with `:busy` while another run
+// is changing it.
 pub fn accept(folder: Writable, number: Int, reason: Str) -> Ledger
     fails io.Error | NotAccepted | DamagedLedger uses files {
   // It holds the same lock as an update, from before the ledger is read until it's saved.
@@ -196,6 +196,22 @@ pub fn accept(folder: Writable, number: Int, reason: Str) -> Ledger
     lock.lock(:exclusive)
     var file = read_ledger(folder.readable)
     file.ledger.accept(number, reason)
+    folder.save(ledger_name, file.encode())
+    file.ledger
+  })
+}
+
+// Renames a benchmark in the folder's ledger, saves that, and returns it. It records no result
+// files. Fails with `:missing` if there's no ledger yet, and with `:busy` while another run is
+// changing it.
+pub fn rename(folder: Writable, benchmark: Str, new_name: Str) -> Ledger
+    fails io.Error | NotRenamed | DamagedLedger uses files {
+  folder.with_open(lock_name, f: lock => {
+    lock.lock(:exclusive)
+    var file = read_ledger(folder.readable)
+    file.ledger.rename(benchmark, new_name)
+
+    // It's saved even if it had the name already, since the try that gave it may not have synced.
     folder.save(ledger_name, file.encode())
     file.ledger
   })
