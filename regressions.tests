@@ -761,3 +761,88 @@ test "a rename doesn't start while another run holds the lock" {
 
   expect summary(update(folder)) == "parse confirmed 20.000"
 }
+
+// Returns whether the benchmark was renamed.
+fn try_to_rename(folder: Writable, benchmark: Str, new_name: Str) -> Bool {
+  _ = rename(folder, benchmark, new_name) catch _ { return false }
+  true
+}
+
+// The ledger has the new name if the rename succeeded. Otherwise it may, or it's as it was.
+fn expect_name_not_lost(folder: Writable, is_renamed: Bool) {
+  saved = summary(load(folder.readable))
+  if not is_renamed and saved == "parse detected 20.000" { return expect_to_catch_up(folder) }
+  expect saved == "parse_json detected 20.000"
+  expect summary(update(folder)) == "parse_json confirmed 20.000"
+}
+
+test "crashes and disk errors don't lose a rename that succeeded" {
+  folder = about_to_confirm()
+  is_renamed = simulate(() => sim.with_crashes(() => try_to_rename(folder, "parse", "parse_json")))
+  Disk.restart(Sim.below(9))
+  expect_name_not_lost(folder, is_renamed)
+}
+
+test "a power cut during a rename or after it loses nothing" {
+  folder = about_to_confirm()
+  changes = each(0..=12)
+  Disk.power_loss_after = changes
+  is_renamed = try_to_rename(folder, "parse", "parse_json")
+  if changes == 12 { expect is_renamed }
+  Disk.restart(each(0..9))
+  expect_name_not_lost(folder, is_renamed)
+}
+
+test "an error in any call of a rename loses nothing, even if a retry finds the name there" {
+  folder = about_to_confirm()
+  calls = each(0..=max_calls)
+  Disk.failing_calls = [calls]
+  var is_renamed = try_to_rename(folder, "parse", "parse_json")
+  if calls == max_calls { expect is_renamed and not Disk.failing_calls.is_empty() }
+
+  Disk.failing_calls = []
+  if not is_renamed and each(false, true) {
+    _ = rename(folder, "parse", "parse_json")
+    is_renamed = true
+  }
+
+  Disk.restart(each(0..9))
+  expect_name_not_lost(folder, is_renamed)
+}
+
+test "a rename, an acceptance and an update at the same time don't undo each other" {
+  folder = about_to_confirm()
+  (is_renamed, is_accepted, has_sort) = simulate(() => {
+    tasks.all(
+      () => try_to_rename(folder, "parse", "parse_json"),
+      () => try_to_accept(folder, 1),
+      () => add_and_update(folder, "sort"),
+    )
+  })
+
+  Disk.restart(Sim.below(9))
+  saved = load(folder.readable)
+  [entry] = saved.entries() else panic("there's one regression")
+  if is_renamed {
+    expect entry.benchmark == "parse_json" and saved.baseline("parse") is not none
+  }
+
+  if is_accepted { expect entry.stage == :accepted }
+  if has_sort { expect saved.baseline("sort") == 10 }
+}
+
+test "two renames at the same time can't both take one name" {
+  folder = about_to_confirm()
+  (is_parse, is_render) = simulate(() => {
+    tasks.all(
+      () => try_to_rename(folder, "parse", "both"),
+      () => try_to_rename(folder, "render", "both"),
+    )
+  })
+
+  Disk.restart(Sim.below(9))
+  saved = load(folder.readable)
+  expect saved.baseline("parse") == 100 and saved.baseline("render") == 50
+  if is_parse { expect saved.baseline("both") == 100 }
+  if is_render { expect saved.baseline("both") == 50 }
+}
