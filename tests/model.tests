@@ -2,7 +2,9 @@
 // in whole picoseconds, and calls none of the package's code.
 import grants
 import random { Rng }
-import regressions { Entry, Ledger, Nanoseconds, NotAccepted, Percent, Policy }
+import regressions {
+  Entry, Ledger, Nanoseconds, NotAccepted, NotRenamed, Percent, Policy, RenameProblem,
+}
 import system { FakeDisk }
 import time { Date }
 
@@ -25,6 +27,8 @@ data Model {
   slowdowns: List<Slowdown> = [],
   healthy_time: Int? = none,
   healthy_nights: Int = 0,
+  // Every name that it's been given, in order. The first is its key among the models.
+  names: List<Text>,
 }
 
 // One benchmark's result on a night, and the policy that it's recorded under.
@@ -182,8 +186,22 @@ fn accept_in(edit models: Map<Text, Model>, number: Int, reason: Str) -> Bool {
 
 fn record_in(edit models: Map<Text, Model>, run: Run) {
   next_number = models.values().sum(model => model.slowdowns.size) + 1
-  if edit models.get(run.name) is some(model) { return model.record(run, next_number) }
-  models[run.name] = Model { baseline: run.time, last_night: run.night }
+  if key_of(models, run.name) is some(key) { return models[key].record(run, next_number) }
+  models[run.name] = Model { baseline: run.time, last_night: run.night, names: [run.name] }
+}
+
+fn key_of(models: Map<Text, Model>, name: Str) -> Text? {
+  models.keys().first_where(key => models[key].names.has(name))
+}
+
+// Returns why the rename is refused, if it is. The tests put no white space but spaces in a name.
+fn rename_in(edit models: Map<Text, Model>, benchmark: Str, new_name: Str) -> RenameProblem? {
+  key = key_of(models, benchmark) else return :unknown_benchmark
+  name = new_name.replace(" ", "")
+  if name == "" { return :blank_name }
+  if models.any((other, model) => other != key and model.names.has(name)) { return :name_taken }
+  models[key].names.push(name)
+  none
 }
 
 fn as_text(entry: Entry) -> Text {
@@ -203,10 +221,14 @@ fn Slowdown.as_text(self, name: Str) -> Text {
 
 fn expect_same(ledger: Ledger, models: Map<Text, Model>) {
   var all = List<(Slowdown, Text)>()
-  for name, model in models {
-    expect ledger.baseline(name)?.units == model.baseline
-    expect ledger.healthy_time(name)?.units == model.healthy_time
-    for slowdown in model.slowdowns { all.push((slowdown, slowdown.as_text(name))) }
+  for _, model in models {
+    for name in model.names {
+      expect ledger.baseline(name)?.units == model.baseline
+      expect ledger.healthy_time(name)?.units == model.healthy_time
+    }
+
+    latest = model.names.last() else panic("it has a name")
+    for slowdown in model.slowdowns { all.push((slowdown, slowdown.as_text(latest))) }
   }
 
   all.sort_by(it => it.0.number)
@@ -345,6 +367,63 @@ test "so does one whose acceptances are made in a folder, between updates" (seed
 
     expect_same(regressions.load(folder.readable), models)
   }
+}
+
+// There are few, so that renames meet names that are unknown, taken and the benchmark's own.
+const some_names: List<Text> = ["parse", "render", "scan", "draw", "paint", "lex"]
+
+fn random_rename(edit rng: Rng) -> (Text, Text) {
+  new_name = if rng.below(8) == 0 { "" } else { some_names[rng.below(some_names.size)] }
+  padding = " ".repeat(rng.below(2))
+  (some_names[rng.below(some_names.size)], "{padding}{new_name}{padding}")
+}
+
+// Returns the run under any of the names that its benchmark has had.
+fn under_any_name(edit rng: Rng, models: Map<Text, Model>, run: Run) -> Run {
+  names = models[key_of(models, run.name) else return run].names
+  Run { ..run, name: names[rng.below(names.size)] }
+}
+
+test "a history with renames agrees too" (seed: u64) {
+  var rng = random.new(seed), ledger = Ledger.new(), models = Map<Text, Model>()
+  spells = List.filled_by(30, _ => random_spell(edit rng, Name.all[rng.below(2)], true))
+  for planned in runs_of(spells) {
+    run = under_any_name(edit rng, models, planned)
+    ledger.record(run.night, run.name, Nanoseconds.units(run.time), run.policy)
+    record_in(edit models, run)
+    if rng.below(4) > 0 { continue }
+
+    (benchmark, new_name) = random_rename(edit rng)
+    match rename_in(edit models, benchmark, new_name) {
+      none => ledger.rename(benchmark, new_name)
+      some(problem) => {
+        expect ledger.rename(benchmark, new_name) fails NotRenamed(e) and e.problem == problem
+      }
+    }
+
+    number = random_number(edit rng, ledger)
+    if accept_in(edit models, number, "{run.time}") { ledger.accept(number, "{run.time}") }
+    expect_same(ledger, models)
+  }
+}
+
+test "so does one whose renames are made in a folder, between updates" (seed: u64) {
+  folder = grants.fake_folder()
+  var rng = random.new(seed), models = Map<Text, Model>()
+  spells = List.filled_by(6, _ => random_spell(edit rng, Name.all[rng.below(2)], true))
+  for planned in runs_of(spells) {
+    run = under_any_name(edit rng, models, planned)
+    folder.save("{run.night}.csv", "benchmark,nanoseconds\n{run.name},{run.time}e-3\n")
+    record_in(edit models, run)
+    expect_same(regressions.update(folder, run.policy), models)
+
+    (benchmark, new_name) = random_rename(edit rng)
+    if rename_in(edit models, benchmark, new_name) is none {
+      expect_same(regressions.rename(folder, benchmark, new_name), models)
+    }
+  }
+
+  expect_same(regressions.load(folder.readable), models)
 }
 
 test "a call that's given no policy has the default one" (seed: u64) {
