@@ -29,6 +29,7 @@ pub type Ledger {
   claim has_health_while_standing(self)
   claim every pub method { only_moves_forward(old self, self) }
   claim every pub method { leaves_final_alone(old self, self) }
+  claim every pub method { keeps_names(old self, self) }
 
 // A regression as callers see it. Its number counts from 1, and never changes.
 pub data Entry {
@@ -119,6 +120,7 @@ internal fn Ledger.restore(
 ) -> Ledger fails BadEntry | BadEarlierName {
   claim if succeeds { lists_regressions(entries, result) }
   claim if succeeds { lists_all_but_health(benchmarks, result) }
+  claim if succeeds { lists_renames(renames, result) }
   claim if succeeds {
     every name: Text {
       if result.benchmarks.find(name) is some(id) {
@@ -464,7 +466,8 @@ fn Ledger.compare(
   // Only a confirmation or a recurrence sets the healthy time. A credit leaves it, and the count.
   claim if succeeds and known is some(owner) { moves_healthy_time(old self, self, owner) }
 
-  // Other benchmarks are left alone.
+  // Other benchmarks are left alone, and nothing is renamed.
+  claim identical(@earlier_names, old @earlier_names)
   claim every name: Text {
     if name != benchmark { @benchmarks.find(name) == (old @benchmarks).find(name) }
   }
@@ -786,6 +789,40 @@ pub fn Ledger.accept(edit self, number: Int, reason: Str) fails NotAccepted {
 // Gives a benchmark a new name, less any white space around it. It keeps its past, and its earlier
 // names go on meaning it.
 pub fn Ledger.rename(edit self, benchmark: Str, new_name: Str) fails NotRenamed {
+  spec chosen = (old self).find(benchmark)
+
+  claim match rename_refusal_of(old self, benchmark, new_name) {
+    some(expected) => fails NotRenamed(e) and e.problem == expected
+    none => succeeds
+  }
+
+  // A refusal changes nothing, and neither does giving a name that's a present one.
+  claim if fails { identical(self, old self) }
+  claim if (old @benchmarks).find(new_name.trim()) is not none { identical(self, old self) }
+
+  // Only names change.
+  claim identical(@regressions, old @regressions) and identical(@links, old @links)
+  claim identical(@benchmarks.by_id, old @benchmarks.by_id)
+  claim total_loss(self) == total_loss(old self)
+
+  // The new name is this benchmark's present one, and every other name means what it did.
+  claim if succeeds { @benchmarks.find(new_name.trim()) == chosen }
+  claim if succeeds {
+    every name: Text {
+      @find(name) == if name == new_name.trim() { chosen } else { (old self).find(name) }
+    }
+  }
+
+  // Whatever the rules are, callers see the same regressions, and only this one's are relabeled.
+  claim if succeeds {
+    @entries().size == (old self).entries().size and every at, was in (old self).entries() {
+      is_its_own = (old self).find(was.benchmark) == chosen
+      now = @entries()[at]
+      now == Entry { ..was, benchmark: now.benchmark }
+        and if is_its_own { now.benchmark == new_name.trim() } else { now == was }
+    }
+  }
+
   id = @find(benchmark) else fail NotRenamed { benchmark, new_name, problem: :unknown_benchmark }
   name = new_name.trim()
   if name.is_blank() {
@@ -797,14 +834,35 @@ pub fn Ledger.rename(edit self, benchmark: Str, new_name: Str) fails NotRenamed 
     fail NotRenamed { benchmark, new_name, problem: :name_taken }
   }
 
-  if @benchmarks.name_of(id) == name { return }
+  present = copy @benchmarks.name_of(id)
+  if present == name { return }
   @earlier_names.swap_remove(name)
-  @earlier_names[@benchmarks.name_of(id)] = id
+  @earlier_names[present] = id
   _ = @benchmarks.rename(id, name)
+  prove @benchmarks.find(name) == id
+  prove identical(@benchmarks.by_id, old @benchmarks.by_id)
+  prove @benchmarks.name_of(id) == name
+  prove every other: Id<Benchmark> {
+    if other != id and @benchmarks.has(other) {
+      @benchmarks.name_of(other) == (old @benchmarks).name_of(other)
+    }
+  }
+
+  prove every other: Text {
+    if other != name and (old @benchmarks).find(other) != id {
+      @benchmarks.find(other) == (old @benchmarks).find(other)
+    }
+  }
+
+  prove @benchmarks.find(present) is none
 }
 
 // Returns the benchmark that has this name, or had it earlier.
 fn Ledger.find(self, name: Str) -> Id<Benchmark>? {
+  claim every id: Id<Benchmark> {
+    (result == id) == (@benchmarks.find(name) == id or @earlier_names.get(name) == id)
+  }
+
   @benchmarks.find(name) else @earlier_names.get(name)
 }
 
@@ -841,6 +899,8 @@ internal fn Ledger.benchmarks_by_name(self) -> Map<Text, Benchmark> {
 
 // Returns the present name for each earlier one.
 internal fn Ledger.renames(self) -> Map<Text, Text> {
+  claim lists_renames(result, self)
+
   var renames = Map<Text, Text>()
   for name, id in @earlier_names { renames[name] = @benchmarks.name_of(id) }
   renames

@@ -69,7 +69,7 @@ pub fn decode(contents: [u8]) -> LedgerFile fails json.Error | BadEntry | BadEar
   LedgerFile { ledger, files_read: saved.files_read, checksums: saved.checksums }
 }
 
-// Whatever is read back from a saved ledger has its regressions, its benchmarks and its files.
+// Whatever is read back from a saved ledger has its regressions, benchmarks, names and files.
 pub proof fn reads_back(file: LedgerFile) {
   claim if decode(file.encode()) returns loaded { loaded.files_read == file.files_read }
   claim if decode(file.encode()) returns loaded { loaded.checksums == file.checksums }
@@ -77,6 +77,12 @@ pub proof fn reads_back(file: LedgerFile) {
   claim if decode(file.encode()) returns loaded {
     every name: Text {
       loaded.ledger.benchmarks_by_name().get(name) == file.ledger.benchmarks_by_name().get(name)
+    }
+  }
+
+  claim if decode(file.encode()) returns loaded {
+    every name: Text {
+      loaded.ledger.renames().get(name) == file.ledger.renames().get(name)
     }
   }
 }

@@ -20,6 +20,13 @@ spec fn leaves_final_alone(was: Ledger, now: Ledger) -> Bool {
   }
 }
 
+// A name that means a benchmark goes on meaning that one.
+spec fn keeps_names(was: Ledger, now: Ledger) -> Bool {
+  every name: Text {
+    if was.find(name) is some(id) { now.find(name) == id }
+  }
+}
+
 spec fn is_changed(was: Ledger, now: Ledger, id: Id<Regression>) -> Bool {
   was.regressions.has(id) and not identical(now.regressions.get(id), was.regressions.get(id))
 }
@@ -342,6 +349,7 @@ spec fn has_same_ids(was: IdMap<Regression>, now: IdMap<Regression>) -> Bool {
 
 spec fn leaves_other_benchmarks(was: Ledger, now: Ledger, owner: Id<Benchmark>) -> Bool {
   (every name: Text { now.benchmarks.find(name) == was.benchmarks.find(name) })
+    and identical(now.earlier_names, was.earlier_names)
     and every id: Id<Benchmark> {
       if id != owner { identical(now.benchmarks.get(id), was.benchmarks.get(id)) }
     }
@@ -359,6 +367,13 @@ spec fn refusal_of(ledger: Ledger, number: Int, reason: Str) -> AcceptProblem? {
   id = numbered(ledger, number) else return :unknown_number
   if ledger.regressions.at(id).stage is not :detected | :confirmed | :recurred { return :closed }
   if reason.is_blank() { :blank_reason } else { none }
+}
+
+spec fn rename_refusal_of(ledger: Ledger, benchmark: Str, new_name: Str) -> RenameProblem? {
+  id = ledger.find(benchmark) else return :unknown_benchmark
+  if new_name.trim().is_blank() { return :blank_name }
+  holder = ledger.find(new_name.trim()) else return none
+  if holder == id { none } else { :name_taken }
 }
 
 // The benchmark's baseline and healthy time allow for the regression that has been accepted.
@@ -409,6 +424,16 @@ spec fn lists_benchmarks(benchmarks: Map<Text, Benchmark>, ledger: Ledger) -> Bo
     match ledger.benchmarks.find(name) {
       some(id) => benchmarks.get(name) == ledger.benchmarks.at(id)
       none => not benchmarks.has(name)
+    }
+  }
+}
+
+// It has exactly the earlier names, each with its benchmark's present name.
+spec fn lists_renames(renames: Map<Text, Text>, ledger: Ledger) -> Bool {
+  every name: Text {
+    match ledger.earlier_names.get(name) {
+      some(id) => renames.get(name) is some(present) and ledger.benchmarks.find(present) == id
+      none => not renames.has(name)
     }
   }
 }

@@ -206,6 +206,46 @@ pub fn accept(folder: Writable, number: Int, reason: Str) -> Ledger
 // changing it.
 pub fn rename(folder: Writable, benchmark: Str, new_name: Str) -> Ledger
     fails io.Error | NotRenamed | DamagedLedger uses files {
+  // It holds the same lock as an update, from before the ledger is read until it's saved.
+  claim before read_ledger(_) { grants.File.lock(_, :exclusive) returned _ }
+  claim before grants.File.lock(_, mode) { mode == :exclusive }
+  claim before grants.Writable.with_open(_, name, _, _) { name == lock_name }
+  claim before grants.Writable.save(_, _, _) { not grants.Writable.with_open returned _ }
+
+  // It's the saved ledger that the caller's benchmark is renamed in, and no result is recorded.
+  claim before ledger.Ledger.rename(changed, chosen, given) {
+    last read_ledger returned file
+      and identical(changed, file.ledger)
+      and chosen == benchmark
+      and given == new_name
+  }
+
+  claim ledger.Ledger.record never called
+
+  // Nothing but the ledger is written, and only once the benchmark has its new name.
+  claim never uses files except [
+    files.read,
+    grants.Writable.with_open,
+    grants.File.lock,
+    grants.Writable.save,
+  ]
+  claim before LedgerFile.encode(file) {
+    if file.ledger.benchmarks_by_name() returns benchmarks { benchmarks.has(new_name.trim()) }
+  }
+
+  claim before LedgerFile.encode(file) {
+    ledger.Ledger.rename returned _
+      and last read_ledger returned was
+      and identical(file.files_read, was.files_read)
+      and identical(file.checksums, was.checksums)
+  }
+
+  claim before grants.Writable.save(_, name, contents) {
+    name == ledger_name and last LedgerFile.encode returned text and contents == text.bytes
+  }
+
+  claim if succeeds { grants.Writable.save returned _ }
+
   folder.with_open(lock_name, f: lock => {
     lock.lock(:exclusive)
     var file = read_ledger(folder.readable)
