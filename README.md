@@ -35,19 +35,26 @@ If you choose to live with a regression, or its benchmark is retired, accept it 
 ledger = regressions.accept(grants.writable("results"), 7, "the new parser is safer")
 ```
 
+If you rename a benchmark, tell the ledger **before an update records the new name,** or that starts another benchmark:
+
+```stet
+ledger = regressions.rename(grants.writable("results"), "parse", "parse_json")
+```
+
 To try it on nine sample nights, build the demo with `stet build demo/main.stet -o tmp/demo`, and run `tmp/demo demo/results`.
 
 | Call | What it does |
 |-|-|
 | `update(folder, policy, today)` | Records the files that it hasn't seen, saves the ledger and returns it. The policy and the date are optional. |
 | `accept(folder, number, reason)` | Closes an open regression, saves the ledger and returns it. It records no files. |
+| `rename(folder, benchmark, new_name)` | Renames a benchmark, saves the ledger and returns it. It records no files. |
 | `load(grants.readable("results"))` | Returns the saved ledger, and changes nothing. |
 | `ledger.open_regressions()` | Lists those that are detected, confirmed or recurred. Each has a `number`, `benchmark`, `stage`, `loss`, `remaining` loss, `history`, and the time `before` it. |
 | `ledger.entries()` | Lists the closed ones too. |
 | `ledger.unrecovered()` | Adds up the remaining loss of the open ones. |
 | `ledger.baseline(benchmark)` | Returns the time that its next result will be compared with. |
 | `ledger.healthy_time(benchmark)` | Returns the time that it has to get back to, or none if it has nothing standing. |
-| `Ledger.new()`, `ledger.record(night, benchmark, time, policy)`, `ledger.accept(number, reason)` | Keep a ledger in memory, with no files. |
+| `Ledger.new()`, `ledger.record(night, benchmark, time, policy)`, `ledger.accept(number, reason)`, `ledger.rename(benchmark, new_name)` | Keep a ledger in memory, with no files. |
 
 ## The life of a regression
     detected ──► confirmed ──► fixed ◄──► recurred
@@ -79,6 +86,8 @@ So a recurrence has to repeat, as a first slowdown does. Each line of a `history
 
 **Accepting.** The regression's last line has your `reason`, which is none on every other line, and is dated with its benchmark's latest night. If it was only detected, the baseline moves as at a confirmation. If any are still standing, the healthy time becomes the baseline less their remaining loss, if that's higher, and the count carries on.
 
+**Renaming.** All of the benchmark's regressions are listed under the new name, less any white space around it. Its baseline, healthy time, latest night and counts of nights carry on. Its earlier names go on meaning it, in results, in `baseline` and `healthy_time` and in another rename, so your machines needn't all switch on one day. It may go back to one of them, and giving it the name that it has changes nothing. It can't take a name that another benchmark has or had.
+
 To change a setting, pass a policy such as `regressions.Policy { threshold: 2.5 }`. It applies to the nights that are recorded from then on.
 
 | Setting | Default | Meaning |
@@ -93,9 +102,10 @@ NOTES.md has the finer rules.
 ## Files and failures
 - Other columns are ignored, and so are hidden files and those that don't end in `.csv`. A result file may be a link to another file below the folder. Times are rounded up to the picosecond.
 - Each file is recorded once, and you can delete it afterward. So write it under a hidden name, and rename it when it's complete. Every update reads the recorded files that are still there, and refuses one whose size or checksum has changed. Put it back as it was, or delete it.
-- A benchmark has one result a night, in date order. A late file is fine unless one of its benchmarks already has that night or a later one. To correct the past, mend the files and delete `ledger.json`, which starts a new ledger from the files that are there. **Rebuilding a ledger loses what was accepted,** since no result file has that.
-- `update` fails with `BadResults`, which names the file and what's wrong, with `DamagedLedger`, or with an `io.Error`, which is `:busy` if another update or an acceptance is running. A refusal saves nothing. `unrecovered` fails if the total is over about 106 days.
+- A benchmark has one result a night, in date order. A late file is fine unless one of its benchmarks already has that night or a later one. To correct the past, mend the files and delete `ledger.json`, which starts a new ledger from the files that are there. **Rebuilding a ledger loses what was accepted or renamed,** since no result file has that.
+- `update` fails with `BadResults`, which names the file and what's wrong, with `DamagedLedger`, or with an `io.Error`, which is `:busy` if another update, an acceptance or a rename is running. A refusal saves nothing. `unrecovered` fails if the total is over about 106 days.
 - `accept` fails with `NotAccepted`, whose `problem` is `:unknown_number`, `:closed` or `:blank_reason`, with `DamagedLedger`, or with an `io.Error`, which is `:missing` if there's no ledger yet, or `:busy`. A refusal saves nothing. After a disk error or a crash it may have been saved, and then another try gives `:closed`.
+- `rename` fails with `NotRenamed`, whose `problem` is `:unknown_benchmark`, `:blank_name` or `:name_taken`, and otherwise as `accept` does. A refusal saves nothing. After a disk error or a crash, it's safe to try again.
 - A ledger from an earlier version has no healthy times, so **an older ledger's healthy time is an estimate:** the lowest time before any of the benchmark's standing or fixed regressions. No healthy results are counted yet.
 - A new `ledger.json` is private to its owner, unless you pass `new_files: :default` to `grants.writable`.
 
@@ -127,13 +137,18 @@ NOTES.md has the finer rules.
 - It takes exactly that regression's remaining loss off the unrecovered total, and changes no other. It keeps its loss, and gains a line with the reason and its benchmark's latest night.
 - The baseline moves by the loss if it was only detected, and otherwise stays. If any are still standing, the healthy time rises as described above, and the count stays.
 
+**Renaming a benchmark:**
+- Only names change. Every regression keeps its number, stage, loss and history, every benchmark its baseline, healthy time, latest night and counts, and the unrecovered total is the same.
+- That benchmark's regressions are listed under the new name, and the others as they were. The new name means that benchmark, and every other name means what it did. No result or acceptance changes which benchmark a name means.
+- It's refused exactly when the benchmark is unknown, the new name is blank or that means another benchmark, and says which. Then nothing changes, and nor does it if the benchmark has that name already.
+
 **Every ledger,** including one that's been loaded from its file:
-- Every regression belongs to a benchmark in the ledger.
+- Every regression belongs to a benchmark in the ledger. So does every earlier name, and none is also a present name.
 - A detected regression is measured from its benchmark's baseline, and that benchmark has no fast nights counted and no other that's detected.
 - A benchmark has a healthy time exactly while it has a standing regression. If none was saved, it's the lowest time before its standing or fixed ones, with no results counted.
 - A regression is open exactly when some loss remains, and that's never more than the whole loss.
-- `entries` lists every regression as it is, `open_regressions` lists exactly the open ones, and `baseline` and `healthy_time` give the benchmark's own. `unrecovered` is the exact total, and fails only if that doesn't fit.
-- If the text that's saved for it is accepted when it's read back, it gives the same regressions, benchmarks and list of recorded files. That it's always accepted is only tested.
+- `entries` lists every regression as it is, `open_regressions` lists exactly the open ones, and `baseline` and `healthy_time` give the benchmark's own, under any of its names. `unrecovered` is the exact total, and fails only if that doesn't fit.
+- If the text that's saved for it is accepted when it's read back, it gives the same regressions, benchmarks, earlier names and list of recorded files. That it's always accepted is only tested.
 
 **An update,** whatever the disk answers:
 - Before it saves, it has been through every result file that the folder listed. The whole of each new file has been read, and as many results recorded as it has rows, under that file's date and your policy. Passing over a file that was recorded before changes nothing, except that it may gain a checksum that it lacked. Unless it's gone, it has been read again and compared with what was noted of it. No file changes what was noted of another.
@@ -141,14 +156,14 @@ NOTES.md has the finer rules.
 - It saves nothing if a result file was refused or couldn't be read, or if there's a ledger that couldn't be read or was found to be damaged. It only succeeds if the save did.
 - It takes the lock before it reads the ledger, and holds it until it has saved. It writes only `ledger.json` and the lock file.
 
-**An acceptance in a folder,** whatever the disk answers:
+**An acceptance or a rename in a folder,** whatever the disk answers:
 - It holds the same lock as an update, from before it reads the ledger until it has saved. It records no result, and writes only `ledger.json` and the lock file.
-- It saves only once it has read the ledger and accepted your regression in it. What it saves has that regression as accepted, and the same recorded files. It only succeeds if the save did.
+- It saves only once it has read the ledger and accepted your regression or renamed your benchmark in it. What it saves has that regression as accepted, or a benchmark with the new name, and the same recorded files. It only succeeds if the save did.
 
 ## What's only tested
 - **Result files:** which names count, their dates and their order, exactly which are refused as in the future, turning a row's text into a name and a time, and that the comparison tells a changed file from one that's the same. These have examples, and generated rows, dates and edits.
-- **The whole of an update or an acceptance:** that an update takes good files, and that the ledger which either reads is the one that it changes, saves and returns. A plain model checks the stages, baselines, healthy times, histories and totals, in memory and through files, under generated policies that change between nights. It checks the default settings too.
-- **The disk:** that a save is all or nothing, and that the lock keeps other runs out, so that an acceptance which succeeded is never lost. Simulations try crashes, power cuts, an error in each call, and up to three updates and acceptances at once. A script runs a year of 2,000 benchmarks on a real disk.
-- **Refusals:** that a damaged `ledger.json` is noticed, and what the messages say. Its numbering, benchmark names, remaining losses and detected regressions are checked as it's loaded, but its histories, healthy times and counts are taken as written.
+- **The whole of an update, an acceptance or a rename:** that an update takes good files, and that the ledger which each reads is the one that it changes, saves and returns. A plain model checks the names, stages, baselines, healthy times, histories and totals, in memory and through files, under generated policies that change between nights. It checks the default settings too.
+- **The disk:** that a save is all or nothing, and that the lock keeps other runs out, so that an acceptance or a rename which succeeded is never lost. Simulations try crashes, power cuts, an error in each call, and up to three updates, acceptances and renames at once. A script runs a year of 2,000 benchmarks on a real disk.
+- **Refusals:** that a damaged `ledger.json` is noticed, and what the messages say. Its numbering, benchmark names, earlier names, remaining losses and detected regressions are checked as it's loaded, but its histories, healthy times and counts are taken as written.
 
 The ranges of a `Policy` and a `Time` are checked at run time, where your own code doesn't prove them. A few checks for overflow also remain, and would panic.
