@@ -34,11 +34,18 @@ fn main() -> u8 {
     }
 
     _ = regressions.accept(grants.writable(folder), benchmark_count, "worth it")
+
+    // The next nights still come under the old name.
+    _ = regressions.rename(grants.writable(folder), "suite/case_0", "suite/first")
     for night in 373..376 { save_time(folder, night, 700) }
     entries = regressions.update(grants.writable(folder)).entries()
     if entries.count(entry => entry.stage == :accepted) != 1
         or entries.count(entry => entry.stage == :cleared) != benchmark_count - 1 {
       return io.report(1, "one regression should be accepted, and the others cleared")
+    }
+
+    if entries[0].benchmark != "suite/first" or entries[0].stage != :cleared {
+      return io.report(1, "the first regression should be cleared under its benchmark's new name")
     }
 
     0
