@@ -110,22 +110,25 @@ NOTES.md has the finer rules.
 - A new `ledger.json` is private to its owner, unless you pass `new_files: :default` to `grants.writable`.
 
 ## What's proved
+These say that the ledger follows its rules. They don't say that the unrecovered total is how much slower your benchmarks really are. It can be more, after a speedup that's too large to credit, or less, after a lucky night that counts as a fix. REVIEWS.md has examples.
+
 **Recording a result or accepting a regression,** for every ledger, result and policy:
 - It never removes or renumbers a regression, gives it to another benchmark, or moves it except along an arrow above. Once cleared or accepted, a regression never changes. Other benchmarks and their regressions are left alone.
 - A result is refused exactly when its benchmark already has that night or a later one. An acceptance is refused exactly when its number is unknown, its regression is closed or its reason is blank, and says which. Either way the ledger doesn't change.
-- A result is compared with its baseline and then judged for health, and nothing else happens.
+- Recording has just two steps. The result is compared with its baseline, and then judged healthy or not. The next two lists cover one step each.
 
 **Comparing a result with its baseline:**
 - It detects at most one new regression, whose loss is exactly the slowdown, and is more than the threshold.
 - A regression starts as detected, and only a later slow result of its own benchmark confirms it, once it has had `nights_to_confirm` slow nights. Its loss is the smallest of their slowdowns, and a night that isn't slow dismisses it. Its nights are counted by the lines in its history.
 - If the benchmark has fixed regressions, then on the night that would confirm it, exactly one of them recurs instead: the one whose loss was nearest, or the newest of those. That takes over the loss and the time before it. The detected one is dismissed, and its last line gives the other's number. Nothing else changes a fixed regression, so one slow night never confirms a regression or makes one recur.
-- It changes at most one confirmed or recurred regression, of its own benchmark, and only by a speedup from the baseline that exceeds the remaining loss by no more than the tolerance. If it's within the tolerance either way, that regression is fixed. Otherwise it stays open, with exactly the speedup taken off its remaining loss. The rules in NOTES.md for which regression is chosen, and for a speedup under the threshold, are proved too.
+- This step changes a standing regression only by crediting a speedup to it. A speedup goes to at most one, of its own benchmark, and never to one whose remaining loss it exceeds by more than the tolerance.
+- If a credited speedup is within the tolerance of the remaining loss, the regression is fixed. If it's smaller, the regression stays open, with exactly the speedup taken off.
+- A speedup is always credited if a regression can take it. Which one is chosen, and when a speedup under the threshold counts, are as NOTES.md says.
 - Each change to a regression adds one line to its history, with the night, what happened and the loss that then remained. Earlier lines never change.
-- A result that's slower than the baseline by more than the threshold always leaves its benchmark with an open regression, even once it's been judged. If it's still that much slower than the new baseline, there's a detected one.
+- A result that's slower than the baseline by more than the threshold always leaves its benchmark with an open regression, even after the second step. If the baseline moves, and the result is that much slower than the new one too, a regression is detected for the rest.
 - Every result of a benchmark repeats, confirms or dismisses its detected regression.
-- A slowdown that becomes a recurrence is in the unrecovered total exactly once.
-- A speedup that deserves credit gets it.
-- The baseline moves by a loss that's confirmed or has recurred, to a credited speedup, or to the slowest of `nights_to_confirm` other fast nights in a row, and in no other way.
+- A slowdown that becomes a recurrence is added to the unrecovered total once, and not for both the detected regression and the one that recurs.
+- The baseline moves in just three ways. It rises by a loss that's confirmed or has recurred. It falls to a result that's credited. Or, after `nights_to_confirm` fast nights in a row with no credit, it falls to the slowest of them.
 - A result that's no slower than the baseline never opens a regression or adds to a loss.
 - A confirmation or a recurrence makes the time before it the healthy time, unless that's lower already, and that night clears nothing. A credit leaves the healthy time as it is, while anything is standing.
 
@@ -140,29 +143,32 @@ NOTES.md has the finer rules.
 **Renaming a benchmark:**
 - Only names change. Every regression keeps its number, stage, loss and history, every benchmark its baseline, healthy time, latest night and counts, and the unrecovered total is the same.
 - That benchmark's regressions are listed under the new name, and the others as they were. The new name means that benchmark, and every other name means what it did. No result or acceptance changes which benchmark a name means.
-- It's refused exactly when the benchmark is unknown, the new name is blank or that means another benchmark, and says which. Then nothing changes, and nor does it if the benchmark has that name already.
+- It's refused exactly when the benchmark is unknown, the new name is blank, or another benchmark has or had that name, and says which.
+- Nothing changes if it's refused, or if the benchmark has the new name already.
 
 **Every ledger,** including one that's been loaded from its file:
 - Every regression belongs to a benchmark in the ledger. So does every earlier name, and none is also a present name.
-- A detected regression is measured from its benchmark's baseline, and that benchmark has no fast nights counted and no other that's detected.
-- A benchmark has a healthy time exactly while it has a standing regression. If none was saved, it's the lowest time before its standing or fixed ones, with no results counted.
+- A benchmark has at most one detected regression, which is measured from its baseline. While it has one, no fast nights are counted toward a lower baseline.
+- A benchmark has a healthy time exactly while it has a standing regression. If an older ledger saved none, it's the lowest time before its standing or fixed ones, with no healthy results counted.
 - A regression is open exactly when some loss remains, and that's never more than the whole loss.
 - `entries` lists every regression as it is, `open_regressions` lists exactly the open ones, and `baseline` and `healthy_time` give the benchmark's own, under any of its names. `unrecovered` is the exact total, and fails only if that doesn't fit.
-- If the text that's saved for it is accepted when it's read back, it gives the same regressions, benchmarks, earlier names and list of recorded files. That it's always accepted is only tested.
+- If a saved ledger loads, it has the regressions, benchmarks, earlier names and recorded files that it was saved with. That it always loads is only tested.
 
 **An update,** whatever the disk answers:
-- Before it saves, it has been through every result file that the folder listed. The whole of each new file has been read, and as many results recorded as it has rows, under that file's date and your policy. Passing over a file that was recorded before changes nothing, except that it may gain a checksum that it lacked. Unless it's gone, it has been read again and compared with what was noted of it. No file changes what was noted of another.
+- Before it saves, it goes through every result file that the folder listed. It reads the whole of each new one, and records one result for each row, under that file's date and your policy.
+- A file that was recorded before isn't recorded again. If it's still there, it's read and compared with the size and checksum that the ledger has for it. All that can change is that the ledger gains a checksum that it lacked. One file never changes another's size or checksum.
 - If you give today's date, it records no night that's more than a day after it.
 - It saves nothing if a result file was refused or couldn't be read, or if there's a ledger that couldn't be read or was found to be damaged. It only succeeds if the save did.
 - It takes the lock before it reads the ledger, and holds it until it has saved. It writes only `ledger.json` and the lock file.
 
 **An acceptance or a rename in a folder,** whatever the disk answers:
 - It holds the same lock as an update, from before it reads the ledger until it has saved. It records no result, and writes only `ledger.json` and the lock file.
-- It saves only once it has read the ledger and accepted your regression or renamed your benchmark in it. What it saves has that regression as accepted, or a benchmark with the new name, and the same recorded files. It only succeeds if the save did.
+- It saves only after it has read the ledger and made your change in it, and only succeeds if the save did.
+- In what it saves, your regression is accepted, or a benchmark has the new name, and the list of recorded files is unchanged. That the rest of the ledger is saved as it should be is only tested.
 
 ## What's only tested
 - **Result files:** which names count, their dates and their order, exactly which are refused as in the future, turning a row's text into a name and a time, and that the comparison tells a changed file from one that's the same. These have examples, and generated rows, dates and edits.
-- **The whole of an update, an acceptance or a rename:** that an update takes good files, and that the ledger which each reads is the one that it changes, saves and returns. A plain model checks the names, stages, baselines, healthy times, histories and totals, in memory and through files, under generated policies that change between nights. It checks the default settings too.
+- **The whole of an update, an acceptance or a rename:** that each goes through when nothing is wrong, and that the ledger which each reads is the one that it changes, saves and returns. A plain model checks the names, stages, baselines, healthy times, histories and totals, in memory and through files, under generated policies that change between nights. It checks the default settings too.
 - **The disk:** that a save is all or nothing, and that the lock keeps other runs out, so that an acceptance or a rename which succeeded is never lost. Simulations try crashes, power cuts, an error in each call, and up to three updates, acceptances and renames at once. A script runs a year of 2,000 benchmarks on a real disk.
 - **Refusals:** that a damaged `ledger.json` is noticed, and what the messages say. Its numbering, benchmark names, earlier names, remaining losses and detected regressions are checked as it's loaded, but its histories, healthy times and counts are taken as written.
 
