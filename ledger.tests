@@ -256,6 +256,49 @@ fn Ledger.carry_on(edit self, times: [Time], benchmark: Str = "parse") {
   }
 }
 
+test "what a fix didn't recover comes back as a recurrence, if it lasts" {
+  var ledger = after([1000, 10000, 10000, 10000, 1900])
+  expect ledger.summary() == "fixed 0" and ledger.baseline("parse") == 1000
+
+  ledger.carry_on([1900])
+  expect ledger.summary() == "fixed 0, detected 900"
+
+  ledger.carry_on([1900, 1900])
+  expect ledger.summary() == "recurred 900, dismissed 0" and ledger.entries()[0].loss == 900
+  expect ledger.last_line(2).recurrence_of == 1 and ledger.unrecovered() == 900
+
+  ledger.carry_on(List.filled(6, Time(1900)))
+  expect ledger.unrecovered() == 900
+}
+
+test "the last fix's result only becomes the baseline if it's healthy" {
+  (time, baseline) = each((950, 950), (1020, 1020), (1021, 1000), (1050, 1000))
+  ledger = after_regression([Time(time)])
+  expect ledger.summary() == "fixed 0" and ledger.baseline("parse") == Time(baseline)
+}
+
+test "a shortfall within the threshold passes as noise, but doesn't hide the next slowdown" {
+  expect after_regression(List.filled(11, Time(1050))).summary() == "fixed 0"
+
+  ledger = after_regression([1050, 1000, 1000, 1000, 1000, 1000, 1100, 1100, 1100])
+  expect ledger.summary() == "recurred 100, dismissed 0" and ledger.entries()[0].loss == 100
+}
+
+test "a fix that leaves another regression standing moves the baseline to its result" {
+  var ledger = after([1000, 1200, 1200, 1200, 2200, 2200, 2200, 1280])
+  expect ledger.summary() == "confirmed 200, fixed 0" and ledger.baseline("parse") == 1280
+
+  ledger.carry_on([1080])
+  expect ledger.summary() == "fixed 0, fixed 0" and ledger.baseline("parse") == 1000
+}
+
+test "the time that a fix falls short of includes an accepted loss" {
+  var ledger = after([1000, 2000, 2000, 2000, 2400, 2400, 2400])
+  ledger.accept(2, "worth it")
+  ledger.carry_on([1480])
+  expect ledger.summary() == "fixed 0, accepted 0" and ledger.baseline("parse") == 1400
+}
+
 test "an accepted regression keeps its loss, gives the reason, and never recurs" {
   var ledger = after_regression([1300])
   ledger.record(night(9), "render", 50)
