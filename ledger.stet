@@ -260,6 +260,17 @@ pub fn Ledger.record(edit self, night: Date, benchmark: Str, time: Time, policy:
     }
   }
 
+  // Whatever the rules are, the last fix leaves no slowdown but noise hidden in the baseline.
+  claim if known is some(owner) and (old @benchmarks).at(owner).health is some(health) {
+    if @benchmarks.at(owner).health is none {
+      every id: Id<Regression> {
+        if is_standing(old self, owner, id) and @regressions.at(id).stage == :fixed {
+          policy.is_healthy(@benchmarks.at(owner).baseline, health.time)
+        }
+      }
+    }
+  }
+
   id = @compare(night, benchmark, time, policy)
   spec halfway = self
   prove identical(halfway, compared(old self, night, benchmark, time, policy))

@@ -501,6 +501,26 @@ test "nothing stays open once a benchmark has settled at its first time, or a fa
   expect ledger.open_regressions().is_empty() and ledger.healthy_time("parse") is none
 }
 
+type Percentage = Int where 0 <= it <= 100
+
+test "something stays open while a recovering benchmark is over the threshold of its first time" (
+  losses: List<Loss>,
+  shares_left: List<Percentage>,
+) {
+  var ledger = Ledger.new(), day = 0, lost = 0
+  stay_at(edit ledger, edit day, [1000])
+  for loss in losses {
+    lost += loss
+    stay_at(edit ledger, edit day, [1000 + lost])
+  }
+
+  for share in shares_left {
+    lost = lost * share / 100
+    stay_at(edit ledger, edit day, [1000 + lost])
+    if lost > 50 { expect ledger.unrecovered() > 0 }
+  }
+}
+
 // Takes the benchmark to each of these times, for long enough that it becomes the baseline.
 fn stay_at(edit ledger: Ledger, edit day: Int, times: [Int]) {
   for time in times {
