@@ -18,6 +18,7 @@
 12. An acceptance or a rename that succeeded is never lost to a crash, or to an update running at the same time.
 13. A rename changes no regression's number, stage, loss or history, nor the unrecovered total.
 14. A name that has meant a benchmark always means that one, and no other.
+15. When a fix leaves a benchmark with nothing standing, its baseline is no more than the noise above the time that it had to get back to.
 
 ## Other rules
 - A slowdown that doesn't repeat ends in a fifth stage, `dismissed`, which never recurs.
@@ -28,9 +29,9 @@
 - A speedup goes to a regression that it would fix before one that it would only reduce, then to the one whose remaining loss is nearest, and then to the newest.
 - A recurrence reopens the fixed regression whose loss was nearest to the one that would be confirmed, or the newest of those, however far off that is. The baseline moves as at a confirmation, and if that night is much slower still, the rest is detected as another regression.
 - A regression that's dismissed as a recurrence still shows the `loss` that it handed over, with none remaining.
-- A regression that an earlier version reopened after one night stays recurred. An earlier version refuses a ledger that has a `recurrence_of`, so remove those to go back.
+- The nights that an earlier version recorded aren't judged again. So a regression that it reopened after one night stays recurred, and a shortfall that it took into a baseline stays there. An earlier version refuses a ledger that has a `recurrence_of`, so remove those to go back.
 - A speedup that's too large is credited to nothing, even if it undoes two regressions in one night. They stay open until they're cleared or accepted.
-- One night is enough for a credit, and it becomes the baseline, since waiting leaves more regressions wrongly open. So after a loss from 1000 to 1500, one lucky 1400 and three more nights of 1500 split the loss into 400 and 100, and the real fix is then too large for either, and clears them instead. A fix whose first night is a lucky 950 recurs after three nights of 1000.
+- One night is enough for a credit, since waiting leaves more regressions wrongly open, and it becomes the baseline unless it's a fix that falls short. So after a loss from 1000 to 1500, one lucky 1400 and three more nights of 1500 split the loss into 400 and 100, and the real fix is then too large for either, and clears them instead. A fix whose first night is a lucky 950 recurs after three nights of 1000.
 - A speedup that's under the threshold counts only if it fixes a regression and also returns the benchmark to within the tolerance of its time before that regression. Otherwise the last part of a loss could never be recovered.
 - A speedup that isn't credited moves the baseline only after as many nights in a row as confirm a regression, and then to the slowest of them. Otherwise one lucky night would make every normal night look slow.
 - A benchmark that's no longer run keeps its open regressions until they're accepted. A name that the ledger doesn't know starts a new benchmark.

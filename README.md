@@ -74,7 +74,7 @@ A benchmark's first result is its baseline. The baseline then follows each confi
 | 1500, 1000 | It's **dismissed**, since it didn't repeat. |
 | 1500, 1500, 1500 | It's **confirmed**. |
 | … then 1300 | That's a partial recovery. It stays open, with 300 remaining. |
-| … or anything from 950 to 1050 | It's **fixed**. |
+| … or anything from 950 to 1050 | It's **fixed**. From 1021 up, that isn't healthy, so the baseline goes back to 1000. |
 | … or 700 | That's too far from the loss to be its fix. Nothing is credited, and it stays open. |
 | … or 700, 700, 700 | It's **cleared**, since the benchmark is healthy again. |
 | 1500, 1500, 1500, 1000, 1200 | The first regression is fixed, and a second is detected. |
@@ -83,6 +83,8 @@ A benchmark's first result is its baseline. The baseline then follows each confi
 So a recurrence has to repeat, as a first slowdown does. Each line of a `history` has a `night`, a `change` and the loss then `remaining`. If a regression was dismissed as a recurrence, and not as noise, its last line also has `recurrence_of`, the number of the one that recurred. On every other line that's none.
 
 **Clearing.** While a benchmark has standing regressions, it has a *healthy time*. When one is confirmed or recurs, the time before it becomes the healthy time, unless that's lower already. A result is healthy if it's at most that plus the `noise` percentage of it, and `nights_to_confirm` of those in a row clear all that are standing. Any other result restarts the count, and a night with no result is passed over. Clearing doesn't move the baseline. Once nothing is standing, the healthy time and the count are forgotten.
+
+**A fix that falls short.** If a fix leaves its benchmark with nothing standing, and that result isn't healthy, the baseline becomes the healthy time instead of the result. That night opens nothing, and later nights are judged as usual. So after 1000 and three nights of 10000, one night of 1900 fixes the regression, and three more make it recur with a loss of 900. **A shortfall within the threshold of the new baseline still passes as noise.** After a loss from 1000 to 1500, a benchmark that stays at 1050 has nothing open.
 
 **Accepting.** The regression's last line has your `reason`, which is none on every other line, and is dated with its benchmark's latest night. If it was only detected, the baseline moves as at a confirmation. If any are still standing, the healthy time becomes the baseline less their remaining loss, if that's higher, and the count carries on.
 
@@ -115,6 +117,7 @@ These say that the ledger follows its rules. They don't say that the unrecovered
 **Recording a result or accepting a regression,** for every ledger, result and policy:
 - It never removes or renumbers a regression, gives it to another benchmark, or moves it except along an arrow above. Once cleared or accepted, a regression never changes. Other benchmarks and their regressions are left alone.
 - A result is refused exactly when its benchmark already has that night or a later one. An acceptance is refused exactly when its number is unknown, its regression is closed or its reason is blank, and says which. Either way the ledger doesn't change.
+- When a fix leaves a benchmark with nothing standing, its baseline is at most the `noise` percentage above the healthy time that it had.
 - Recording has just two steps. The result is compared with its baseline, and then judged healthy or not. The next two lists cover one step each.
 
 **Comparing a result with its baseline:**
@@ -125,10 +128,10 @@ These say that the ledger follows its rules. They don't say that the unrecovered
 - If a credited speedup is within the tolerance of the remaining loss, the regression is fixed. If it's smaller, the regression stays open, with exactly the speedup taken off.
 - A speedup is always credited if a regression can take it. Which one is chosen, and when a speedup under the threshold counts, are as NOTES.md says.
 - Each change to a regression adds one line to its history, with the night, what happened and the loss that then remained. Earlier lines never change.
-- A result that's slower than the baseline by more than the threshold always leaves its benchmark with an open regression, even after the second step. If the baseline moves, and the result is that much slower than the new one too, a regression is detected for the rest.
+- A result that's slower than the baseline by more than the threshold always leaves its benchmark with an open regression, even after the second step. If the baseline moves, and the result is that much slower than the new one too, a regression is detected for the rest, except on the night of a fix that leaves nothing standing.
 - Every result of a benchmark repeats, confirms or dismisses its detected regression.
 - A slowdown that becomes a recurrence is added to the unrecovered total once, and not for both the detected regression and the one that recurs.
-- The baseline moves in just three ways. It rises by a loss that's confirmed or has recurred. It falls to a result that's credited. Or, after `nights_to_confirm` fast nights in a row with no credit, it falls to the slowest of them.
+- The baseline moves in just three ways. It rises by a loss that's confirmed or has recurred. It falls to a result that's credited, or to the healthy time if that result leaves nothing standing and isn't healthy. Or, after `nights_to_confirm` fast nights in a row with no credit, it falls to the slowest of them.
 - A result that's no slower than the baseline never opens a regression or adds to a loss.
 - A confirmation or a recurrence makes the time before it the healthy time, unless that's lower already, and that night clears nothing. A credit leaves the healthy time as it is, while anything is standing.
 

@@ -35,6 +35,18 @@ pub spec fn counts_fast_nights(was: Benchmark, now: Benchmark, time: Time, polic
     and run.slowest == slowest
 }
 
+// True if the baseline of `now` is the credited result `time`. If that left nothing standing and
+// wasn't healthy, it has to be the healthy time instead.
+pub spec fn follows_credit(was: Benchmark, now: Benchmark, time: Time, policy: Policy) -> Bool {
+  if was.health is some(health)
+      and now.health is none
+      and not policy.is_healthy(time, health.time) {
+    now.is_settled_at(health.time.units)
+  } else {
+    now.is_settled_at(time.units)
+  }
+}
+
 pub fn Benchmark.settle_at(edit self, time: Time) {
   @baseline = time
   @fast_run = none
@@ -44,6 +56,15 @@ pub fn Benchmark.settle_at(edit self, time: Time) {
 // slow enough for that isn't healthy, so the count starts again.
 pub fn Benchmark.note_standing(edit self, before: Time) {
   @health = Health { time: min(before, @health?.time else before) }
+}
+
+// Takes the result that has fixed the last standing regression. One night can't show whether a
+// shortfall will last, so it's kept out of the baseline, and later nights detect it if it does.
+pub fn Benchmark.note_last_fix(edit self, time: Time, policy: Policy) {
+  require @health is not none
+
+  health = @health.take() else never
+  @settle_at(if policy.is_healthy(time, health.time) { time } else { health.time })
 }
 
 // Takes the picoseconds that are still lost to standing regressions, after an acceptance. Whatever

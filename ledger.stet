@@ -6,7 +6,7 @@ must only panic explicitly
 
 import idmap { Groups, Id, IdMap, NamedIdMap }
 import time { Date }
-import ./benchmark { Benchmark, Health, counts_fast_nights }
+import ./benchmark { Benchmark, Health, counts_fast_nights, follows_credit }
 import ./lifecycle {
   Event, Regression, Stage, deserves_credit, falls_short, is_closed_with, is_fair_credit,
   is_follow_up, is_last_slow_night, is_noted, may_become,
@@ -262,11 +262,9 @@ pub fn Ledger.record(edit self, night: Date, benchmark: Str, time: Time, policy:
 
   // Whatever the rules are, the last fix leaves no slowdown but noise hidden in the baseline.
   claim if known is some(owner) and (old @benchmarks).at(owner).health is some(health) {
-    if @benchmarks.at(owner).health is none {
-      every id: Id<Regression> {
-        if is_standing(old self, owner, id) and @regressions.at(id).stage == :fixed {
-          policy.is_healthy(@benchmarks.at(owner).baseline, health.time)
-        }
+    every id: Id<Regression> {
+      if is_last_fix(old self, self, owner, id) {
+        policy.is_healthy(@benchmarks.at(owner).baseline, health.time)
       }
     }
   }
@@ -442,11 +440,14 @@ fn Ledger.compare(
     }
   }
 
-  // An older regression doesn't hide a new slowdown.
+  // An older regression doesn't hide a new slowdown. What the last fix fell short by is left for
+  // the next night to detect.
   claim if succeeds and known is some(owner) {
     baseline = @benchmarks.at(owner).baseline
     if policy.is_significant(time - baseline, baseline) {
-      any id: Id<Regression> { is_in_stage(self, owner, id, :detected) }
+      any id: Id<Regression> {
+        is_in_stage(self, owner, id, :detected) or is_last_fix(old self, self, owner, id)
+      }
     }
   }
 
@@ -570,14 +571,15 @@ fn Ledger.credit(
 
   claim is_fair_credit(was, @regressions.at(recovered), earlier.baseline.units - time.units, policy)
   claim is_noted(was, @regressions.at(recovered), night, none)
-  claim @benchmarks.at(benchmark).is_settled_at(time.units)
+  claim follows_credit(earlier, @benchmarks.at(benchmark), time, policy)
   claim if @benchmarks.at(benchmark).health is some(health) { earlier.health == health }
 
   baseline = @benchmarks.at(benchmark).baseline
   @regressions.at(recovered).credit(night, baseline, time, policy)
-  @benchmarks.at(benchmark).settle_at(time)
   if standing_among(@links.members_of(benchmark), @regressions).is_empty() {
-    @benchmarks.at(benchmark).health = none
+    @benchmarks.at(benchmark).note_last_fix(time, policy)
+  } else {
+    @benchmarks.at(benchmark).settle_at(time)
   }
 }
 

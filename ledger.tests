@@ -64,10 +64,10 @@ fn after_regression(times: [Time]) -> Ledger {
   after(all)
 }
 
-test "a speedup within the tolerance of the loss fixes it" {
-  time: Time = each(950, 1000, 1050)
-  ledger = after_regression([time])
-  expect ledger.summary() == "fixed 0" and ledger.baseline("parse") == time
+test "a speedup within the tolerance of the loss fixes it, and becomes the baseline if it's healthy" {
+  (time, baseline) = each((950, 950), (1000, 1000), (1020, 1020), (1021, 1000), (1050, 1000))
+  ledger = after_regression([Time(time)])
+  expect ledger.summary() == "fixed 0" and ledger.baseline("parse") == Time(baseline)
 }
 
 test "a smaller speedup leaves the rest of the loss open" {
@@ -148,7 +148,7 @@ test "one noisy night doesn't bring a fixed regression back" {
   expect ledger.summary() == "fixed 0, dismissed 0"
   expect ledger.entries()[0].loss == 500 and ledger.entries()[0].history.size == 4
   expect ledger.last_line(2).recurrence_of is none
-  expect ledger.unrecovered() == 0 and ledger.baseline("parse") == 1040
+  expect ledger.unrecovered() == 0 and ledger.baseline("parse") == 1000
 }
 
 test "a spike doesn't hide the recurrence that follows it" {
@@ -187,7 +187,8 @@ test "the healthy time is the lowest before what's been standing, until nothing 
   expect after_regression([1300]).healthy_time("parse") == 1000
   expect after_regression([1800, 1800, 1800]).healthy_time("parse") == 1000
   expect after_regression([1040]).healthy_time("parse") is none
-  expect after_regression([1040, 1300, 1300, 1300]).healthy_time("parse") == 1040
+  expect after_regression([1020, 1300, 1300, 1300]).healthy_time("parse") == 1020
+  expect after_regression([1040, 1300, 1300, 1300]).healthy_time("parse") == 1000
 }
 
 test "one fix that undoes two regressions clears both, after enough healthy results in a row" {
@@ -269,12 +270,6 @@ test "what a fix didn't recover comes back as a recurrence, if it lasts" {
 
   ledger.carry_on(List.filled(6, Time(1900)))
   expect ledger.unrecovered() == 900
-}
-
-test "the last fix's result only becomes the baseline if it's healthy" {
-  (time, baseline) = each((950, 950), (1020, 1020), (1021, 1000), (1050, 1000))
-  ledger = after_regression([Time(time)])
-  expect ledger.summary() == "fixed 0" and ledger.baseline("parse") == Time(baseline)
 }
 
 test "a shortfall within the threshold passes as noise, but doesn't hide the next slowdown" {

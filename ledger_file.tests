@@ -89,13 +89,13 @@ fn estimate_after(times: [Time]) -> Time? {
 test "an older ledger's healthy time is the lowest before a standing or fixed regression" {
   expect estimate_after([1000, 1500, 1500, 1500, 1800, 1800, 1800]) == 1000
   expect estimate_after([1000, 1500, 1500, 1500, 1800, 1800, 1800, 1300]) == 1000
-  expect estimate_after([1000, 1500, 1500, 1500, 1040, 1300, 1300, 1300]) == 1040
+  expect estimate_after([1000, 1500, 1500, 1500, 1020, 1300, 1300, 1300]) == 1020
 
   expect estimate_after([1000, 1500, 1000]) is none
   expect estimate_after([1000, 1500, 1500, 1500, 1000, 1500]) is none
 
   // The first is dismissed, so its 1000 doesn't count.
-  expect estimate_after([1000, 1500, 1000, 1500, 1500, 1500, 1040, 1300, 1300, 1300]) == 1040
+  expect estimate_after([1000, 1500, 1000, 1500, 1500, 1500, 1020, 1300, 1300, 1300]) == 1020
 }
 
 test "a healthy time is dropped if nothing is standing" {

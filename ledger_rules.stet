@@ -238,7 +238,7 @@ spec fn moves_baseline(
       if sets_baseline(was, now, id) {
         regression = now.regressions.at(id)
         if is_credited(was, now, id) {
-          benchmark.is_settled_at(time.units)
+          follows_credit(was.benchmarks.at(owner), benchmark, time, policy)
         } else {
           regression.before == baseline
             and benchmark.is_settled_at(baseline.units + regression.loss.units)
@@ -268,6 +268,13 @@ spec fn has_health_while_standing(ledger: Ledger) -> Bool {
         == any id: Id<Regression> { is_standing(ledger, owner, id) }
     }
   }
+}
+
+// The regression has just been fixed, and its benchmark has nothing standing now.
+spec fn is_last_fix(was: Ledger, now: Ledger, owner: Id<Benchmark>, id: Id<Regression>) -> Bool {
+  is_standing(was, owner, id)
+    and is_in_stage(now, owner, id, :fixed)
+    and now.benchmarks.at(owner).health is none
 }
 
 // The time before a confirmation or a recurrence becomes the healthy time, unless that's lower.

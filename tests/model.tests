@@ -39,6 +39,10 @@ fn Run.is_large(self, change: Int, baseline: Int) -> Bool {
   change * 10_000 > baseline * @policy.threshold.units
 }
 
+fn Run.is_healthy(self, healthy_time: Int) -> Bool {
+  (@time - healthy_time) * 10_000 <= healthy_time * @policy.noise.units
+}
+
 fn Slowdown.is_near(self, a: Int, b: Int, policy: Policy) -> Bool {
   miss = (a - b).abs() * 10_000
   miss <= @loss * policy.tolerance.units or miss <= @before * policy.noise.units
@@ -63,8 +67,7 @@ fn Model.record(edit self, run: Run, next_number: Int) {
   @last_night = run.night
   @apply_usual_rules(run, next_number)
   if @healthy_time is some(healthy) {
-    is_healthy = (run.time - healthy) * 10_000 <= healthy * run.policy.noise.units
-    @healthy_nights = if is_healthy { @healthy_nights + 1 } else { 0 }
+    @healthy_nights = if run.is_healthy(healthy) { @healthy_nights + 1 } else { 0 }
   }
 
   if @healthy_nights >= run.policy.nights_to_confirm {
@@ -102,7 +105,12 @@ fn Model.apply_usual_rules(edit self, run: Run, next_number: Int) {
   }
 
   if run.is_large(run.time - @baseline, @baseline) { return @slow_down(run, next_number) }
-  if @credit(run) { return @rebase(run.time) }
+  if @credit(run) {
+    healthy = @healthy_time else panic("one was standing")
+    is_short = @standing().is_empty() and not run.is_healthy(healthy)
+    return @rebase(if is_short { healthy } else { run.time })
+  }
+
   if not run.is_large(@baseline - run.time, @baseline) { return @rebase(@baseline) }
   @fast_times.push(run.time)
   if @fast_times.size >= run.policy.nights_to_confirm {
