@@ -294,6 +294,27 @@ test "the time that a fix falls short of includes an accepted loss" {
   expect ledger.summary() == "fixed 0, accepted 0" and ledger.baseline("parse") == 1400
 }
 
+test "noise doesn't fix what's left of a large regression" {
+  var ledger = after([1000, 10000, 10000, 10000, 1901, 1900])
+  expect ledger.summary() == "confirmed 901" and ledger.baseline("parse") == 1901
+
+  ledger.carry_on([1000])
+  expect ledger.summary() == "fixed 0"
+}
+
+test "after a partial recovery, the tolerance is a share of what remains" {
+  expect after_regression([1300, each(970, 1030)]).summary() == "fixed 0"
+  expect after_regression([1300, 1031]).summary() == "confirmed 31"
+  expect after_regression([1300, 969]).summary() == "confirmed 300"
+  expect after_regression([1300, 969, 969, 969]).summary() == "cleared 0"
+}
+
+test "a fix under the threshold has to end within that tolerance of the time before, too" {
+  var ledger = after([1000, 10000, 10000, 10000, 2000, 2500, 2500, 2500])
+  ledger.record(night(8), "parse", 1500, Policy { threshold: 50 })
+  expect ledger.summary() == "confirmed 1000, confirmed 500"
+}
+
 test "an accepted regression keeps its loss, gives the reason, and never recurs" {
   var ledger = after_regression([1300])
   ledger.record(night(9), "render", 50)
