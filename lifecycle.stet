@@ -171,8 +171,8 @@ pub fn Regression.dismiss_as_recurrence(edit self, night: Date, loss: Time, numb
 
 // Returns how many picoseconds a speedup may be from the remaining loss, and still fix it.
 spec fn tolerance_of(regression: Regression, policy: Policy) -> Int {
-  of_loss = regression.loss.units * policy.tolerance.units
-  max(of_loss, regression.before.units * policy.noise.units) / 10_000
+  of_remaining = regression.remaining.units * policy.tolerance.units
+  max(of_remaining, regression.before.units * policy.noise.units) / 10_000
 }
 
 // True if a fall from `baseline` to `time` may be credited against this regression.
@@ -218,7 +218,7 @@ pub fn Regression.recovery(self, baseline: Time, time: Time, policy: Policy) -> 
   if is_match { :full } else if speedup < @remaining { :partial } else { none }
 }
 
-// True if `speedup` is within the tolerance of the loss in `was`, and `now` is what it leaves.
+// True if `speedup` is within the tolerance of what remains in `was`, and `now` is what's left.
 pub spec fn is_fair_credit(was: Regression, now: Regression, speedup: Int, policy: Policy) -> Bool {
   tolerance = tolerance_of(was, policy)
   left = was.remaining.units - speedup

@@ -45,7 +45,7 @@ fn Run.is_healthy(self, healthy_time: Int) -> Bool {
 
 fn Slowdown.is_near(self, a: Int, b: Int, policy: Policy) -> Bool {
   miss = (a - b).abs() * 10_000
-  miss <= @loss * policy.tolerance.units or miss <= @before * policy.noise.units
+  miss <= @remaining * policy.tolerance.units or miss <= @before * policy.noise.units
 }
 
 fn Model.newest_first(self) -> List<Int> { List.filled_by(@slowdowns.size, at => at).reversed() }
@@ -526,6 +526,25 @@ test "something stays open while a recovering benchmark is over the threshold of
     lost = lost * share / 100
     stay_at(edit ledger, edit day, [1000 + lost])
     if lost > 50 { expect ledger.unrecovered() > 0 }
+  }
+}
+
+test "noise of under 1% leaves a regression standing, however much of it was recovered" (
+  loss: Loss,
+  shares_left: List<Percentage>,
+  noise: [Noise; 3],
+) {
+  var ledger = Ledger.new(), day = 0, lost = 10 * loss
+  stay_at(edit ledger, edit day, [1000, 1000 + lost])
+  for share in shares_left {
+    // Each step leaves a little more than the tolerance, or much more.
+    lost = lost * (10 + share * 8 / 10) / 100 + 1
+    if lost <= 50 { return }
+    stay_at(edit ledger, edit day, [1000 + lost])
+    for offset in noise {
+      run_night(edit ledger, edit day, 1000 + lost + offset)
+      expect ledger.open_regressions().any(entry => entry.stage.is_standing)
+    }
   }
 }
 
