@@ -6,7 +6,7 @@
 ## Rules that must always hold
 1. A regression never moves backward, except from fixed to recurred, and never leaves the ledger.
 2. One slow night never confirms a regression or makes one recur.
-3. A speedup is credited only if it's within the tolerance of the loss, and only against one regression, of its own benchmark.
+3. A speedup is credited only if it's within the tolerance of the loss that remains, and only against one regression, of its own benchmark.
 4. A partial recovery leaves the regression open, with exactly the loss that's left. Clearing isn't a credit, and may follow on the same night.
 5. Every regression belongs to a benchmark that's in the ledger.
 6. No night is counted twice, and no result is skipped without my being told.
@@ -19,10 +19,11 @@
 13. A rename changes no regression's number, stage, loss or history, nor the unrecovered total.
 14. A name that has meant a benchmark always means that one, and no other.
 15. When a fix leaves a benchmark with nothing standing, its baseline is no more than the noise above the time that it had to get back to.
+16. A speedup fixes a regression only if it's within the tolerance of the loss that remains.
 
 ## Other rules
 - A slowdown that doesn't repeat ends in a fifth stage, `dismissed`, which never recurs.
-- The tolerance limits how far a speedup may exceed the loss, and how far it may fall short and still count as a fix. A smaller speedup is a partial recovery.
+- The tolerance limits how far a speedup may exceed the remaining loss, and how far it may fall short and still count as a fix. A smaller speedup is a partial recovery.
 - A recurred regression can be fixed again, which is a move forward.
 - A night on which a benchmark has no result neither counts toward a confirmation nor interrupts one.
 - A detected regression's loss is the smallest slowdown of its nights, so a spike doesn't inflate it. If the confirming night is much slower than that, the rest is detected as another regression.

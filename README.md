@@ -96,7 +96,7 @@ To change a setting, pass a policy such as `regressions.Policy { threshold: 2.5 
 |-|-|-|
 | `threshold` | 5 | A change counts if it's more than this percentage of the baseline. |
 | `nights_to_confirm` | 3 | How many slow nights in a row confirm a regression, and how many healthy ones clear it. At least 2. |
-| `tolerance` | 10 | A speedup fixes a regression if it misses what remains by at most this percentage of the whole loss. |
+| `tolerance` | 10 | A speedup fixes a regression if it misses the remaining loss by at most this percentage of that. |
 | `noise` | 2 | The tolerance is never less than this percentage of the time before the regression, and a healthy result may be this much over the healthy time. At most `threshold`, so a `threshold` under 2 needs a lower `noise` too. |
 
 NOTES.md has the finer rules.
@@ -125,7 +125,7 @@ These say that the ledger follows its rules. They don't say that the unrecovered
 - A regression starts as detected, and only a later slow result of its own benchmark confirms it, once it has had `nights_to_confirm` slow nights. Its loss is the smallest of their slowdowns, and a night that isn't slow dismisses it. Its nights are counted by the lines in its history.
 - If the benchmark has fixed regressions, then on the night that would confirm it, exactly one of them recurs instead: the one whose loss was nearest, or the newest of those. That takes over the loss and the time before it. The detected one is dismissed, and its last line gives the other's number. Nothing else changes a fixed regression, so one slow night never confirms a regression or makes one recur.
 - This step changes a standing regression only by crediting a speedup to it. A speedup goes to at most one, of its own benchmark, and never to one whose remaining loss it exceeds by more than the tolerance.
-- If a credited speedup is within the tolerance of the remaining loss, the regression is fixed. If it's smaller, the regression stays open, with exactly the speedup taken off.
+- A speedup fixes a regression only if it's within the tolerance of the remaining loss, and a credited one that is always does. If it's smaller, the regression stays open, with exactly the speedup taken off.
 - A speedup is always credited if a regression can take it. Which one is chosen, and when a speedup under the threshold counts, are as NOTES.md says.
 - Each change to a regression adds one line to its history, with the night, what happened and the loss that then remained. Earlier lines never change.
 - A result that's slower than the baseline by more than the threshold always leaves its benchmark with an open regression, even after the second step. If the baseline moves, and the result is that much slower than the new one too, a regression is detected for the rest, except on the night of a fix that leaves nothing standing.

@@ -206,7 +206,7 @@ pub fn Regression.recovery(self, baseline: Time, time: Time, policy: Policy) -> 
   if @stage is not :confirmed | :recurred or time >= baseline { return none }
 
   speedup = baseline - time
-  margin = policy.margin(@loss, @before)
+  margin = policy.margin(@remaining, @before)
   is_match = (speedup - @remaining).abs() <= margin
 
   // The last of a loss may be smaller than the threshold. To tell its recovery from noise, the

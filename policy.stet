@@ -17,7 +17,7 @@ pub data Policy {
   threshold: Percent = 5,
   // How many nights in a row confirm a slowdown, counting the first. As many healthy ones clear it.
   nights_to_confirm: NightCount = 3,
-  // A speedup may miss a loss by this percentage of the loss, either way, and still fix it.
+  // A speedup may miss the remaining loss by this percentage of it, either way, and still be a fix.
   tolerance: Percent = 10,
   // Or by this percentage of the time before the regression, if that's more. Without it, ordinary
   // noise would make the fix of a small regression miss. A healthy result gets the same allowance.
@@ -31,11 +31,12 @@ pub fn Policy.is_significant(self, change: Nanoseconds, baseline: Time) -> Bool 
   change > share(baseline, @threshold)
 }
 
-// Returns how far a speedup may be from a loss, in a benchmark that took `before` without it.
-pub fn Policy.margin(self, loss: Time, before: Time) -> Nanoseconds {
-  claim result.units == max(loss.units * @tolerance.units, before.units * @noise.units) / 10_000
+// Returns how far a speedup may be from the remaining loss, in a benchmark that took `before`.
+pub fn Policy.margin(self, remaining: Time, before: Time) -> Nanoseconds {
+  claim result.units
+    == max(remaining.units * @tolerance.units, before.units * @noise.units) / 10_000
 
-  max(share(loss, @tolerance), share(before, @noise))
+  max(share(remaining, @tolerance), share(before, @noise))
 }
 
 // Returns true if `time` is no slower than the healthy time, allowing for noise.
