@@ -644,6 +644,34 @@ fn recorded(times: [Int]) -> Writable {
   folder
 }
 
+test "a new name with an invisible character at either end is refused, with its file and line" {
+  name = each("parse\u{a0}", "\u{feff}parse", "\u{a0}")
+  folder = recorded([1000])
+  saved = folder.readable.read(ledger_name)
+  add_nights(folder, 2, [1500], name)
+  expect refusal(folder).starts_with(`"2027-01-02.csv": line 2: `)
+  expect folder.readable.read(ledger_name) == saved
+}
+
+test "a file may start with a byte-order mark, and a name may have a no-break space inside" {
+  folder = recorded([1000])
+  folder.save("2027-01-02.csv", "\u{feff}benchmark,nanoseconds\nparse,1500\nparse\u{a0}json,7\n")
+  ledger = update(folder)
+  expect summary(ledger) == "parse detected 500.000" and ledger.baseline("parse\u{a0}json") == 7
+}
+
+test "a name that an older ledger has goes on working, even once it's an earlier one" {
+  name = each("parse\u{a0}", "\u{a0}")
+  folder = grants.fake_folder()
+  folder.save(ledger_name, stuck_open.replace("parse", name))
+  add_nights(folder, 10, [900, 900], name)
+  expect summary(update(folder)) == "{name} confirmed 500.000"
+
+  _ = rename(folder, name, "parse")
+  add_nights(folder, 12, [900], name)
+  expect summary(update(folder)) == "parse cleared 0.000"
+}
+
 test "a rename is saved, and a fix under the new name is credited" {
   folder = recorded([1000, 1500, 1500, 1500])
   history = load(folder.readable).entries()[0].history
