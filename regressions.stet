@@ -109,6 +109,11 @@ pub fn update(folder: Writable, policy: Policy = Policy {}, today: Date? = none)
     if today is some(date) { night.day_number() <= date.day_number() + 1 }
   }
 
+  // No benchmark is started under a name that has something invisible at either end.
+  claim before ledger.Ledger.record(known, _, name, _, _) {
+    if results.is_padded(name) { known.baseline(name) is not none }
+  }
+
   // The ledger is locked from before it's read until it's saved.
   claim before read_ledger(_) { grants.File.lock(_, :exclusive) returned _ }
   claim before grants.File.lock(_, mode) { mode == :exclusive }

@@ -653,6 +653,34 @@ test "a new name with an invisible character at either end is refused, with its 
   expect folder.readable.read(ledger_name) == saved
 }
 
+// Every kind of white space that isn't ASCII, and some visible characters of each size in bytes.
+const invisible = "\u{85}\u{a0}\u{1680}\u{2000}\u{2007}\u{200a}\u{200b}\u{200c}\u{200d}\u{2028}"
+  + "\u{2029}\u{202f}\u{205f}\u{2060}\u{3000}\u{feff}"
+
+const visible = "pàÿ‐、😀"
+
+test "a new name is refused exactly when it starts or ends with an invisible character" (
+  drawn: [(Bool, u8); 3],
+  rows_before: u8,
+) {
+  chars = drawn[..each(1..=3)].map(((is_visible, at)) => {
+    choices = (if is_visible { visible } else { invisible }).char_list()
+    choices[Int(at) % choices.size]
+  })
+
+  name = chars.map(char => "{char}").join("")
+  others = List.filled_by(Int(rows_before) % 4, at => "other_{at},5\n")
+  folder = grants.fake_folder()
+  add_results(folder, "2027-01-01.csv", "{others.join("")}{each("{name}", "\" {name}\t\"")},7")
+
+  if [chars[0], chars[chars.size - 1]].any(char => invisible.char_list().has(char)) {
+    expect refusal(folder).starts_with("\"2027-01-01.csv\": line {others.size + 2}: ")
+    expect not folder.readable.exists(ledger_name)
+  } else {
+    expect update(folder).baseline(name) == 7
+  }
+}
+
 test "a file may start with a byte-order mark, and a name may have a no-break space inside" {
   folder = recorded([1000])
   folder.save("2027-01-02.csv", "\u{feff}benchmark,nanoseconds\nparse,1500\nparse\u{a0}json,7\n")

@@ -33,6 +33,12 @@ pub fn night_of(name: Str) -> Date? {
   Date.parse(name.first_bytes(10))
 }
 
+// True if its first or last character is any kind of white space, even one with no width.
+pub spec fn is_padded(name: Str) -> Bool {
+  chars = utf8_chars(name)
+  chars.size > 0 and (is_blank_char(chars[0]) or is_blank_char(chars[chars.size - 1]))
+}
+
 pub fn parse(text: Str) -> List<Measurement> fails csv.ParseError | MissingColumn | BadRow {
   // It's read to its end. Each read gives a measurement, but for the header's and that last one.
   claim if succeeds {
