@@ -42,7 +42,8 @@
 - A healthy result is judged, and the count is compared with `nights_to_confirm`, under that night's policy. Earlier results aren't judged again when the policy or the healthy time changes.
 - Accepting a large regression may let a small one clear that nobody fixed, since it's within the noise of the new time. After 1000 and three nights each of 1060 and 9000, accepting the second makes the healthy time 8940, and three more nights of 9000 clear the first. That's a known limit.
 - Accepting a detected regression moves the baseline by its loss, which is the smallest slowdown of its nights. It makes no fixed one recur, and if later nights are much slower still, the rest is detected as another regression.
-- A reason is kept exactly as it's given. White space includes Unicode's spaces and the zero-width ones. If several refusals apply, an unknown number comes first, and then a closed regression.
+- White space of any kind, in a name or a reason, means Unicode's spaces and the zero-width characters U+200B to U+200D, U+2060 and U+FEFF. Other invisible characters, such as a soft hyphen or a direction mark, count as part of a name.
+- A reason is kept exactly as it's given. If several refusals apply, an unknown number comes first, and then a closed regression.
 - A `.csv` file whose name doesn't start with a date is refused, and so is a time of 0 or less.
 - A file with two `benchmark` columns or two `nanoseconds` columns is refused, and so is a row with more or fewer cells than the header. Other columns may share a name.
 - A result file that's a link is judged by the file that it points to, and counts as deleted once that is.

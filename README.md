@@ -103,6 +103,7 @@ NOTES.md has the finer rules.
 
 ## Files and failures
 - Other columns are ignored, and so are hidden files and those that don't end in `.csv`. A result file may be a link to another file below the folder. Times are rounded up to the picosecond.
+- ASCII white space around a name is dropped. If a name still starts or ends with white space of any kind, such as a no-break space, a zero-width space or a byte-order mark, its file is refused, with the line, as `:padded_name`. A name that the ledger already knows, present or earlier, goes on working. `rename` and `ledger.record` don't refuse such a name.
 - Each file is recorded once, and you can delete it afterward. So write it under a hidden name, and rename it when it's complete. Every update reads the recorded files that are still there, and refuses one whose size or checksum has changed. Put it back as it was, or delete it.
 - A benchmark has one result a night, in date order. A late file is fine unless one of its benchmarks already has that night or a later one. To correct the past, mend the files and delete `ledger.json`, which starts a new ledger from the files that are there. **Rebuilding a ledger loses what was accepted or renamed,** since no result file has that.
 - `update` fails with `BadResults`, which names the file and what's wrong, with `DamagedLedger`, or with an `io.Error`, which is `:busy` if another update, an acceptance or a rename is running. A refusal saves nothing. `unrecovered` fails if the total is over about 106 days.
@@ -161,6 +162,7 @@ These say that the ledger follows its rules. They don't say that the unrecovered
 - Before it saves, it goes through every result file that the folder listed. It reads the whole of each new one, and records one result for each row, under that file's date and your policy.
 - A file that was recorded before isn't recorded again. If it's still there, it's read and compared with the size and checksum that the ledger has for it. All that can change is that the ledger gains a checksum that it lacked. One file never changes another's size or checksum.
 - If you give today's date, it records no night that's more than a day after it.
+- It starts no benchmark under a name that begins or ends with white space of any kind. That other names aren't refused for it is only tested.
 - It saves nothing if a result file was refused or couldn't be read, or if there's a ledger that couldn't be read or was found to be damaged. It only succeeds if the save did.
 - It takes the lock before it reads the ledger, and holds it until it has saved. It writes only `ledger.json` and the lock file.
 

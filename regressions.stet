@@ -354,7 +354,14 @@ fn record_if_new(edit file: LedgerFile, folder: Readable, name: Str, policy: Pol
 
   text = folder.read_text(name)
   {
-    for row in results.parse(text) { file.ledger.record(night, row.benchmark, row.time, policy) }
+    for row in results.parse(text) {
+      // It would start a benchmark that looks like another, and the two could never be joined.
+      if results.has_blank_end(row.benchmark) and file.ledger.baseline(row.benchmark) is none {
+        fail BadRow { line: row.line, reason: :padded_name }
+      }
+
+      file.ledger.record(night, row.benchmark, row.time, policy)
+    }
   } catch e {
     problem: ResultsProblem = match e {
       csv.ParseError(cause) => :not_csv(cause)

@@ -3,12 +3,13 @@ import csv
 import time { Date }
 import ./policy { Nanoseconds, Time }
 
-pub data Measurement { benchmark: Text, time: Time }
+pub data Measurement { line: Int, benchmark: Text, time: Time }
 
 pub data BadRow { line: Int, reason: RowProblem }
 
 pub table RowProblem | message: LogLine {
   blank_name         | "the benchmark has no name"
+  padded_name        | "the benchmark is new, and its name starts or ends with an invisible character"
   bad_time           | "nanoseconds has to be a number above 0, and at most about 106 days"
 }
 
@@ -39,6 +40,24 @@ pub spec fn is_padded(name: Str) -> Bool {
   chars.size > 0 and (is_blank_char(chars[0]) or is_blank_char(chars[chars.size - 1]))
 }
 
+// `trim` only knows ASCII, so a name that it returns may still have white space at an end.
+pub fn has_blank_end(name: Str) -> Bool {
+  claim result == is_padded(name)
+
+  var front = name
+  if front.next_back() is none { return false }
+  first = name.first_chars(1)
+  last = name[front.size..]
+  proof utf8_chars_cut(name, first.size)
+  proof utf8_chars_cut(name, front.size)
+  proof utf8_chars_size(first)
+  prove utf8_chars(first).size == 1
+  prove utf8_chars(first)[0] == utf8_chars(name)[0]
+  prove utf8_chars(last).size == 1 by { unfold utf8_chars(last) 2 }
+  prove utf8_chars(last)[0] == utf8_chars(name)[utf8_chars(name).size - 1]
+  first.is_blank() or last.is_blank()
+}
+
 pub fn parse(text: Str) -> List<Measurement> fails csv.ParseError | MissingColumn | BadRow {
   // It's read to its end. Each read gives a measurement, but for the header's and that last one.
   claim if succeeds {
@@ -63,7 +82,7 @@ pub fn parse(text: Str) -> List<Measurement> fails csv.ParseError | MissingColum
     benchmark = reader.row[name_column].trim()
     if benchmark.is_empty() { fail BadRow { line, reason: :blank_name } }
     time = parse_time(reader.row[time_column].trim()) else fail BadRow { line, reason: :bad_time }
-    measurements.push(Measurement { benchmark, time })
+    measurements.push(Measurement { line, benchmark, time })
   }
 
   measurements

@@ -9,14 +9,14 @@ expect night_of(each("", "latest.csv", "2027-1-7.csv", "2027-02-30.csv", "2027-0
 test "columns are found by name, and others are ignored" {
   text = "\u{feff}runs, nanoseconds, benchmark\r\n9, 12.5, parse\r\n\r\n3,1.5e9,\"sort, large\"\r\n"
   expect parse(text) == [
-    Measurement { benchmark: "parse", time: 12.5 },
-    Measurement { benchmark: "sort, large", time: 1_500_000_000 },
+    Measurement { line: 2, benchmark: "parse", time: 12.5 },
+    Measurement { line: 4, benchmark: "sort, large", time: 1_500_000_000 },
   ]
 }
 
 test "other columns may share a name" {
   expect parse("benchmark,nanoseconds,unit,memory,unit\nparse,12,ns,3,MB\n")
-    == [Measurement { benchmark: "parse", time: 12 }]
+    == [Measurement { line: 2, benchmark: "parse", time: 12 }]
 }
 
 test "two columns of times are refused, however they're spaced" {
@@ -48,7 +48,7 @@ test "a header needs one column of names and one of times, whatever else it has"
   if others.any(it => it.0 is :benchmark | :time) {
     expect parse(text) fails csv.ParseError { line: 1, kind: :duplicate_column }
   } else {
-    expect parse(text) == [Measurement { benchmark: "parse", time: 12 }]
+    expect parse(text) == [Measurement { line: 2, benchmark: "parse", time: 12 }]
   }
 }
 
@@ -62,10 +62,14 @@ table Name | text: Str {
   accented | "café"
 }
 
-test "every row is read, in order, with its exact name and time" (rows: List<(Name, Time)>) {
-  var text = "nanoseconds,benchmark\n"
-  for (name, time) in rows { text.add("{time},\"{name.text.replace(`"`, `""`)}\"\n") }
-  expect parse(text) == rows.map(((name, time)) => Measurement { benchmark: name.text, time })
+test "every row is read, in order, with its exact line, name and time" (rows: List<(Name, Time)>) {
+  var text = "nanoseconds,benchmark\n", expected = List<Measurement>()
+  for (name, time) in rows {
+    expected.push(Measurement { line: text.count("\n") + 1, benchmark: name.text, time })
+    text.add("{time},\"{name.text.replace(`"`, `""`)}\"\n")
+  }
+
+  expect parse(text) == expected
 }
 
 expect parse_time("0.25341") == 0.254 and parse_time("0.0000001") == 0.001
