@@ -1,0 +1,6 @@
+#!/bin/sh
+# A Stet script isn't optimized, and its times wouldn't be the ones that a user sees.
+set -e
+mkdir -p tmp
+stet build test/replay/main.stet -o tmp/replay
+tmp/replay
