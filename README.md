@@ -51,7 +51,7 @@ To try it on nine sample nights, build the demo with `stet build demo/main.stet 
 | `load(grants.readable("results"))` | Returns the saved ledger, and changes nothing. |
 | `ledger.open_regressions()` | Lists those that are detected, confirmed or recurred. Each has a `number`, `benchmark`, `stage`, `loss`, `remaining` loss, `history`, and the time `before` it. |
 | `ledger.entries()` | Lists the closed ones too. |
-| `ledger.unrecovered()` | Adds up the remaining loss of the open ones. |
+| `ledger.unrecovered()` | Adds up the remaining loss of the open ones. Neither this nor `open_regressions` gets slower as regressions close. |
 | `ledger.baseline(benchmark)` | Returns the time that its next result will be compared with. |
 | `ledger.healthy_time(benchmark)` | Returns the time that it has to get back to, or none if it has nothing standing. |
 | `Ledger.new()`, `ledger.record(night, benchmark, time, policy)`, `ledger.accept(number, reason)`, `ledger.rename(benchmark, new_name)` | Keep a ledger in memory, with no files. |
@@ -175,6 +175,7 @@ These say that the ledger follows its rules. They don't say that the unrecovered
 - **Result files:** which names count, their dates and their order, exactly which are refused as in the future, turning a row's text into a name and a time, and that the comparison tells a changed file from one that's the same. These have examples, and generated rows, dates and edits.
 - **The whole of an update, an acceptance or a rename:** that each goes through when nothing is wrong, and that the ledger which each reads is the one that it changes, saves and returns. A plain model checks the names, stages, baselines, healthy times, histories and totals, in memory and through files, under generated policies that change between nights. It checks the default settings too.
 - **The disk:** that a save is all or nothing, and that the lock keeps other runs out, so that an acceptance or a rename which succeeded is never lost. Simulations try crashes, power cuts, an error in each call, and up to three updates, acceptances and renames at once. A script runs a year of 2,000 benchmarks on a real disk.
+- **Speed:** a script replays two noisy years of 2,000 benchmarks in memory, and checks that asking for the total and the open regressions after each night takes less time than recording does.
 - **Refusals:** that a damaged `ledger.json` is noticed, and what the messages say. Its numbering, benchmark names, earlier names, remaining losses and detected regressions are checked as it's loaded, but its histories, healthy times and counts are taken as written.
 
 The ranges of a `Policy` and a `Time` are checked at run time, where your own code doesn't prove them. A few checks for overflow also remain, and would panic.

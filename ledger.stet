@@ -19,12 +19,17 @@ pub type Ledger {
   earlier_names: Map<Text, Id<Benchmark>> = Map(),
   regressions: IdMap<Regression> = IdMap.new(),
   links: Groups<Benchmark, Regression> = Groups.new(),
+  // Most regressions are closed, so questions about the open ones start here.
+  open: Set<Id<Regression>> = Set(),
 }
   claim @links.joins(@benchmarks.by_id, @regressions)
   claim every id: Id<Regression> {
     if @regressions.has(id) { @links.owner_of(id) is not none }
   }
   claim every name, id in @earlier_names { @benchmarks.has(id) and @benchmarks.find(name) is none }
+  claim every id: Id<Regression> {
+    @open.has(id) == (@regressions.has(id) and @regressions.at(id).stage.is_open)
+  }
   claim is_consistent(self)
   claim has_health_while_standing(self)
   claim every pub method { only_moves_forward(old self, self) }
@@ -186,7 +191,9 @@ fn Ledger.restore_entry(edit self, entry: Entry) fails BadEntry {
     if @find_detected(owner) is not none { fail BadEntry { number, reason: :second_detected } }
   }
 
-  @links.put(owner, @regressions.add(regression))
+  id = @regressions.add(regression)
+  @links.put(owner, id)
+  if stage.is_open { @open.add(id) }
   if stage.is_standing { @benchmarks.at(owner).note_standing(before) }
 }
 
@@ -534,7 +541,9 @@ fn Ledger.compare(
   baseline = @benchmarks.at(id).baseline
   if policy.is_significant(time - baseline, baseline) {
     spec followed = self
-    @links.put(id, @regressions.add(Regression.detect(night, baseline, time - baseline)))
+    opened = @regressions.add(Regression.detect(night, baseline, time - baseline))
+    @links.put(id, opened)
+    @open.add(opened)
     @benchmarks.at(id).fast_run = none
     prove every other: Id<Regression> {
       if (old @regressions).has(other) {
@@ -576,6 +585,7 @@ fn Ledger.credit(
 
   baseline = @benchmarks.at(benchmark).baseline
   @regressions.at(recovered).credit(night, baseline, time, policy)
+  if @regressions.at(recovered).stage == :fixed { @open.swap_remove(recovered) }
   if standing_among(@links.members_of(benchmark), @regressions).is_empty() {
     @benchmarks.at(benchmark).note_last_fix(time, policy)
   } else {
@@ -615,6 +625,7 @@ fn Ledger.judge_health(
       }
 
       @regressions.at(id).clear(night)
+      @open.swap_remove(id)
     }
 
     @benchmarks.at(benchmark).health = none
@@ -669,13 +680,18 @@ fn Ledger.follow_up(
   }
 
   before = @regressions.at(detected).before
-  loss = @regressions.at(detected).loss_to_confirm(time, policy)
-    else return @regressions.at(detected).follow_up(night, time, policy)
+  loss = @regressions.at(detected).loss_to_confirm(time, policy) else {
+    @regressions.at(detected).follow_up(night, time, policy)
+    if @regressions.at(detected).stage == :dismissed { @open.swap_remove(detected) }
+    return
+  }
 
   if @find_fixed(benchmark, loss) is some(fixed) {
     number = @number_of(fixed)
     @regressions.at(fixed).recur(night, before, loss)
     @regressions.at(detected).dismiss_as_recurrence(night, loss, number)
+    @open.add(fixed)
+    @open.swap_remove(detected)
   } else {
     @regressions.at(detected).follow_up(night, time, policy)
   }
@@ -789,6 +805,7 @@ pub fn Ledger.accept(edit self, number: Int, reason: Str) fails NotAccepted {
   }
 
   regression.accept(benchmark.last_night, reason)
+  @open.swap_remove(id)
   standing = standing_among(@links.members_of(owner), @regressions)
   prove standing == @links.members_of(owner)
     .filter(other => @regressions.at(other).stage is :confirmed | :recurred)
@@ -941,7 +958,33 @@ fn Ledger.number_of(self, id: Id<Regression>) -> Int {
 pub fn Ledger.open_regressions(self) -> List<Entry> {
   claim result == @entries().filter(entry => entry.stage is :detected | :confirmed | :recurred)
 
-  @entries().filter(entry => entry.stage.is_open)
+  proof open_entries_agree(self, @regressions.ids())
+  @open_ids().map(id => @entry(id))
+}
+
+fn Ledger.open_ids(self) -> List<Id<Regression>> {
+  spec all = @regressions.ids()
+  spec expected = all.filter(id => @regressions.at(id).stage.is_open)
+
+  claim result == expected
+
+  ids = @open.keys().sorted_by(id => @regressions.position_of(id))
+  prove every id in ids { @regressions.has(id) }
+  prove every at, id in all { @regressions.position_of(id) == at }
+  prove all.strictly_sorted((a, b) => @regressions.position_of(a) < @regressions.position_of(b))
+  prove expected.strictly_sorted(
+    (a, b) => @regressions.position_of(a) < @regressions.position_of(b)
+  )
+  prove ids.all_distinct(id => id)
+  prove ids.strictly_sorted((a, b) => @regressions.position_of(a) < @regressions.position_of(b))
+  prove every id in ids { expected.has(id) }
+  prove every id in expected { ids.has(id) }
+  proof same_members_sorted(
+    ids,
+    expected,
+    (a, b) => @regressions.position_of(a) < @regressions.position_of(b),
+  )
+  ids
 }
 
 // Returns the loss that remains in all the open regressions.
@@ -951,18 +994,26 @@ pub fn Ledger.unrecovered(self) -> Nanoseconds fails TotalTooLarge {
   claim fails == (total > Int.max_value())
   claim if succeeds { result.units == total }
 
-  total_remaining(@entries())
+  spec all = @regressions.ids()
+  losses = @open_ids().map(id => @regressions.at(id).remaining)
+  proof closed_add_nothing(self, all)
+  prove all.map(id => @regressions.at(id).remaining.units)
+    == @regressions.values.map(regression => regression.remaining.units)
+  prove all.sum(id => @regressions.at(id).remaining.units) == total
+  prove all
+      .filter(id => @regressions.at(id).stage.is_open)
+      .sum(id => @regressions.at(id).remaining.units)
+    == total
+  prove losses.sum(loss => loss.units) == total
+  add_up(losses)
 }
 
-fn total_remaining(entries: [Entry]) -> Nanoseconds fails TotalTooLarge {
-  proved require every entry in entries { entry.remaining >= 0 }
-  claim fails == (entries.sum(entry => entry.remaining.units) > Int.max_value())
-  claim if succeeds { result.units == entries.sum(entry => entry.remaining.units) }
+fn add_up(losses: [Nanoseconds]) -> Nanoseconds fails TotalTooLarge {
+  proved require every loss in losses { loss >= 0 }
+  claim fails == (losses.sum(loss => loss.units) > Int.max_value())
+  claim if succeeds { result.units == losses.sum(loss => loss.units) }
 
   var total: Nanoseconds = 0
-  for entry in entries {
-    total = total.checked_add(entry.remaining) else fail TotalTooLarge {}
-  }
-
+  for loss in losses { total = total.checked_add(loss) else fail TotalTooLarge {} }
   total
 }

@@ -475,3 +475,24 @@ spec fn is_lowest_before(ledger: Ledger, owner: Id<Benchmark>, time: Time) -> Bo
 spec fn was_real(ledger: Ledger, owner: Id<Benchmark>, id: Id<Regression>) -> Bool {
   is_standing(ledger, owner, id) or is_in_stage(ledger, owner, id, :fixed)
 }
+
+// It's the same whether the open ones are picked out before their entries are made, or after.
+proof fn open_entries_agree(ledger: Ledger, ids: [Id<Regression>]) {
+  require every id in ids { ledger.regressions.has(id) }
+  claim ids.filter(id => ledger.regressions.at(id).stage.is_open).map(id => ledger.entry(id))
+    == ids
+      .map(id => ledger.entry(id))
+      .filter(entry => entry.stage is :detected | :confirmed | :recurred)
+
+  if ids.size > 0 { open_entries_agree(ledger, ids[..ids.size - 1]) }
+}
+
+proof fn closed_add_nothing(ledger: Ledger, ids: [Id<Regression>]) {
+  require every id in ids { ledger.regressions.has(id) }
+  claim ids
+      .filter(id => ledger.regressions.at(id).stage.is_open)
+      .sum(id => ledger.regressions.at(id).remaining.units)
+    == ids.sum(id => ledger.regressions.at(id).remaining.units)
+
+  if ids.size > 0 { closed_add_nothing(ledger, ids[..ids.size - 1]) }
+}
