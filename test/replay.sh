@@ -2,5 +2,5 @@
 # A Stet script isn't optimized, and its times wouldn't be the ones that a user sees.
 set -e
 mkdir -p tmp
-stet build test/replay/main.stet -o tmp/replay
+stet build bench/replay.stet -o tmp/replay
 tmp/replay
