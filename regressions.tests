@@ -375,6 +375,21 @@ test "a baseline that's edited while a regression is detected is refused as dama
   expect folder.readable.read_text(ledger_name) == edited
 }
 
+test "a detected regression that's slower than any result could be is refused as damage" {
+  folder = recorded([1000, 1500])
+  var edited = folder.readable.read_text(ledger_name)
+  for field in ["loss", "remaining"][..each(1, 2)] {
+    edited = edited.replace_first("\"{field}\": 500.000", "\"{field}\": 9223372036854775.807")
+  }
+
+  folder.save(ledger_name, edited)
+  expect accept(folder, 1, "worth it") fails DamagedLedger.bad_entry(BadEntry { number: 1, .. })
+  expect load(folder.readable) fails DamagedLedger.bad_entry(BadEntry { number: 1, .. })
+  expect update(folder) fails DamagedLedger.bad_entry(BadEntry { number: 1, .. })
+  expect refusal(folder).contains("is damaged: regression 1 ")
+  expect folder.readable.read_text(ledger_name) == edited
+}
+
 test "an earlier name that's for no benchmark is refused as damage" {
   folder = three_nights()
   damaged = `{"regressions":[],"benchmarks":{},"renames":{"scan":"parse"},"files_read":{}}`
