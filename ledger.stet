@@ -757,6 +757,9 @@ fn Ledger.find_recovered(
 pub fn Ledger.accept(edit self, number: Int, reason: Str) fails NotAccepted {
   spec chosen = numbered(old self, number)
 
+  // No ledger makes it crash, whatever file it was loaded from.
+  claim never panics
+
   claim match refusal_of(old self, number, reason) {
     some(expected) => fails NotAccepted(e) and e.number == number and e.problem == expected
     none => succeeds

@@ -136,6 +136,51 @@ test "a detected regression that contradicts its benchmark is refused" {
   expect decode(sample.replace(was, now)) fails BadEntry(e) and e == BadEntry { number, reason }
 }
 
+type Field = before | loss | remaining | baseline | healthy_time | healthy_nights
+type Extreme = Int where 0 <= it <= 4
+
+test "a ledger with extreme numbers is refused, or can be accepted in, added to and saved" (
+  edits: List<(Field, u8, Extreme)>,
+) {
+  var ledger = Ledger.new()
+  for day, time in [1000, 1500, 1500, 1500, 2000, 2000, 2000, 3000] {
+    ledger.record(Date.from_day_number(day), "parse", Time(time))
+  }
+
+  var entries = ledger.entries(), benchmarks = ledger.benchmarks_by_name()
+  for (field, which, extreme) in edits {
+    most = Int.max_value()
+    units = [1, most / 2 + 1, most - 2_000_000, most - 1_999_999, most][extreme]
+    edit entry = entries[Int(which) % entries.size]
+    edit health = benchmarks["parse"].health else never
+    match field {
+      :before => entry.before = Time.units(units)
+      :loss => entry.loss = Time.units(units)
+      :remaining => entry = Entry { ..entry, loss: Time.units(units), remaining: Time.units(units) }
+      :healthy_time => health.time = Time.units(units)
+      :healthy_nights => health.nights = units
+      :baseline => {
+        benchmarks["parse"].baseline = Time.units(units)
+        entries[2].before = Time.units(units)
+      }
+    }
+  }
+
+  detected = entries[2]
+  saved = json.encode(Saved { regressions: entries, benchmarks, files_read: Map() })
+  if detected.before != benchmarks["parse"].baseline
+      or entries.any(entry => entry.remaining > entry.loss) {
+    expect decode(saved) fails BadEntry { .. }
+  } else if detected.before.checked_add(detected.loss) is none {
+    expect decode(saved) fails BadEntry { number: 3, .. }
+  } else {
+    var file = decode(saved)
+    file.ledger.accept(each(1..=3), "worth it")
+    file.ledger.record(Date.from_day_number(9), "parse", Time.units(each(1, Int.max_value())))
+    expect decode(file.encode()).ledger.entries() == file.ledger.entries()
+  }
+}
+
 expect decode(sample.replace(`"number":1`, `"number":2`)) fails BadEntry {
   reason: :misnumbered,
   ..,
