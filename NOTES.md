@@ -20,6 +20,7 @@
 14. A name that has meant a benchmark always means that one, and no other.
 15. When a fix leaves a benchmark with nothing standing, its baseline is no more than the noise above the time that it had to get back to.
 16. A speedup fixes a regression only if it's within the tolerance of the loss that remains.
+17. No saved ledger that loads makes an acceptance crash.
 
 ## Other rules
 - A slowdown that doesn't repeat ends in a fifth stage, `dismissed`, which never recurs.
@@ -48,7 +49,7 @@
 - A file with two `benchmark` columns or two `nanoseconds` columns is refused, and so is a row with more or fewer cells than the header. Other columns may share a name.
 - A result file that's a link is judged by the file that it points to, and counts as deleted once that is.
 - A file that an earlier version recorded has no checksum. The next update judges it by its size, and saves its checksum.
-- A ledger is refused as damaged if a detected regression isn't measured from its benchmark's baseline, or its benchmark has fast nights counted or another that's detected. Of two that are detected, the later is named.
+- A ledger is refused as damaged if a detected regression isn't measured from its benchmark's baseline, or its benchmark has fast nights counted or another that's detected. Of two that are detected, the later is named. It's also refused if a detected regression's loss and the time before it add up to more than a time can hold.
 - A healthy time in `ledger.json` is dropped on loading if its benchmark has nothing standing. An earlier version refuses a ledger that has a healthy time, or a cleared or accepted regression.
 - A ledger is refused as damaged if an earlier name is for a benchmark that isn't in it, or is also a benchmark's present name. An earlier version refuses a ledger in which a benchmark has been renamed.
 - An unknown field in `ledger.json` is refused, since the next save would drop it.

@@ -141,6 +141,7 @@ These say that the ledger follows its rules. They don't say that the unrecovered
 - Nothing else clears a regression, and judging changes no other regression and no baseline.
 
 **Accepting a regression:**
+- Accepting in a ledger never panics, even in one that was loaded from an edited file. That reading and saving the file don't panic is only tested.
 - It takes exactly that regression's remaining loss off the unrecovered total, and changes no other. It keeps its loss, and gains a line with the reason and its benchmark's latest night.
 - The baseline moves by the loss if it was only detected, and otherwise stays. If any are still standing, the healthy time rises as described above, and the count stays.
 
@@ -152,7 +153,7 @@ These say that the ledger follows its rules. They don't say that the unrecovered
 
 **Every ledger,** including one that's been loaded from its file:
 - Every regression belongs to a benchmark in the ledger. So does every earlier name, and none is also a present name.
-- A benchmark has at most one detected regression, which is measured from its baseline. While it has one, no fast nights are counted toward a lower baseline.
+- A benchmark has at most one detected regression, which is measured from its baseline, and whose loss and the time before it add up to no more than a time can hold. While it has one, no fast nights are counted toward a lower baseline.
 - A benchmark has a healthy time exactly while it has a standing regression. If an older ledger saved none, it's the lowest time before its standing or fixed ones, with no healthy results counted.
 - A regression is open exactly when some loss remains, and that's never more than the whole loss.
 - `entries` lists every regression as it is, `open_regressions` lists exactly the open ones, and `baseline` and `healthy_time` give the benchmark's own, under any of its names. `unrecovered` is the exact total, and fails only if that doesn't fit.

@@ -31,6 +31,7 @@ pub type Ledger {
     @open.has(id) == (@regressions.has(id) and @regressions.at(id).stage.is_open)
   }
   claim is_consistent(self)
+  claim has_possible_slowdowns(self)
   claim has_health_while_standing(self)
   claim every pub method { only_moves_forward(old self, self) }
   claim every pub method { leaves_final_alone(old self, self) }
@@ -98,6 +99,7 @@ pub table EntryProblem | message: LogLine {
   off_baseline         | "is detected, but isn't measured from its benchmark's baseline"
   fast_nights_counted  | "is detected, but its benchmark has fast nights counted"
   second_detected      | "is detected, but so is another of its benchmark's"
+  too_slow             | "is detected, but its loss and the time before it add up to too long a time"
 }
 
 BadEntry is Shown {
@@ -189,6 +191,7 @@ fn Ledger.restore_entry(edit self, entry: Entry) fails BadEntry {
     if before != baseline { fail BadEntry { number, reason: :off_baseline } }
     if fast_run is not none { fail BadEntry { number, reason: :fast_nights_counted } }
     if @find_detected(owner) is not none { fail BadEntry { number, reason: :second_detected } }
+    if before.checked_add(loss) is none { fail BadEntry { number, reason: :too_slow } }
   }
 
   id = @regressions.add(regression)
@@ -802,10 +805,7 @@ pub fn Ledger.accept(edit self, number: Int, reason: Str) fails NotAccepted {
 
   owner = @links.owner_of(id) else never
   edit benchmark = @benchmarks.at(owner)
-  if regression.stage == :detected {
-    slowed = regression.before.checked_add(regression.loss) else panic("a result was that slow")
-    benchmark.settle_at(slowed)
-  }
+  if regression.stage == :detected { benchmark.settle_at(regression.before + regression.loss) }
 
   regression.accept(benchmark.last_night, reason)
   @open.swap_remove(id)
@@ -815,6 +815,10 @@ pub fn Ledger.accept(edit self, number: Int, reason: Str) fails NotAccepted {
   if standing.is_empty() {
     benchmark.health = none
   } else {
+    prove every other in standing {
+      @regressions.has(other) and @regressions.at(other).remaining.units >= 0
+    }
+
     benchmark.raise_healthy_time(
       standing.sum(other => i128(@regressions.at(other).remaining.units))
     )

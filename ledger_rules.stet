@@ -67,6 +67,15 @@ spec fn is_consistent(ledger: Ledger) -> Bool {
   }
 }
 
+// A detected regression's loss and the time before it add up to a time that a result could have.
+spec fn has_possible_slowdowns(ledger: Ledger) -> Bool {
+  every id: Id<Regression> {
+    if ledger.regressions.get(id) is some(regression) and regression.stage == :detected {
+      regression.before.units + regression.loss.units <= Int.max_value()
+    }
+  }
+}
+
 // The regression is one of this benchmark's, and the fall from its baseline to `time` suits it.
 spec fn may_be_credited(
   ledger: Ledger,
