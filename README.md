@@ -141,7 +141,7 @@ These say that the ledger follows its rules. They don't say that the unrecovered
 - Nothing else clears a regression, and judging changes no other regression and no baseline.
 
 **Accepting a regression:**
-- Accepting in a ledger never panics, even in one that was loaded from an edited file. That reading and saving the file don't panic is only tested.
+- It never panics, in memory or in a folder, whatever is in `ledger.json`.
 - It takes exactly that regression's remaining loss off the unrecovered total, and changes no other. It keeps its loss, and gains a line with the reason and its benchmark's latest night.
 - The baseline moves by the loss if it was only detected, and otherwise stays. If any are still standing, the healthy time rises as described above, and the count stays.
 

@@ -160,6 +160,9 @@ pub fn update(folder: Writable, policy: Policy = Policy {}, today: Date? = none)
 // is changing it.
 pub fn accept(folder: Writable, number: Int, reason: Str) -> Ledger
     fails io.Error | NotAccepted | DamagedLedger uses files {
+  // Whatever is in the ledger's file, it doesn't crash the caller.
+  claim never panics
+
   // It holds the same lock as an update, from before the ledger is read until it's saved.
   claim before read_ledger(_) { grants.File.lock(_, :exclusive) returned _ }
   claim before grants.File.lock(_, mode) { mode == :exclusive }
