@@ -1,7 +1,7 @@
 # Notes
 
 ## Open questions about the spec
-1. What should a rename do if the new name is another benchmark's, now or earlier? It's refused, as `:name_taken`, since joining two benchmarks would have to drop one's baseline and nights. So if an update records the new name before the rename is made, that name has started a benchmark of its own, and the old one can't take it. Should the two be joined then, and by what rule?
+None.
 
 ## Rules that must always hold
 1. A regression never moves backward, except from fixed to recurred, and never leaves the ledger.
@@ -38,6 +38,7 @@
 - A speedup that isn't credited moves the baseline only after as many nights in a row as confirm a regression, and then to the slowest of them. Otherwise one lucky night would make every normal night look slow.
 - A benchmark that's no longer run keeps its open regressions until they're accepted. A name that the ledger doesn't know starts a new benchmark.
 - A benchmark has one result a night under all of its names together. A second is refused like any repeated night, under the name that it came with.
+- Two benchmarks are never joined, since one would lose its baseline and its nights. So once an update has recorded a name, no other benchmark can be renamed to it. That's a known limit.
 - A rename drops only ASCII white space around the new name, as a result file does, but refuses one that's all white space of any kind. The benchmark's own name is looked up exactly as it's given. If several refusals apply, an unknown benchmark comes first, and then a blank name.
 - A result is judged healthy or not after the other rules have been applied to it. So the night that confirms a regression is never healthy, one that only detects or repeats a slowdown may be, and a regression that's partly recovered and cleared on one night gets a line for each.
 - A healthy result is judged, and the count is compared with `nights_to_confirm`, under that night's policy. Earlier results aren't judged again when the policy or the healthy time changes.
@@ -54,3 +55,4 @@
 - A ledger is refused as damaged if an earlier name is for a benchmark that isn't in it, or is also a benchmark's present name. An earlier version refuses a ledger in which a benchmark has been renamed.
 - An unknown field in `ledger.json` is refused, since the next save would drop it.
 - An update, an acceptance or a rename leaves an empty `.ledger.lock` in the folder, even if it's refused. The folder has to exist.
+- The cases in REVIEWS.md that still happen are known limits, and its top says which they are.

@@ -65,7 +65,7 @@ To try it on nine sample nights, build the demo with `stet build demo/main.stet 
 
 A regression that's confirmed or recurred is *standing*. Cleared and accepted are final. They keep the regression's `loss`, with none remaining, and neither is a credit.
 
-A benchmark's first result is its baseline. The baseline then follows each confirmed slowdown, recurrence and credited speedup, and any other speedup that lasts. With the default policy, and a benchmark that starts at 1000:
+A benchmark's first result is its baseline. The baseline then follows each confirmed slowdown, recurrence and credited speedup, and any other speedup that lasts. It doesn't follow a fix that falls short, which is described below. With the default policy, and a benchmark that starts at 1000:
 
 | Its next nights | What happens |
 |-|-|
@@ -88,7 +88,7 @@ So a recurrence has to repeat, as a first slowdown does. Each line of a `history
 
 **Accepting.** The regression's last line has your `reason`, which is none on every other line, and is dated with its benchmark's latest night. If it was only detected, the baseline moves as at a confirmation. If any are still standing, the healthy time becomes the baseline less their remaining loss, if that's higher, and the count carries on.
 
-**Renaming.** All of the benchmark's regressions are listed under the new name, less any white space around it. Its baseline, healthy time, latest night and counts of nights carry on. Its earlier names go on meaning it, in results, in `baseline` and `healthy_time` and in another rename, so your machines needn't all switch on one day. It may go back to one of them, and giving it the name that it has changes nothing. It can't take a name that another benchmark has or had.
+**Renaming.** All of the benchmark's regressions are listed under the new name, less any white space around it. Its baseline, healthy time, latest night and counts of nights carry on. Its earlier names go on meaning it, in results, in `baseline` and `healthy_time` and in another rename, so your machines needn't all switch on one day. It may go back to one of them, and giving it the name that it has changes nothing. It can't take a name that another benchmark has or had, so two benchmarks are never joined.
 
 To change a setting, pass a policy such as `regressions.Policy { threshold: 2.5 }`. It applies to the nights that are recorded from then on.
 
@@ -113,7 +113,7 @@ NOTES.md has the finer rules.
 - A new `ledger.json` is private to its owner, unless you pass `new_files: :default` to `grants.writable`.
 
 ## What's proved
-These say that the ledger follows its rules. They don't say that the unrecovered total is how much slower your benchmarks really are. It can be more, after a speedup that's too large to credit, or less, after a lucky night that counts as a fix. REVIEWS.md has examples.
+These say that the ledger follows its rules. They don't say that the unrecovered total is how much slower your benchmarks really are. It can be more, after a speedup that's too large to credit, or less, after a fix whose shortfall passes as noise. REVIEWS.md has examples.
 
 **Recording a result or accepting a regression,** for every ledger, result and policy:
 - It never removes or renumbers a regression, gives it to another benchmark, or moves it except along an arrow above. Once cleared or accepted, a regression never changes. Other benchmarks and their regressions are left alone.

@@ -1,4 +1,7 @@
 # Reviews
+Each review describes the version that it names. The owner has since decided every case:
+- **Mended:** the bug of speed, cases 11 and 13, the second example in case 1, and the panic in case 9. In case 13, other invisible characters are still part of a name, as NOTES.md says.
+- **Known limits:** all the rest, including the first example in case 1 and the other edits in case 9.
 
 ## 2027-01-07, at 7b91fe9
 **No bug found.** There are some cases below for the owner to decide.

@@ -794,7 +794,7 @@ test "renaming records no waiting file, and a refusal leaves the saved ledger as
   expect entry.stage == :detected and entry.loss == 500
 }
 
-// This is the open question in NOTES.md.
+// This is a known limit in NOTES.md.
 test "a new name that an update has already recorded is taken" {
   folder = recorded([1000])
   add_nights(folder, 2, [1500], "parse_json")
