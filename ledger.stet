@@ -172,6 +172,8 @@ internal fn Ledger.restore(
 }
 
 fn Ledger.restore_earlier_names(edit self, renames: Map<Text, Text>) fails BadEarlierName {
+  claim if succeeds and (old @earlier_names).is_empty() { lists_renames(renames, self) }
+
   for name, present in renames {
     if @benchmarks.find(name) is not none { fail BadEarlierName { name, reason: :in_use } }
     id = @benchmarks.find(present) else fail BadEarlierName { name, reason: :unknown_benchmark }
@@ -1007,11 +1009,6 @@ pub fn Ledger.unrecovered(self) -> Nanoseconds fails TotalTooLarge {
   prove all.map(id => @regressions.at(id).remaining.units)
     == @regressions.values.map(regression => regression.remaining.units)
   prove all.sum(id => @regressions.at(id).remaining.units) == total
-  prove all
-      .filter(id => @regressions.at(id).stage.is_open)
-      .sum(id => @regressions.at(id).remaining.units)
-    == total
-  prove losses.sum(loss => loss.units) == total
   add_up(losses)
 }
 

@@ -32,7 +32,7 @@ pub fn Policy.is_significant(self, change: Nanoseconds, baseline: Time) -> Bool 
 }
 
 // Returns how far a speedup may be from the remaining loss, in a benchmark that took `before`.
-pub fn Policy.margin(self, remaining: Time, before: Time) -> Nanoseconds {
+pub fn Policy.margin(self, remaining: Nanoseconds, before: Time) -> Nanoseconds {
   claim result.units
     == max(remaining.units * @tolerance.units, before.units * @noise.units) / 10_000
 
@@ -46,7 +46,7 @@ pub fn Policy.is_healthy(self, time: Time, healthy_time: Time) -> Bool {
   time - healthy_time <= share(healthy_time, @noise)
 }
 
-fn share(whole: Time, percent: Percent) -> Nanoseconds {
+fn share(whole: Nanoseconds, percent: Percent) -> Nanoseconds {
   claim result.units == whole.units * percent.units / 10_000
 
   Nanoseconds.units(Int(i128(whole.units) * i128(percent.units) / 10_000))

@@ -46,16 +46,8 @@ pub fn has_blank_end(name: Str) -> Bool {
 
   var front = name
   if front.next_back() is none { return false }
-  first = name.first_chars(1)
-  last = name[front.size..]
-  proof utf8_chars_cut(name, first.size)
   proof utf8_chars_cut(name, front.size)
-  proof utf8_chars_size(first)
-  prove utf8_chars(first).size == 1
-  prove utf8_chars(first)[0] == utf8_chars(name)[0]
-  prove utf8_chars(last).size == 1 by { unfold utf8_chars(last) 2 }
-  prove utf8_chars(last)[0] == utf8_chars(name)[utf8_chars(name).size - 1]
-  first.is_blank() or last.is_blank()
+  name.first_chars(1).is_blank() or name[front.size..].is_blank()
 }
 
 pub fn parse(text: Str) -> List<Measurement> fails csv.ParseError | MissingColumn | BadRow {
