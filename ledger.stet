@@ -972,27 +972,10 @@ pub fn Ledger.open_regressions(self) -> List<Entry> {
 }
 
 fn Ledger.open_ids(self) -> List<Id<Regression>> {
-  spec all = @regressions.ids()
-  spec expected = all.filter(id => @regressions.at(id).stage.is_open)
-
-  claim result == expected
+  claim result == @regressions.ids().filter(id => @regressions.at(id).stage.is_open)
 
   ids = @open.keys().sorted_by(id => @regressions.position_of(id))
-  prove every id in ids { @regressions.has(id) }
-  prove every at, id in all { @regressions.position_of(id) == at }
-  prove all.strictly_sorted((a, b) => @regressions.position_of(a) < @regressions.position_of(b))
-  prove expected.strictly_sorted(
-    (a, b) => @regressions.position_of(a) < @regressions.position_of(b)
-  )
-  prove ids.all_distinct(id => id)
-  prove ids.strictly_sorted((a, b) => @regressions.position_of(a) < @regressions.position_of(b))
-  prove every id in ids { expected.has(id) }
-  prove every id in expected { ids.has(id) }
-  proof same_members_sorted(
-    ids,
-    expected,
-    (a, b) => @regressions.position_of(a) < @regressions.position_of(b),
-  )
+  proof open_ids_have_one_order(self, ids)
   ids
 }
 
@@ -1003,13 +986,8 @@ pub fn Ledger.unrecovered(self) -> Nanoseconds fails TotalTooLarge {
   claim fails == (total > Int.max_value())
   claim if succeeds { result.units == total }
 
-  spec all = @regressions.ids()
-  losses = @open_ids().map(id => @regressions.at(id).remaining)
-  proof closed_add_nothing(self, all)
-  prove all.map(id => @regressions.at(id).remaining.units)
-    == @regressions.values.map(regression => regression.remaining.units)
-  prove all.sum(id => @regressions.at(id).remaining.units) == total
-  add_up(losses)
+  proof open_ids_have_the_total(self)
+  add_up(@open_ids().map(id => @regressions.at(id).remaining))
 }
 
 fn add_up(losses: [Nanoseconds]) -> Nanoseconds fails TotalTooLarge {

@@ -1,4 +1,4 @@
-// The terms that the ledger's claims use. None of this runs.
+// The terms that the ledger's claims use, and the lemmas behind them. None of this runs.
 
 part of ledger
 
@@ -485,6 +485,27 @@ spec fn was_real(ledger: Ledger, owner: Id<Benchmark>, id: Id<Regression>) -> Bo
   is_standing(ledger, owner, id) or is_in_stage(ledger, owner, id, :fixed)
 }
 
+// The open regressions, each once and sorted by number, are what filtering all of them gives.
+proof fn open_ids_have_one_order(ledger: Ledger, ids: [Id<Regression>]) {
+  spec all = ledger.regressions.ids()
+  spec expected = all.filter(id => ledger.regressions.at(id).stage.is_open)
+
+  require is_permutation(ids, ledger.open.keys())
+  require ids.sorted((a, b) => not is_no_older(ledger, a, b))
+
+  claim ids == expected
+
+  prove every id in ids { ledger.regressions.has(id) }
+  prove every at, id in all { ledger.regressions.position_of(id) == at }
+  prove all.strictly_sorted((a, b) => not is_no_older(ledger, a, b))
+  prove expected.strictly_sorted((a, b) => not is_no_older(ledger, a, b))
+  prove ids.all_distinct(id => id)
+  prove ids.strictly_sorted((a, b) => not is_no_older(ledger, a, b))
+  prove every id in ids { expected.has(id) }
+  prove every id in expected { ids.has(id) }
+  same_members_sorted(ids, expected, (a, b) => not is_no_older(ledger, a, b))
+}
+
 // It's the same whether the open ones are picked out before their entries are made, or after.
 proof fn open_entries_agree(ledger: Ledger, ids: [Id<Regression>]) {
   require every id in ids { ledger.regressions.has(id) }
@@ -494,6 +515,19 @@ proof fn open_entries_agree(ledger: Ledger, ids: [Id<Regression>]) {
       .filter(entry => entry.stage is :detected | :confirmed | :recurred)
 
   if ids.size > 0 { open_entries_agree(ledger, ids[..ids.size - 1]) }
+}
+
+proof fn open_ids_have_the_total(ledger: Ledger) {
+  spec all = ledger.regressions.ids()
+
+  claim total_loss(ledger) == all
+    .filter(id => ledger.regressions.at(id).stage.is_open)
+    .sum(id => ledger.regressions.at(id).remaining.units)
+
+  closed_add_nothing(ledger, all)
+  prove all.map(id => ledger.regressions.at(id).remaining.units)
+    == ledger.regressions.values.map(regression => regression.remaining.units)
+  prove all.sum(id => ledger.regressions.at(id).remaining.units) == total_loss(ledger)
 }
 
 proof fn closed_add_nothing(ledger: Ledger, ids: [Id<Regression>]) {
