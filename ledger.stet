@@ -987,10 +987,10 @@ pub fn Ledger.unrecovered(self) -> Nanoseconds fails TotalTooLarge {
   claim if succeeds { result.units == total }
 
   proof open_ids_have_the_total(self)
-  add_up(@open_ids().map(id => @regressions.at(id).remaining))
+  total_remaining(@open_ids().map(id => @regressions.at(id).remaining))
 }
 
-fn add_up(losses: [Nanoseconds]) -> Nanoseconds fails TotalTooLarge {
+fn total_remaining(losses: [Nanoseconds]) -> Nanoseconds fails TotalTooLarge {
   proved require every loss in losses { loss >= 0 }
   claim fails == (losses.sum(loss => loss.units) > Int.max_value())
   claim if succeeds { result.units == losses.sum(loss => loss.units) }

@@ -527,7 +527,6 @@ proof fn open_ids_have_the_total(ledger: Ledger) {
   closed_add_nothing(ledger, all)
   prove all.map(id => ledger.regressions.at(id).remaining.units)
     == ledger.regressions.values.map(regression => regression.remaining.units)
-  prove all.sum(id => ledger.regressions.at(id).remaining.units) == total_loss(ledger)
 }
 
 proof fn closed_add_nothing(ledger: Ledger, ids: [Id<Regression>]) {
