@@ -35,6 +35,21 @@ test "slow nights that aren't in a row confirm nothing" {
   expect after([1000, 1200, 1200, 1000, 1200]).summary() == "dismissed 0, detected 200"
 }
 
+test "a slowdown that shows on two nights in three is never confirmed" {
+  ledger = after([1000, 1500, 1500, 1000, 1500, 1500, 1000, 1500, 1500, 1000])
+  expect ledger.summary() == "dismissed 0, dismissed 0, dismissed 0"
+  expect ledger.baseline("parse") == 1000 and ledger.unrecovered() == 0
+}
+
+test "slow nights that were counted under one policy count under the next" {
+  var ledger = after([1000, 1500, 1400, 1500, 1500], Policy { nights_to_confirm: 5 })
+  expect ledger.summary() == "detected 400" and ledger.entries()[0].loss == 400
+
+  ledger.record(night(5), "parse", 1450)
+  expect ledger.summary() == "confirmed 400" and ledger.entries()[0].loss == 400
+  expect ledger.baseline("parse") == 1400
+}
+
 test "a slow creep adds up to a regression" {
   expect after([1000, 1020, 1040, 1060, 1080, 1100]).summary() == "confirmed 60"
 }
@@ -393,12 +408,40 @@ test "each refusal of an acceptance says which it is, and changes nothing" {
   expect ledger.benchmarks_by_name() == was.benchmarks_by_name()
 }
 
-// This and the next are the known limits in NOTES.md.
+// This and the next four are known limits.
 test "accepting a large loss can leave a small one within the noise, and so clear it" {
   var ledger = after([1000, 1060, 1060, 1060, 9000, 9000, 9000])
   ledger.accept(2, "worth it")
   ledger.carry_on([9000, 9000, 9000])
   expect ledger.summary() == "cleared 0, accepted 0"
+}
+
+test "accepting a spike can clear a regression that nobody fixed" {
+  var ledger = after([1000, 1200, 1200, 1200, 9000])
+  ledger.accept(2, "worth it")
+  expect ledger.baseline("parse") == 9000 and ledger.healthy_time("parse") == 8800
+  expect ledger.unrecovered() == 200
+
+  ledger.carry_on([1200, 1200, 1200])
+  expect ledger.summary() == "cleared 0, accepted 0"
+  expect ledger.baseline("parse") == 1200 and ledger.unrecovered() == 0
+}
+
+test "a speedup that's credited to nothing can leave a loss in the total twice" {
+  var ledger = after([1000, 1200, 1200, 1200, 1500, 1500, 1500, 1100, 1100, 1100])
+  expect ledger.summary() == "confirmed 200, confirmed 300" and ledger.unrecovered() == 500
+  expect ledger.baseline("parse") == 1100 and ledger.healthy_time("parse") == 1000
+
+  ledger.carry_on([1500, 1500, 1500])
+  expect ledger.summary() == "confirmed 200, confirmed 300, confirmed 400"
+  expect ledger.entries()[2].loss == 400 and ledger.unrecovered() == 900
+}
+
+test "one lucky night can fix a small regression that's still there" {
+  var ledger = after([1000, 1060, 1060, 1060, 1020])
+  ledger.carry_on(List.filled(10, Time(1060)))
+  expect ledger.summary() == "fixed 0"
+  expect ledger.baseline("parse") == 1020 and ledger.unrecovered() == 0
 }
 
 test "what one lucky night leaves behind" {

@@ -49,6 +49,17 @@ test "any names, times, reason and policy read back as they were saved" (
   expect read_back.files_read == file.files_read and read_back.checksums == file.checksums
 }
 
+test "sizes and checksums are each saved in their own order, even a checksum that has no size" {
+  lists = `"files_read":{"b":9,"a":9},"checksums":{"c":"0","a":"995dc9bbdf1939fa","z":"0"}}`
+  var file = decode(`{"regressions":[],"benchmarks":{},` + lists)
+  for name in ["d", "b", "c"] { file.note_read(name, "123456789") }
+
+  sum = `"995dc9bbdf1939fa"`
+  expected = `{"regressions":[],"benchmarks":{},"files_read":{"b":9,"a":9,"d":9,"c":9},`
+    + `"checksums":{"c":SUM,"a":SUM,"z":"0","d":SUM,"b":SUM}}`.replace("SUM", sum)
+  expect file.encode() == json.pretty(expected) + "\n"
+}
+
 fn with_renames(renames: Str) -> Text {
   sample.replace(`"files_read"`, `"renames":{` + renames + `},"files_read"`)
 }

@@ -231,6 +231,30 @@ test "recorded files can be deleted" {
   expect summary(update(folder)) == "parse confirmed 20.000"
 }
 
+test "a subfolder or a compressed file isn't results, but a last row with no line ending is" {
+  folder = grants.fake_folder()
+  folder.make_folders("2027-01-01")
+  add_results(folder, "2027-01-01/r.csv", "parse,100")
+  add_results(folder, "2027-01-02.csv.gz", "parse,100")
+  expect update(folder).baseline("parse") is none
+  expect folder.readable.read_text(ledger_name)
+    == json.pretty(`{"regressions":[],"benchmarks":{},"files_read":{},"checksums":{}}`) + "\n"
+  expect accept(folder, 1, "worth it") fails NotAccepted { number: 1, problem: :unknown_number }
+
+  folder.save("2027-01-03.csv", "benchmark,nanoseconds\nparse,150")
+  expect update(folder).baseline("parse") == 150
+}
+
+test "a ledger that goes missing is started again from the files that are left" {
+  folder = recorded([1000, 1500, 1500, 1500, 1500, 1500])
+  for day in 1..=3 { folder.remove("2027-01-0{day}.csv") }
+  folder.remove(ledger_name)
+  expect load(folder.readable) fails io.Error { reason: :missing, .. }
+
+  ledger = update(folder)
+  expect ledger.entries().is_empty() and ledger.baseline("parse") == 1500
+}
+
 test "a link to a result file is judged by the file that it points to" {
   folder = grants.fake_folder()
   add_results(folder, "run-17.out", "parse,100")
@@ -414,6 +438,15 @@ test "an update doesn't start while another holds the lock" {
   })
 
   expect summary(update(folder)) == "parse detected 20.000"
+}
+
+test "a ledger can be loaded while another run holds the lock" {
+  folder = recorded([1000, 1500])
+  folder.with_open(lock_name, f: lock => {
+    lock.lock(:exclusive)
+    expect update(folder) fails io.Error { reason: :busy, .. }
+    expect summary(load(folder.readable)) == "parse detected 500.000"
+  })
 }
 
 // Returns a folder whose ledger has three nights, with a fourth that would confirm the regression.
