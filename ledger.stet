@@ -1,6 +1,8 @@
 // Benchmarks, their regressions, and what one night's result does to them.
 
 part ledger_rules
+part ledger/queries, ledger/rules/queries
+part ledger/restore, ledger/rules/restore
 
 must only panic explicitly
 
@@ -37,30 +39,11 @@ pub type Ledger {
   claim every pub method { leaves_final_alone(old self, self) }
   claim every pub method { keeps_names(old self, self) }
 
-// A regression as callers see it. Its number counts from 1, and never changes.
-pub data Entry {
-  number: Int,
-  benchmark: Text,
-  stage: Stage,
-  before: Time,
-  loss: Time,
-  remaining: Nanoseconds,
-  history: List<Event>,
-}
-
 pub data OutOfOrder { benchmark: Text, night: Date, last_night: Date }
 
 OutOfOrder is Shown {
   fn text(self) -> LogLine {
     "{@benchmark} can't take a result for {@night}, since it already has one for {@last_night}"
-  }
-}
-
-pub data TotalTooLarge {}
-
-TotalTooLarge is Shown {
-  fn text(self) -> LogLine {
-    "the losses add up to more than Nanoseconds can hold, about 106 days"
   }
 }
 
@@ -90,135 +73,7 @@ NotRenamed is Shown {
   }
 }
 
-pub data BadEntry { number: Int, reason: EntryProblem }
-
-pub table EntryProblem | message: LogLine {
-  misnumbered          | "is out of sequence"
-  unknown_benchmark    | "names a benchmark that isn't in the ledger"
-  wrong_remaining      | "has a remaining loss that doesn't fit its stage or its loss"
-  off_baseline         | "is detected, but isn't measured from its benchmark's baseline"
-  fast_nights_counted  | "is detected, but its benchmark has fast nights counted"
-  second_detected      | "is detected, but so is another of its benchmark's"
-  too_slow             | "is detected, but its loss and the time before it add up to too long a time"
-}
-
-BadEntry is Shown {
-  fn text(self) -> LogLine { "regression {@number} {@reason.message}" }
-}
-
-pub data BadEarlierName { name: Text, reason: EarlierNameProblem }
-
-pub table EarlierNameProblem | message: LogLine {
-  unknown_benchmark          | "is for a benchmark that isn't in the ledger"
-  in_use                     | "is also a benchmark's present name"
-}
-
-BadEarlierName is Shown {
-  fn text(self) -> LogLine { "the earlier name {@name} {@reason.message}" }
-}
-
 pub fn Ledger.new() -> Ledger { Ledger {} }
-
-// Rebuilds a ledger from its `benchmarks_by_name`, its `entries` and its `renames`.
-internal fn Ledger.restore(
-  benchmarks: Map<Text, Benchmark>,
-  entries: [Entry],
-  renames: Map<Text, Text>,
-) -> Ledger fails BadEntry | BadEarlierName {
-  claim if succeeds { lists_regressions(entries, result) }
-  claim if succeeds { lists_all_but_health(benchmarks, result) }
-  claim if succeeds { lists_renames(renames, result) }
-  claim if succeeds {
-    every name: Text {
-      if result.benchmarks.find(name) is some(id) {
-        has_restored_health(result, id, benchmarks.get(name)?.health)
-      }
-    }
-  }
-
-  var ledger = Ledger.new()
-  for name, benchmark in benchmarks {
-    _ = ledger.benchmarks.add(name, Benchmark { ..benchmark, health: none })
-  }
-
-  for at, entry in entries {
-    invariant lists_regressions(entries[..at], ledger) and lists_all_but_health(benchmarks, ledger)
-
-    spec earlier = ledger
-    ledger.restore_entry(entry)
-    prove every name: Text {
-      ledger.benchmarks.find(name) == earlier.benchmarks.find(name)
-    }
-
-    prove lists_regressions(entries[..at + 1], ledger)
-  }
-
-  ids = ledger.benchmarks.by_id.ids()
-  for at, id in ids {
-    invariant every done in ids[..at] {
-      ledger.benchmarks.has(done)
-        and has_restored_health(
-          ledger,
-          done,
-          benchmarks.get(ledger.benchmarks.name_of(done))?.health,
-        )
-    }
-
-    ledger.restore_health(id, benchmarks.get(ledger.benchmarks.name_of(id))?.health)
-  }
-
-  ledger.restore_earlier_names(renames)
-  ledger
-}
-
-fn Ledger.restore_earlier_names(edit self, renames: Map<Text, Text>) fails BadEarlierName {
-  claim if succeeds and (old @earlier_names).is_empty() { lists_renames(renames, self) }
-
-  for name, present in renames {
-    if @benchmarks.find(name) is not none { fail BadEarlierName { name, reason: :in_use } }
-    id = @benchmarks.find(present) else fail BadEarlierName { name, reason: :unknown_benchmark }
-    @earlier_names[name] = id
-  }
-}
-
-fn Ledger.restore_entry(edit self, entry: Entry) fails BadEntry {
-  Entry { number, benchmark, stage, before, loss, remaining, history } = entry
-  if number != @regressions.size() + 1 { fail BadEntry { number, reason: :misnumbered } }
-  owner = @benchmarks.find(benchmark) else fail BadEntry { number, reason: :unknown_benchmark }
-  regression = Regression.restore(stage, before, loss, remaining, history)
-    else fail BadEntry { number, reason: :wrong_remaining }
-
-  if stage == :detected {
-    Benchmark { baseline, fast_run, .. } = @benchmarks.at(owner)
-    if before != baseline { fail BadEntry { number, reason: :off_baseline } }
-    if fast_run is not none { fail BadEntry { number, reason: :fast_nights_counted } }
-    if @find_detected(owner) is not none { fail BadEntry { number, reason: :second_detected } }
-    if before.checked_add(loss) is none { fail BadEntry { number, reason: :too_slow } }
-  }
-
-  id = @regressions.add(regression)
-  @links.put(owner, id)
-  if stage.is_open { @open.add(id) }
-  if stage.is_standing { @benchmarks.at(owner).note_standing(before) }
-}
-
-// Gives a benchmark with standing regressions the health that was saved for it. An earlier version
-// saved none, so then its healthy time is the lowest before any of its standing or fixed ones.
-fn Ledger.restore_health(edit self, benchmark: Id<Benchmark>, saved: Health?) {
-  require @benchmarks.has(benchmark)
-  claim has_restored_health(self, benchmark, saved)
-  claim identical(@regressions, old @regressions) and changes_within(old self, self, benchmark)
-  claim is_same_but_health((old @benchmarks).at(benchmark), @benchmarks.at(benchmark))
-
-  if @benchmarks.at(benchmark).health is none { return }
-  @benchmarks.at(benchmark).health = saved else {
-    lowest = @links.members_of(benchmark)
-        .filter(id => @regressions.at(id).stage is :confirmed | :recurred | :fixed)
-        .min_by(id => @regressions.at(id).before)
-      else never
-    Health { time: @regressions.at(lowest).before }
-  }
-}
 
 // Records what a benchmark took on a night. Its first result becomes its baseline.
 pub fn Ledger.record(edit self, night: Date, benchmark: Str, time: Time, policy: Policy = Policy {})
@@ -900,102 +755,8 @@ fn Ledger.find(self, name: Str) -> Id<Benchmark>? {
   @benchmarks.find(name) else @earlier_names.get(name)
 }
 
-// Returns the time that the benchmark's next result will be compared with.
-pub fn Ledger.baseline(self, benchmark: Str) -> Time? {
-  claim match @find(benchmark) {
-    some(id) => result == @benchmarks.at(id).baseline
-    none => result is none
-  }
-
-  @benchmarks.at(try @find(benchmark)).baseline
-}
-
-// Returns the time that the benchmark has to get back to, or none if it has no regression that's
-// confirmed or recurred.
-pub fn Ledger.healthy_time(self, benchmark: Str) -> Time? {
-  claim match @find(benchmark) {
-    some(id) => result == @benchmarks.at(id).health?.time
-    none => result is none
-  }
-
-  @benchmarks.at(try @find(benchmark)).health?.time
-}
-
-internal fn Ledger.benchmarks_by_name(self) -> Map<Text, Benchmark> {
-  claim lists_benchmarks(result, self)
-  claim every name: Text {
-    (result.get(name)?.health is not none)
-      == @entries().any(entry => entry.benchmark == name and entry.stage.is_standing)
-  }
-
-  Map.of(@benchmarks.by_id.ids(), id => (copy @benchmarks.name_of(id), @benchmarks.at(id)))
-}
-
-// Returns the present name for each earlier one.
-internal fn Ledger.renames(self) -> Map<Text, Text> {
-  claim lists_renames(result, self)
-
-  var renames = Map<Text, Text>()
-  for name, id in @earlier_names { renames[name] = @benchmarks.name_of(id) }
-  renames
-}
-
-// Returns every regression, open or not, in the order they were detected.
-pub fn Ledger.entries(self) -> List<Entry> {
-  claim lists_regressions(result, self)
-
-  @regressions.ids().map(id => @entry(id))
-}
-
-fn Ledger.entry(self, id: Id<Regression>) -> Entry {
-  require @regressions.has(id)
-
-  owner = @links.owner_of(id) else never
-  Regression { stage, before, loss, remaining, history } = @regressions.at(id)
-  number = @number_of(id)
-  Entry { number, benchmark: @benchmarks.name_of(owner), stage, before, loss, remaining, history }
-}
-
 fn Ledger.number_of(self, id: Id<Regression>) -> Int {
   require @regressions.has(id)
 
   @regressions.position_of(id) + 1
-}
-
-// Returns the regressions that are detected, confirmed or recurred, in the order they were
-// detected.
-pub fn Ledger.open_regressions(self) -> List<Entry> {
-  claim result == @entries().filter(entry => entry.stage is :detected | :confirmed | :recurred)
-
-  proof open_entries_agree(self, @regressions.ids())
-  @open_ids().map(id => @entry(id))
-}
-
-fn Ledger.open_ids(self) -> List<Id<Regression>> {
-  claim result == @regressions.ids().filter(id => @regressions.at(id).stage.is_open)
-
-  ids = @open.keys().sorted_by(id => @regressions.position_of(id))
-  proof open_ids_have_one_order(self, ids)
-  ids
-}
-
-// Returns the loss that remains in all the open regressions.
-pub fn Ledger.unrecovered(self) -> Nanoseconds fails TotalTooLarge {
-  spec total = total_loss(self)
-
-  claim fails == (total > Int.max_value())
-  claim if succeeds { result.units == total }
-
-  proof open_ids_have_the_total(self)
-  total_remaining(@open_ids().map(id => @regressions.at(id).remaining))
-}
-
-fn total_remaining(losses: [Nanoseconds]) -> Nanoseconds fails TotalTooLarge {
-  proved require every loss in losses { loss >= 0 }
-  claim fails == (losses.sum(loss => loss.units) > Int.max_value())
-  claim if succeeds { result.units == losses.sum(loss => loss.units) }
-
-  var total: Nanoseconds = 0
-  for loss in losses { total = total.checked_add(loss) else fail TotalTooLarge {} }
-  total
 }

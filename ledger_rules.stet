@@ -418,123 +418,3 @@ spec fn is_no_older(ledger: Ledger, a: Id<Regression>, b: Id<Regression>) -> Boo
 }
 
 spec fn distance(a: Int, b: Int) -> Int { max(a - b, b - a) }
-
-// The entries are the ledger's regressions, all of them and in order, with every part as it is.
-spec fn lists_regressions(entries: [Entry], ledger: Ledger) -> Bool {
-  entries.size == ledger.regressions.size() and every at, entry in entries {
-    id = ledger.regressions.id_at(at)
-    regression = ledger.regressions.values[at]
-
-    entry.number == at + 1
-      and ledger.links.owner_of(id) == ledger.benchmarks.find(entry.benchmark)
-      and entry.stage == regression.stage
-      and entry.before == regression.before
-      and entry.loss == regression.loss
-      and entry.remaining == regression.remaining
-      and entry.history == regression.history
-  }
-}
-
-spec fn lists_benchmarks(benchmarks: Map<Text, Benchmark>, ledger: Ledger) -> Bool {
-  every name: Text {
-    match ledger.benchmarks.find(name) {
-      some(id) => benchmarks.get(name) == ledger.benchmarks.at(id)
-      none => not benchmarks.has(name)
-    }
-  }
-}
-
-// It has exactly the earlier names, each with its benchmark's present name.
-spec fn lists_renames(renames: Map<Text, Text>, ledger: Ledger) -> Bool {
-  every name: Text {
-    match ledger.earlier_names.get(name) {
-      some(id) => renames.get(name) is some(present) and ledger.benchmarks.find(present) == id
-      none => not renames.has(name)
-    }
-  }
-}
-
-spec fn lists_all_but_health(benchmarks: Map<Text, Benchmark>, ledger: Ledger) -> Bool {
-  every name: Text {
-    match ledger.benchmarks.find(name) {
-      some(id) =>
-        benchmarks.get(name) is some(saved) and is_same_but_health(saved, ledger.benchmarks.at(id))
-      none => not benchmarks.has(name)
-    }
-  }
-}
-
-// If the benchmark has a health, it's the one that was saved, or else an estimate with no count.
-spec fn has_restored_health(ledger: Ledger, owner: Id<Benchmark>, saved: Health?) -> Bool {
-  health = ledger.benchmarks.get(owner)?.health else return true
-  if saved is not none { return saved == health }
-  health.nights == 0 and is_lowest_before(ledger, owner, health.time)
-}
-
-// Of the benchmark's standing and fixed regressions, one has this time before it, and none a lower.
-spec fn is_lowest_before(ledger: Ledger, owner: Id<Benchmark>, time: Time) -> Bool {
-  (any id: Id<Regression> {
-    was_real(ledger, owner, id) and ledger.regressions.at(id).before == time
-  })
-    and every id: Id<Regression> {
-      if was_real(ledger, owner, id) { time <= ledger.regressions.at(id).before }
-    }
-}
-
-spec fn was_real(ledger: Ledger, owner: Id<Benchmark>, id: Id<Regression>) -> Bool {
-  is_standing(ledger, owner, id) or is_in_stage(ledger, owner, id, :fixed)
-}
-
-// The open regressions, each once and sorted by number, are what filtering all of them gives.
-proof fn open_ids_have_one_order(ledger: Ledger, ids: [Id<Regression>]) {
-  spec all = ledger.regressions.ids()
-  spec expected = all.filter(id => ledger.regressions.at(id).stage.is_open)
-
-  require is_permutation(ids, ledger.open.keys())
-  require ids.sorted((a, b) => not is_no_older(ledger, a, b))
-
-  claim ids == expected
-
-  prove every id in ids { ledger.regressions.has(id) }
-  prove every at, id in all { ledger.regressions.position_of(id) == at }
-  prove all.strictly_sorted((a, b) => not is_no_older(ledger, a, b))
-  prove expected.strictly_sorted((a, b) => not is_no_older(ledger, a, b))
-  prove ids.all_distinct(id => id)
-  prove ids.strictly_sorted((a, b) => not is_no_older(ledger, a, b))
-  prove every id in ids { expected.has(id) }
-  prove every id in expected { ids.has(id) }
-  same_members_sorted(ids, expected, (a, b) => not is_no_older(ledger, a, b))
-}
-
-// It's the same whether the open ones are picked out before their entries are made, or after.
-proof fn open_entries_agree(ledger: Ledger, ids: [Id<Regression>]) {
-  require every id in ids { ledger.regressions.has(id) }
-  claim ids.filter(id => ledger.regressions.at(id).stage.is_open).map(id => ledger.entry(id))
-    == ids
-      .map(id => ledger.entry(id))
-      .filter(entry => entry.stage is :detected | :confirmed | :recurred)
-
-  if ids.size > 0 { open_entries_agree(ledger, ids[..ids.size - 1]) }
-}
-
-proof fn open_ids_have_the_total(ledger: Ledger) {
-  spec all = ledger.regressions.ids()
-
-  claim total_loss(ledger) == all
-    .filter(id => ledger.regressions.at(id).stage.is_open)
-    .sum(id => ledger.regressions.at(id).remaining.units)
-
-  closed_add_nothing(ledger, all)
-  prove all.map(id => ledger.regressions.at(id).remaining.units)
-    == ledger.regressions.values.map(regression => regression.remaining.units)
-}
-
-proof fn closed_add_nothing(ledger: Ledger, ids: [Id<Regression>]) {
-  require every id in ids { ledger.regressions.has(id) }
-  claim ids
-      .filter(id => ledger.regressions.at(id).stage.is_open)
-      .sum(id => ledger.regressions.at(id).remaining.units)
-    == ids.sum(id => ledger.regressions.at(id).remaining.units)
-
-  if ids.size > 0 { closed_add_nothing(ledger, ids[..ids.size - 1]) }
-}
