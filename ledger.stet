@@ -1,6 +1,8 @@
 // Benchmarks, their regressions, and what one night's result does to them.
 
 part ledger_rules
+part ledger/accept, ledger/rules/accept
+part ledger/rename, ledger/rules/rename
 part ledger/queries, ledger/rules/queries
 part ledger/restore, ledger/rules/restore
 
@@ -44,32 +46,6 @@ pub data OutOfOrder { benchmark: Text, night: Date, last_night: Date }
 OutOfOrder is Shown {
   fn text(self) -> LogLine {
     "{@benchmark} can't take a result for {@night}, since it already has one for {@last_night}"
-  }
-}
-
-pub data NotAccepted { number: Int, problem: AcceptProblem }
-
-pub table AcceptProblem | message: LogLine {
-  unknown_number        | "isn't in the ledger"
-  closed                | "is already closed"
-  blank_reason          | "can't be accepted without a reason"
-}
-
-NotAccepted is Shown {
-  fn text(self) -> LogLine { "regression {@number} {@problem.message}" }
-}
-
-pub data NotRenamed { benchmark: Text, new_name: Text, problem: RenameProblem }
-
-pub table RenameProblem | message: LogLine {
-  unknown_benchmark     | "it isn't in the ledger"
-  blank_name            | "that's blank"
-  name_taken            | "that name means another benchmark"
-}
-
-NotRenamed is Shown {
-  fn text(self) -> LogLine {
-    "can't rename {@benchmark} to {@new_name}, since {@problem.message}"
   }
 }
 
@@ -611,139 +587,6 @@ fn Ledger.find_recovered(
     is_partial = regression.recovery(baseline, time, policy) == :partial
     (is_partial, (baseline - time - regression.remaining).abs(), -@regressions.position_of(id))
   })
-}
-
-// Closes an open regression that no speedup is going to fix, and notes why in its history.
-pub fn Ledger.accept(edit self, number: Int, reason: Str) fails NotAccepted {
-  spec chosen = numbered(old self, number)
-
-  // No ledger makes it crash, whatever file it was loaded from.
-  claim never panics
-
-  claim match refusal_of(old self, number, reason) {
-    some(expected) => fails NotAccepted(e) and e.number == number and e.problem == expected
-    none => succeeds
-  }
-
-  claim if fails { identical(self, old self) }
-
-  // Exactly its remaining loss comes off the total, and no other regression changes.
-  claim if succeeds {
-    chosen is some(id)
-      and total_loss(self) == total_loss(old self) - (old @regressions).at(id).remaining.units
-  }
-
-  claim every id: Id<Regression> {
-    if chosen != id { identical(@regressions.get(id), (old @regressions).get(id)) }
-  }
-
-  claim if succeeds and chosen is some(id) and @links.owner_of(id) is some(owner) {
-    night = (old @benchmarks).at(owner).last_night
-    line = Event { night, change: :accepted, remaining: 0, reason }
-    is_closed_with((old @regressions).at(id), @regressions.at(id), :accepted, line)
-  }
-
-  claim if succeeds and chosen is some(id) and @links.owner_of(id) is some(owner) {
-    allows_for((old @regressions).at(id), old self, self, owner)
-  }
-
-  claim if chosen is some(id) and @links.owner_of(id) is some(owner) {
-    leaves_other_benchmarks(old self, self, owner)
-  }
-
-  if not 1 <= number <= @regressions.size() {
-    fail NotAccepted { number, problem: :unknown_number }
-  }
-
-  id = @regressions.id_at(number - 1)
-  edit regression = @regressions.at(id)
-  if not regression.stage.is_open { fail NotAccepted { number, problem: :closed } }
-  if reason.is_blank() { fail NotAccepted { number, problem: :blank_reason } }
-
-  owner = @links.owner_of(id) else never
-  edit benchmark = @benchmarks.at(owner)
-  if regression.stage == :detected { benchmark.settle_at(regression.before + regression.loss) }
-
-  regression.accept(benchmark.last_night, reason)
-  @open.swap_remove(id)
-  standing = standing_among(@links.members_of(owner), @regressions)
-  prove standing == @links.members_of(owner)
-    .filter(other => @regressions.at(other).stage is :confirmed | :recurred)
-  if standing.is_empty() {
-    benchmark.health = none
-  } else {
-    prove every other in standing {
-      @regressions.has(other) and @regressions.at(other).remaining.units >= 0
-    }
-
-    benchmark.raise_healthy_time(
-      standing.sum(other => i128(@regressions.at(other).remaining.units))
-    )
-  }
-}
-
-// Gives a benchmark a new name, less any white space around it. It keeps its past, and its earlier
-// names go on meaning it.
-pub fn Ledger.rename(edit self, benchmark: Str, new_name: Str) fails NotRenamed {
-  spec chosen = (old self).find(benchmark)
-
-  claim match rename_refusal_of(old self, benchmark, new_name) {
-    some(expected) => fails NotRenamed(e) and e.problem == expected
-    none => succeeds
-  }
-
-  // A refusal changes nothing, and neither does giving a name that's a present one.
-  claim if fails { identical(self, old self) }
-  claim if (old @benchmarks).find(new_name.trim()) is not none { identical(self, old self) }
-
-  // Only names change.
-  claim identical(@regressions, old @regressions) and identical(@links, old @links)
-  claim identical(@benchmarks.by_id, old @benchmarks.by_id)
-  claim total_loss(self) == total_loss(old self)
-
-  // The new name is this benchmark's present one, and every other name means what it did.
-  claim if succeeds { @benchmarks.find(new_name.trim()) == chosen }
-  claim if succeeds {
-    every name: Text {
-      @find(name) == if name == new_name.trim() { chosen } else { (old self).find(name) }
-    }
-  }
-
-  // Whatever the rules are, callers see the same regressions, and only this one's are relabeled.
-  claim if succeeds {
-    @entries().size == (old self).entries().size and every at, was in (old self).entries() {
-      is_its_own = (old self).find(was.benchmark) == chosen
-      now = @entries()[at]
-      now == Entry { ..was, benchmark: now.benchmark }
-        and if is_its_own { now.benchmark == new_name.trim() } else { now == was }
-    }
-  }
-
-  id = @find(benchmark) else fail NotRenamed { benchmark, new_name, problem: :unknown_benchmark }
-  name = new_name.trim()
-  if name.is_blank() {
-    fail NotRenamed { benchmark, new_name, problem: :blank_name }
-  }
-
-  // Two benchmarks can't be joined, since one would lose its baseline and its nights.
-  if @find(name) is some(holder) and holder != id {
-    fail NotRenamed { benchmark, new_name, problem: :name_taken }
-  }
-
-  present = copy @benchmarks.name_of(id)
-  if present == name { return }
-  @earlier_names.swap_remove(name)
-  @earlier_names[present] = id
-  _ = @benchmarks.rename(id, name)
-
-  // NamedIdMap doesn't claim what its rename does to the other names.
-  prove every other: Text {
-    if other != name and (old @benchmarks).find(other) != id {
-      @benchmarks.find(other) == (old @benchmarks).find(other)
-    }
-  }
-
-  prove @benchmarks.find(present) is none
 }
 
 // Returns the benchmark that has this name, or had it earlier.
