@@ -1,0 +1,136 @@
+// Recording one night's result. It's compared with the baseline, as compare.stet says, and then
+// judged healthy or not.
+
+part of ledger
+
+pub data OutOfOrder { benchmark: Text, night: Date, last_night: Date }
+
+OutOfOrder is Shown {
+  fn text(self) -> LogLine {
+    "{@benchmark} can't take a result for {@night}, since it already has one for {@last_night}"
+  }
+}
+
+// Records what a benchmark took on a night. Its first result becomes its baseline.
+pub fn Ledger.record(edit self, night: Date, benchmark: Str, time: Time, policy: Policy = Policy {})
+    fails OutOfOrder {
+  spec known = (old self).find(benchmark)
+
+  claim fails == (known is some(id) and night <= (old @benchmarks).at(id).last_night)
+  claim if fails { identical(self, old self) }
+
+  // The result is judged after the other rules, and that's all that happens.
+  claim if succeeds {
+    @find(benchmark) is some(owner)
+      and is_judged(
+        compared(old self, night, benchmark, time, policy),
+        self,
+        owner,
+        night,
+        time,
+        policy,
+      )
+  }
+
+  // Only a standing regression is cleared, and only by its own benchmark's last healthy result.
+  claim every id: Id<Regression> {
+    if @regressions.get(id)?.stage == :cleared and (old @regressions).get(id)?.stage != :cleared {
+      known is some(owner)
+        and is_standing(old self, owner, id)
+        and is_last_healthy_night((old @benchmarks).at(owner), time, policy)
+    }
+  }
+
+  // The count is of healthy results in a row.
+  claim if succeeds and known is some(owner) and @benchmarks.at(owner).health is some(health) {
+    counted = (old @benchmarks).at(owner).health?.nights else 0
+    health.nights == if policy.is_healthy(time, health.time) { counted + 1 } else { 0 }
+  }
+
+  // Whatever the rules are, a slowdown is never cleared as soon as it's taken as real, and a
+  // benchmark that has just slowed down is never left with nothing open.
+  claim if succeeds {
+    unjudged = compared(old self, night, benchmark, time, policy)
+    every id: Id<Regression> {
+      if is_taken_as_real(old self, unjudged, id) { identical(@regressions, unjudged.regressions) }
+    }
+  }
+
+  claim if succeeds and known is some(owner) {
+    baseline = (old @benchmarks).at(owner).baseline
+    if policy.is_significant(time - baseline, baseline) {
+      any id in @links.members_of(owner) { @regressions.at(id).stage.is_open }
+    }
+  }
+
+  // Whatever the rules are, the last fix leaves no slowdown but noise hidden in the baseline.
+  claim if known is some(owner) and (old @benchmarks).at(owner).health is some(health) {
+    every id: Id<Regression> {
+      if is_last_fix(old self, self, owner, id) {
+        policy.is_healthy(@benchmarks.at(owner).baseline, health.time)
+      }
+    }
+  }
+
+  id = @compare(night, benchmark, time, policy)
+  spec halfway = self
+  prove identical(halfway, compared(old self, night, benchmark, time, policy))
+  prove if is_last_healthy_night(@benchmarks.at(id), time, policy) {
+    known == id
+      and @benchmarks.at(id).health == (old @benchmarks).at(id).health
+      and every other: Id<Regression> { not is_taken_as_real(old self, self, other) }
+  }
+
+  prove every other: Id<Regression> {
+    if is_last_healthy_night(@benchmarks.at(id), time, policy) and is_standing(self, id, other) {
+      is_standing(old self, id, other)
+    }
+  }
+
+  @judge_health(id, night, time, policy)
+  prove every other: Id<Regression> {
+    if is_in_stage(halfway, id, other, :detected)
+        or (is_standing(halfway, id, other) and is_taken_as_real(old self, halfway, other)) {
+      @links.members_of(id).has(other) and @regressions.at(other).stage.is_open
+    }
+  }
+}
+
+// Counts a healthy result, and clears the benchmark's standing regressions once it's had enough.
+fn Ledger.judge_health(
+  edit self,
+  benchmark: Id<Benchmark>,
+  night: Date,
+  time: Time,
+  policy: Policy,
+) {
+  proved require @benchmarks.has(benchmark)
+  claim is_judged(old self, self, benchmark, night, time, policy)
+  claim if not is_last_healthy_night((old @benchmarks).at(benchmark), time, policy) {
+    identical(@regressions, old @regressions)
+  }
+
+  health = @benchmarks.at(benchmark).health else return
+  if not policy.is_healthy(time, health.time) {
+    @benchmarks.at(benchmark).health = Health { ..health, nights: 0 }
+  } else if health.nights < policy.nights_to_confirm - 1 {
+    @benchmarks.at(benchmark).health = Health { ..health, nights: health.nights + 1 }
+  } else {
+    standing = standing_among(@links.members_of(benchmark), @regressions)
+    for at, id in standing {
+      invariant has_same_ids(old @regressions, @regressions)
+      invariant every other: Id<Regression> {
+        if standing[..at].has(other) {
+          is_cleared((old @regressions).at(other), @regressions.at(other), night)
+        } else {
+          identical(@regressions.get(other), (old @regressions).get(other))
+        }
+      }
+
+      @regressions.at(id).clear(night)
+      @open.swap_remove(id)
+    }
+
+    @benchmarks.at(benchmark).health = none
+  }
+}
