@@ -15,8 +15,8 @@ pub data LedgerFile {
 data Saved {
   regressions: List<Entry>,
   benchmarks: Map<Text, Benchmark>,
-  // The present name for each earlier one. It's left out if there are none, so that an earlier
-  // version can still read the ledger.
+  // The file's name for the ledger's `earlier_names`. It's left out if there are none, so that an
+  // earlier version can still read the ledger.
   renames: Map<Text, Text>? = none,
   files_read: Map<Text, Size>,
   checksums: Map<Text, Text> = Map(),
@@ -50,11 +50,11 @@ pub fn LedgerFile.matches(self, name: Str, contents: [u8]) -> Bool {
 }
 
 pub fn LedgerFile.encode(self) -> Text {
-  renames = @ledger.renames()
+  earlier_names = @ledger.earlier_names()
   saved = Saved {
     regressions: @ledger.entries(),
     benchmarks: @ledger.benchmarks_by_name(),
-    renames: if renames.is_empty() { none } else { renames },
+    renames: if earlier_names.is_empty() { none } else { earlier_names },
     files_read: @files_read,
     checksums: @checksums,
   }
@@ -82,7 +82,7 @@ pub proof fn reads_back(file: LedgerFile) {
 
   claim if decode(file.encode()) returns loaded {
     every name: Text {
-      loaded.ledger.renames().get(name) == file.ledger.renames().get(name)
+      loaded.ledger.earlier_names().get(name) == file.ledger.earlier_names().get(name)
     }
   }
 }

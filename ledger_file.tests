@@ -43,7 +43,7 @@ test "any names, times, reason and policy read back as they were saved" (
   }
 
   read_back = decode(file.encode())
-  expect read_back.ledger.renames() == file.ledger.renames()
+  expect read_back.ledger.earlier_names() == file.ledger.earlier_names()
   expect read_back.ledger.entries() == file.ledger.entries()
   expect read_back.ledger.benchmarks_by_name() == file.ledger.benchmarks_by_name()
   expect read_back.files_read == file.files_read and read_back.checksums == file.checksums
@@ -60,29 +60,29 @@ test "sizes and checksums are each saved in their own order, even a checksum tha
   expect file.encode() == json.pretty(expected) + "\n"
 }
 
-fn with_renames(renames: Str) -> Text {
-  sample.replace(`"files_read"`, `"renames":{` + renames + `},"files_read"`)
+fn with_earlier_names(earlier_names: Str) -> Text {
+  sample.replace(`"files_read"`, `"renames":{` + earlier_names + `},"files_read"`)
 }
 
 test "earlier names are read, and written again as they were" {
-  saved = with_renames(`"draw":"render","scan":"parse","paint":"render"`)
+  saved = with_earlier_names(`"draw":"render","scan":"parse","paint":"render"`)
   file = decode(saved)
   expect file.ledger.baseline("scan") == 100 and file.ledger.baseline("paint") == 9
   expect file.encode() == json.pretty(saved) + "\n"
 }
 
 test "an earlier name has to mean exactly one benchmark" {
-  (renames, name, reason) = each(
+  (earlier_names, name, reason) = each(
     (`"scan":"sort"`, "scan", EarlierNameProblem.unknown_benchmark),
     (`"draw":"render","paint":"draw"`, "paint", EarlierNameProblem.unknown_benchmark),
     (`"parse":"render"`, "parse", EarlierNameProblem.in_use),
     (`"parse":"parse"`, "parse", EarlierNameProblem.in_use),
   )
-  expect decode(with_renames(renames)) fails BadEarlierName(e)
+  expect decode(with_earlier_names(earlier_names)) fails BadEarlierName(e)
     and e == BadEarlierName { name, reason }
 }
 
-expect decode(with_renames(`"scan":"parse","scan":"render"`)) fails json.Error { .. }
+expect decode(with_earlier_names(`"scan":"parse","scan":"render"`)) fails json.Error { .. }
 
 // Returns what an earlier version would have saved after these times, which has no healthy time.
 fn saved_without_health(times: [Time]) -> Text {

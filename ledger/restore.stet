@@ -40,23 +40,23 @@ internal fn Ledger.benchmarks_by_name(self) -> Map<Text, Benchmark> {
 }
 
 // Returns the present name for each earlier one.
-internal fn Ledger.renames(self) -> Map<Text, Text> {
-  claim lists_renames(result, self)
+internal fn Ledger.earlier_names(self) -> Map<Text, Text> {
+  claim lists_earlier_names(result, self)
 
-  var renames = Map<Text, Text>()
-  for name, id in @earlier_names { renames[name] = @benchmarks.name_of(id) }
-  renames
+  var earlier_names = Map<Text, Text>()
+  for name, id in @earlier_names { earlier_names[name] = @benchmarks.name_of(id) }
+  earlier_names
 }
 
-// Rebuilds a ledger from its `benchmarks_by_name`, its `entries` and its `renames`.
+// Rebuilds a ledger from its `benchmarks_by_name`, its `entries` and its `earlier_names`.
 internal fn Ledger.restore(
   benchmarks: Map<Text, Benchmark>,
   entries: [Entry],
-  renames: Map<Text, Text>,
+  earlier_names: Map<Text, Text>,
 ) -> Ledger fails BadEntry | BadEarlierName {
   claim if succeeds { lists_regressions(entries, result) }
   claim if succeeds { lists_all_but_health(benchmarks, result) }
-  claim if succeeds { lists_renames(renames, result) }
+  claim if succeeds { lists_earlier_names(earlier_names, result) }
   claim if succeeds {
     every name: Text {
       if result.benchmarks.find(name) is some(id) {
@@ -96,7 +96,7 @@ internal fn Ledger.restore(
     ledger.restore_health(id, benchmarks.get(ledger.benchmarks.name_of(id))?.health)
   }
 
-  ledger.restore_earlier_names(renames)
+  ledger.restore_earlier_names(earlier_names)
   ledger
 }
 
@@ -139,10 +139,10 @@ fn Ledger.restore_health(edit self, benchmark: Id<Benchmark>, saved: Health?) {
   }
 }
 
-fn Ledger.restore_earlier_names(edit self, renames: Map<Text, Text>) fails BadEarlierName {
-  claim if succeeds and (old @earlier_names).is_empty() { lists_renames(renames, self) }
+fn Ledger.restore_earlier_names(edit self, earlier_names: Map<Text, Text>) fails BadEarlierName {
+  claim if succeeds and (old @earlier_names).is_empty() { lists_earlier_names(earlier_names, self) }
 
-  for name, present in renames {
+  for name, present in earlier_names {
     if @benchmarks.find(name) is not none { fail BadEarlierName { name, reason: :in_use } }
     id = @benchmarks.find(present) else fail BadEarlierName { name, reason: :unknown_benchmark }
     @earlier_names[name] = id

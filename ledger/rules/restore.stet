@@ -22,11 +22,11 @@ spec fn lists_all_but_health(benchmarks: Map<Text, Benchmark>, ledger: Ledger) -
 }
 
 // It has exactly the earlier names, each with its benchmark's present name.
-spec fn lists_renames(renames: Map<Text, Text>, ledger: Ledger) -> Bool {
+spec fn lists_earlier_names(earlier_names: Map<Text, Text>, ledger: Ledger) -> Bool {
   every name: Text {
     match ledger.earlier_names.get(name) {
-      some(id) => renames.get(name) is some(present) and ledger.benchmarks.find(present) == id
-      none => not renames.has(name)
+      some(id) => earlier_names.get(name) is some(present) and ledger.benchmarks.find(present) == id
+      none => not earlier_names.has(name)
     }
   }
 }
