@@ -52,15 +52,15 @@ pub fn Benchmark.settle_at(edit self, time: Time) {
   @fast_run = none
 }
 
-// Takes the time before a regression that has just been confirmed or has recurred. A night that's
-// slow enough for that isn't healthy, so the count starts again.
-pub fn Benchmark.note_standing(edit self, before: Time) {
+// Takes the time before a regression that has just been confirmed or has recurred, and makes it the
+// healthy time unless that's lower. Such a night isn't healthy, so the count starts again.
+pub fn Benchmark.lower_healthy_time(edit self, before: Time) {
   @health = Health { time: min(before, @health?.time else before) }
 }
 
 // Takes the result that has fixed the last standing regression. One night can't show whether a
 // shortfall will last, so it's kept out of the baseline, and later nights detect it if it does.
-pub fn Benchmark.note_last_fix(edit self, time: Time, policy: Policy) {
+pub fn Benchmark.settle_after_last_fix(edit self, time: Time, policy: Policy) {
   require @health is not none
 
   health = @health.take() else never

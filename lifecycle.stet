@@ -296,9 +296,16 @@ pub fn Regression.accept(edit self, night: Date, reason: Str) {
 
   @stage = :accepted
   @remaining = 0
-  @history.push(Event { night, change: :accepted, remaining: 0, reason })
+  @note(night, :accepted, reason: reason)
 }
 
-fn Regression.note(edit self, night: Date, change: Change, recurrence_of: Int? = none) {
-  @history.push(Event { night, change, remaining: @remaining, recurrence_of })
+// Adds a line to the history, with the loss that remains now.
+fn Regression.note(
+  edit self,
+  night: Date,
+  change: Change,
+  recurrence_of: Int? = none,
+  take reason: Text? = none,
+) {
+  @history.push(Event { night, change, remaining: @remaining, recurrence_of, reason })
 }

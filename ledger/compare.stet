@@ -327,7 +327,7 @@ fn Ledger.follow_up(
   }
 
   @benchmarks.at(benchmark).settle_at(before + loss)
-  @benchmarks.at(benchmark).note_standing(before)
+  @benchmarks.at(benchmark).lower_healthy_time(before)
 }
 
 // Credits the fall from the benchmark's baseline to `time` against one of its regressions.
@@ -358,7 +358,7 @@ fn Ledger.credit(
   @regressions.at(recovered).credit(night, baseline, time, policy)
   if @regressions.at(recovered).stage == :fixed { @open.swap_remove(recovered) }
   if standing_among(@links.members_of(benchmark), @regressions).is_empty() {
-    @benchmarks.at(benchmark).note_last_fix(time, policy)
+    @benchmarks.at(benchmark).settle_after_last_fix(time, policy)
   } else {
     @benchmarks.at(benchmark).settle_at(time)
   }

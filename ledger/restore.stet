@@ -118,7 +118,7 @@ fn Ledger.restore_entry(edit self, entry: Entry) fails BadEntry {
   id = @regressions.add(regression)
   @links.put(owner, id)
   if stage.is_open { @open.add(id) }
-  if stage.is_standing { @benchmarks.at(owner).note_standing(before) }
+  if stage.is_standing { @benchmarks.at(owner).lower_healthy_time(before) }
 }
 
 // Gives a benchmark with standing regressions the health that was saved for it. An earlier version
