@@ -37,8 +37,7 @@ pub type Ledger {
   claim every id: Id<Regression> {
     @open.has(id) == (@regressions.has(id) and @regressions.at(id).stage.is_open)
   }
-  claim is_consistent(self)
-  claim has_possible_slowdowns(self)
+  claim has_sound_detections(self)
   claim has_health_while_standing(self)
   claim every pub method { only_moves_forward(old self, self) }
   claim every pub method { leaves_final_alone(old self, self) }

@@ -203,7 +203,7 @@ pub fn Regression.recovery(self, baseline: Time, time: Time, policy: Policy) -> 
     (recovery == :partial) == falls_short(self, baseline.units - time.units, policy)
   }
 
-  if @stage is not :confirmed | :recurred or time >= baseline { return none }
+  if not @stage.is_standing or time >= baseline { return none }
 
   speedup = baseline - time
   margin = policy.margin(@remaining, @before)

@@ -132,7 +132,7 @@ fn Ledger.restore_health(edit self, benchmark: Id<Benchmark>, saved: Health?) {
   if @benchmarks.at(benchmark).health is none { return }
   @benchmarks.at(benchmark).health = saved else {
     lowest = @links.members_of(benchmark)
-        .filter(id => @regressions.at(id).stage is :confirmed | :recurred | :fixed)
+        .filter(id => @regressions.at(id).stage.is_standing or @regressions.at(id).stage == :fixed)
         .min_by(id => @regressions.at(id).before)
       else never
     Health { time: @regressions.at(lowest).before }

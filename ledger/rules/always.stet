@@ -2,27 +2,22 @@
 
 part of ledger
 
-// A detected regression is measured from its benchmark's baseline, and that benchmark has no other
-// that's detected.
-spec fn is_consistent(ledger: Ledger) -> Bool {
+// A detected regression is measured from its benchmark's baseline, and its slowdown is to a time
+// that a result could have. That benchmark has no fast nights counted, and no other that's
+// detected.
+spec fn has_sound_detections(ledger: Ledger) -> Bool {
   every id: Id<Regression> {
     if ledger.links.owner_of(id) is some(owner) and ledger.regressions.at(id).stage == :detected {
-      ledger.regressions.at(id).before == ledger.benchmarks.at(owner).baseline
+      detected = ledger.regressions.at(id)
+
+      detected.before == ledger.benchmarks.at(owner).baseline
+        and detected.before.units + detected.loss.units <= Int.max_value()
         and ledger.benchmarks.at(owner).fast_run is none
         and every other: Id<Regression> {
           if other != id and ledger.links.owner_of(other) == owner {
             ledger.regressions.at(other).stage != :detected
           }
         }
-    }
-  }
-}
-
-// A detected regression's loss and the time before it add up to a time that a result could have.
-spec fn has_possible_slowdowns(ledger: Ledger) -> Bool {
-  every id: Id<Regression> {
-    if ledger.regressions.get(id) is some(regression) and regression.stage == :detected {
-      regression.before.units + regression.loss.units <= Int.max_value()
     }
   }
 }
