@@ -37,6 +37,10 @@ pub type Change =
 
 pub type Recovery = full | partial
 
+// What the next result of its benchmark shows of a detected regression. A slow one comes with the
+// smallest slowdown so far, and the slowdown has lasted once there have been enough of those.
+pub type Verdict = noise | repeated(Time) | lasted(Time)
+
 // One line of a regression's history, with the loss that remained after it.
 pub data Event {
   night: Date,
@@ -120,41 +124,48 @@ pub spec fn is_follow_up(
     }
 }
 
-// Returns the loss that `time` would confirm, or none if it would only repeat or dismiss this one.
-pub fn Regression.loss_to_confirm(self, time: Time, policy: Policy) -> Time? {
+// Weighs the next result of a benchmark whose regression is only detected.
+pub fn Regression.verdict(self, time: Time, policy: Policy) -> Verdict {
   require @stage == :detected
+  claim (result == :noise) == not policy.is_significant(time - @before, @before)
+  claim (result is :lasted(_)) == is_last_slow_night(self, time, policy)
+  claim if result is :repeated(loss) | :lasted(loss) { loss == min(@loss, time - @before) }
+
+  slowdown = time - @before
+  if not policy.is_significant(slowdown, @before) { return :noise }
 
   // Until it's confirmed, its history has one event for each slow night.
-  if @history.size + 1 < policy.nights_to_confirm { return none }
-  slowdown = time - @before
-  if policy.is_significant(slowdown, @before) { min(@loss, slowdown) } else { none }
+  loss = min(@loss, slowdown)
+  if @history.size + 1 < policy.nights_to_confirm { :repeated(loss) } else { :lasted(loss) }
 }
 
-// Takes the next result of a benchmark whose regression is only detected.
-pub fn Regression.follow_up(edit self, night: Date, time: Time, policy: Policy) {
+// Repeats, confirms or dismisses a detected regression.
+pub fn Regression.follow_up(edit self, night: Date, verdict: Verdict) {
   require @stage == :detected
-  claim (@stage == :dismissed) == not policy.is_significant(time - @before, @before)
-  claim (@stage == :confirmed)
-    == (@stage != :dismissed and old @history.size + 1 >= policy.nights_to_confirm)
+  claim (@stage == :dismissed) == (verdict == :noise)
+  claim (@stage == :confirmed) == (verdict is :lasted(_))
   claim @before == old @before
-  claim if @stage != :dismissed {
-    @remaining == @loss and @loss == min(old @loss, time - @before)
-  }
-
+  claim if verdict is :repeated(loss) | :lasted(loss) { @loss == loss and @remaining == loss }
   claim is_noted(old self, self, night, none)
 
-  slowdown = time - @before
-  if not policy.is_significant(slowdown, @before) {
-    @stage = :dismissed
-    @remaining = 0
-    return @note(night, :dismissed)
+  match verdict {
+    :noise => {
+      @stage = :dismissed
+      @remaining = 0
+      @note(night, :dismissed)
+    }
+    :repeated(loss) => {
+      @loss = loss
+      @remaining = loss
+      @note(night, :repeated)
+    }
+    :lasted(loss) => {
+      @stage = :confirmed
+      @loss = loss
+      @remaining = loss
+      @note(night, :confirmed)
+    }
   }
-
-  @loss = min(@loss, slowdown)
-  @remaining = @loss
-  if @loss_to_confirm(time, policy) is none { return @note(night, :repeated) }
-  @stage = :confirmed
-  @note(night, :confirmed)
 }
 
 // Ends a detected regression whose loss has been taken over by the one with this number.

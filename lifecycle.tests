@@ -2,10 +2,10 @@ fn night(day: Int) -> Date { Date.of(2027, 1, day) else panic("January has that 
 
 test "the third slow night confirms the smallest slowdown" {
   var regression = Regression.detect(night(1), 1000, 500)
-  regression.follow_up(night(2), 1200, Policy {})
+  regression.follow_up(night(2), regression.verdict(1200, Policy {}))
   expect regression.stage == :detected
 
-  regression.follow_up(night(3), 1210, Policy {})
+  regression.follow_up(night(3), regression.verdict(1210, Policy {}))
   expect regression.stage == :confirmed and regression.loss == 200
   expect regression.history == [
     Event { night: night(1), change: :detected, remaining: 500 },
@@ -16,6 +16,6 @@ test "the third slow night confirms the smallest slowdown" {
 
 test "a slowdown that doesn't repeat is dismissed" {
   var regression = Regression.detect(night(1), 1000, 200)
-  regression.follow_up(night(2), each(1050, 1000, 1), Policy {})
+  regression.follow_up(night(2), regression.verdict(each(1050, 1000, 1), Policy {}))
   expect regression.stage == :dismissed and regression.remaining == 0
 }

@@ -310,24 +310,21 @@ fn Ledger.follow_up(
   }
 
   before = @regressions.at(detected).before
-  loss = @regressions.at(detected).loss_to_confirm(time, policy) else {
-    @regressions.at(detected).follow_up(night, time, policy)
-    if @regressions.at(detected).stage == :dismissed { @open.swap_remove(detected) }
-    return
-  }
-
-  if @find_fixed(benchmark, loss) is some(fixed) {
+  verdict = @regressions.at(detected).verdict(time, policy)
+  if verdict is :lasted(loss) and @find_fixed(benchmark, loss) is some(fixed) {
     number = @number_of(fixed)
     @regressions.at(fixed).recur(night, before, loss)
     @regressions.at(detected).dismiss_as_recurrence(night, loss, number)
     @open.add(fixed)
-    @open.swap_remove(detected)
   } else {
-    @regressions.at(detected).follow_up(night, time, policy)
+    @regressions.at(detected).follow_up(night, verdict)
   }
 
-  @benchmarks.at(benchmark).settle_at(before + loss)
-  @benchmarks.at(benchmark).lower_healthy_time(before)
+  if @regressions.at(detected).stage == :dismissed { @open.swap_remove(detected) }
+  if verdict is :lasted(loss) {
+    @benchmarks.at(benchmark).settle_at(before + loss)
+    @benchmarks.at(benchmark).lower_healthy_time(before)
+  }
 }
 
 // Credits the fall from the benchmark's baseline to `time` against one of its regressions.
