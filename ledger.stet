@@ -19,24 +19,20 @@ import ./lifecycle {
   is_follow_up, is_last_slow_night, is_noted, may_become,
 }
 import ./policy { Nanoseconds, Policy, Time }
+import ./regression_map { RegressionMap }
 
 pub type Ledger {
   benchmarks: NamedIdMap<Text, Benchmark> = NamedIdMap.new(),
   // The names that benchmarks had before they were renamed, which still mean them.
   earlier_names: Map<Text, Id<Benchmark>> = Map(),
-  regressions: IdMap<Regression> = IdMap.new(),
+  regressions: RegressionMap = RegressionMap.new(),
   links: Groups<Benchmark, Regression> = Groups.new(),
-  // Most regressions are closed, so questions about the open ones start here.
-  open: Set<Id<Regression>> = Set(),
 }
-  claim @links.joins(@benchmarks.by_id, @regressions)
+  claim @links.joins(@benchmarks.by_id, @regressions.by_id)
   claim every id: Id<Regression> {
     if @regressions.has(id) { @links.owner_of(id) is not none }
   }
   claim every name, id in @earlier_names { @benchmarks.has(id) and @benchmarks.find(name) is none }
-  claim every id: Id<Regression> {
-    @open.has(id) == (@regressions.has(id) and @regressions.at(id).stage.is_open)
-  }
   claim has_sound_detections(self)
   claim has_health_while_standing(self)
   claim every pub method { only_moves_forward(old self, self) }
@@ -44,13 +40,6 @@ pub type Ledger {
   claim every pub method { keeps_names(old self, self) }
 
 pub fn Ledger.new() -> Ledger { Ledger {} }
-
-// This isn't a method, since it's also called halfway through a change to the ledger.
-fn standing_among(ids: [Id<Regression>], regressions: IdMap<Regression>) -> List<Id<Regression>> {
-  proved require every id in ids { regressions.has(id) }
-
-  ids.filter(id => regressions.at(id).stage.is_standing)
-}
 
 // Returns the benchmark that has this name, or had it earlier.
 fn Ledger.find(self, name: Str) -> Id<Benchmark>? {
@@ -64,5 +53,5 @@ fn Ledger.find(self, name: Str) -> Id<Benchmark>? {
 fn Ledger.number_of(self, id: Id<Regression>) -> Int {
   require @regressions.has(id)
 
-  @regressions.position_of(id) + 1
+  @regressions.by_id.position_of(id) + 1
 }

@@ -52,12 +52,12 @@ pub fn Ledger.accept(edit self, number: Int, reason: Str) fails NotAccepted {
     leaves_other_benchmarks(old self, self, owner)
   }
 
-  if not 1 <= number <= @regressions.size() {
+  if not 1 <= number <= @regressions.by_id.size() {
     fail NotAccepted { number, problem: :unknown_number }
   }
 
-  id = @regressions.id_at(number - 1)
-  edit regression = @regressions.at(id)
+  id = @regressions.by_id.id_at(number - 1)
+  regression = @regressions.at(id)
   if not regression.stage.is_open { fail NotAccepted { number, problem: :closed } }
   if reason.is_blank() { fail NotAccepted { number, problem: :blank_reason } }
 
@@ -65,9 +65,8 @@ pub fn Ledger.accept(edit self, number: Int, reason: Str) fails NotAccepted {
   edit benchmark = @benchmarks.at(owner)
   if regression.stage == :detected { benchmark.settle_at(regression.before + regression.loss) }
 
-  regression.accept(benchmark.last_night, reason)
-  @open.swap_remove(id)
-  standing = standing_among(@links.members_of(owner), @regressions)
+  @regressions.change(id, it => it.accept(benchmark.last_night, reason))
+  standing = @regressions.standing_among(@links.members_of(owner))
   prove standing == @links.members_of(owner)
     .filter(other => @regressions.at(other).stage is :confirmed | :recurred)
   if standing.is_empty() {

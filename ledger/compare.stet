@@ -246,7 +246,6 @@ fn Ledger.compare(
     spec followed = self
     opened = @regressions.add(Regression.detect(night, baseline, time - baseline))
     @links.put(id, opened)
-    @open.add(opened)
     @benchmarks.at(id).fast_run = none
     prove every other: Id<Regression> {
       if (old @regressions).has(other) {
@@ -313,14 +312,12 @@ fn Ledger.follow_up(
   verdict = @regressions.at(detected).verdict(time, policy)
   if verdict is :lasted(loss) and @find_fixed(benchmark, loss) is some(fixed) {
     number = @number_of(fixed)
-    @regressions.at(fixed).recur(night, before, loss)
-    @regressions.at(detected).dismiss_as_recurrence(night, loss, number)
-    @open.add(fixed)
+    @regressions.change(fixed, it => it.recur(night, before, loss))
+    @regressions.change(detected, it => it.dismiss_as_recurrence(night, loss, number))
   } else {
-    @regressions.at(detected).follow_up(night, verdict)
+    @regressions.change(detected, it => it.follow_up(night, verdict))
   }
 
-  if @regressions.at(detected).stage == :dismissed { @open.swap_remove(detected) }
   if verdict is :lasted(loss) {
     @benchmarks.at(benchmark).settle_at(before + loss)
     @benchmarks.at(benchmark).lower_healthy_time(before)
@@ -352,9 +349,8 @@ fn Ledger.credit(
   claim if @benchmarks.at(benchmark).health is some(health) { earlier.health == health }
 
   baseline = @benchmarks.at(benchmark).baseline
-  @regressions.at(recovered).credit(night, baseline, time, policy)
-  if @regressions.at(recovered).stage == :fixed { @open.swap_remove(recovered) }
-  if standing_among(@links.members_of(benchmark), @regressions).is_empty() {
+  @regressions.change(recovered, it => it.credit(night, baseline, time, policy))
+  if @regressions.standing_among(@links.members_of(benchmark)).is_empty() {
     @benchmarks.at(benchmark).settle_after_last_fix(time, policy)
   } else {
     @benchmarks.at(benchmark).settle_at(time)
@@ -370,7 +366,7 @@ fn Ledger.find_fixed(self, benchmark: Id<Benchmark>, loss: Time) -> Id<Regressio
 
   @links.members_of(benchmark)
     .filter(id => @regressions.at(id).stage == :fixed)
-    .min_by(id => ((@regressions.at(id).loss - loss).abs(), -@regressions.position_of(id)))
+    .min_by(id => ((@regressions.at(id).loss - loss).abs(), -@number_of(id)))
 }
 
 // Chooses the one regression that `time` is credited against: one that it fixes if there is one,
@@ -394,7 +390,7 @@ fn Ledger.find_recovered(
   candidates.min_by(id => {
     regression = @regressions.at(id)
     is_partial = regression.recovery(baseline, time, policy) == :partial
-    (is_partial, (baseline - time - regression.remaining).abs(), -@regressions.position_of(id))
+    (is_partial, (baseline - time - regression.remaining).abs(), -@number_of(id))
   })
 }
 

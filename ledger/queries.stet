@@ -46,7 +46,7 @@ pub fn Ledger.healthy_time(self, benchmark: Str) -> Time? {
 pub fn Ledger.entries(self) -> List<Entry> {
   claim lists_regressions(result, self)
 
-  @regressions.ids().map(id => @entry(id))
+  @regressions.by_id.ids().map(id => @entry(id))
 }
 
 fn Ledger.entry(self, id: Id<Regression>) -> Entry {
@@ -63,16 +63,8 @@ fn Ledger.entry(self, id: Id<Regression>) -> Entry {
 pub fn Ledger.open_regressions(self) -> List<Entry> {
   claim result == @entries().filter(entry => entry.stage is :detected | :confirmed | :recurred)
 
-  proof open_entries_agree(self, @regressions.ids())
-  @open_ids().map(id => @entry(id))
-}
-
-fn Ledger.open_ids(self) -> List<Id<Regression>> {
-  claim result == @regressions.ids().filter(id => @regressions.at(id).stage.is_open)
-
-  ids = @open.keys().sorted_by(id => @regressions.position_of(id))
-  proof open_ids_have_one_order(self, ids)
-  ids
+  proof open_entries_agree(self, @regressions.by_id.ids())
+  @regressions.open_ids().map(id => @entry(id))
 }
 
 // Returns the loss that remains in all the open regressions.
@@ -83,7 +75,7 @@ pub fn Ledger.unrecovered(self) -> Nanoseconds fails TotalTooLarge {
   claim if succeeds { result.units == total }
 
   proof open_ids_have_the_total(self)
-  total_remaining(@open_ids().map(id => @regressions.at(id).remaining))
+  total_remaining(@regressions.open_ids().map(id => @regressions.at(id).remaining))
 }
 
 fn total_remaining(losses: [Nanoseconds]) -> Nanoseconds fails TotalTooLarge {

@@ -116,9 +116,9 @@ fn Ledger.judge_health(
   } else if health.nights < policy.nights_to_confirm - 1 {
     @benchmarks.at(benchmark).health = Health { ..health, nights: health.nights + 1 }
   } else {
-    standing = standing_among(@links.members_of(benchmark), @regressions)
+    standing = @regressions.standing_among(@links.members_of(benchmark))
     for at, id in standing {
-      invariant has_same_ids(old @regressions, @regressions)
+      invariant has_same_ids(old @regressions.by_id, @regressions.by_id)
       invariant every other: Id<Regression> {
         if standing[..at].has(other) {
           is_cleared((old @regressions).at(other), @regressions.at(other), night)
@@ -127,8 +127,7 @@ fn Ledger.judge_health(
         }
       }
 
-      @regressions.at(id).clear(night)
-      @open.swap_remove(id)
+      @regressions.change(id, it => it.clear(night))
     }
 
     @benchmarks.at(benchmark).health = none

@@ -102,7 +102,7 @@ internal fn Ledger.restore(
 
 fn Ledger.restore_entry(edit self, entry: Entry) fails BadEntry {
   Entry { number, benchmark, stage, before, loss, remaining, history } = entry
-  if number != @regressions.size() + 1 { fail BadEntry { number, reason: :misnumbered } }
+  if number != @regressions.by_id.size() + 1 { fail BadEntry { number, reason: :misnumbered } }
   owner = @benchmarks.find(benchmark) else fail BadEntry { number, reason: :unknown_benchmark }
   regression = Regression.restore(stage, before, loss, remaining, history)
     else fail BadEntry { number, reason: :wrong_remaining }
@@ -117,7 +117,6 @@ fn Ledger.restore_entry(edit self, entry: Entry) fails BadEntry {
 
   id = @regressions.add(regression)
   @links.put(owner, id)
-  if stage.is_open { @open.add(id) }
   if stage.is_standing { @benchmarks.at(owner).lower_healthy_time(before) }
 }
 

@@ -3,7 +3,11 @@
 part of ledger
 
 spec fn numbered(ledger: Ledger, number: Int) -> Id<Regression>? {
-  if 1 <= number <= ledger.regressions.size() { ledger.regressions.id_at(number - 1) } else { none }
+  if 1 <= number <= ledger.regressions.by_id.size() {
+    ledger.regressions.by_id.id_at(number - 1)
+  } else {
+    none
+  }
 }
 
 spec fn refusal_of(ledger: Ledger, number: Int, reason: Str) -> AcceptProblem? {

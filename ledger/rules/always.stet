@@ -37,7 +37,7 @@ spec fn only_moves_forward(was: Ledger, now: Ledger) -> Bool {
   every id: Id<Regression> {
     if was.regressions.has(id) {
       now.regressions.has(id)
-        and now.regressions.position_of(id) == was.regressions.position_of(id)
+        and now.regressions.by_id.position_of(id) == was.regressions.by_id.position_of(id)
         and now.links.owner_of(id) == was.links.owner_of(id)
         and may_become(was.regressions.at(id).stage, now.regressions.at(id).stage)
     }

@@ -18,13 +18,9 @@ spec fn is_standing(ledger: Ledger, benchmark: Id<Benchmark>, id: Id<Regression>
     and ledger.regressions.at(id).stage is :confirmed | :recurred
 }
 
-spec fn is_no_older(ledger: Ledger, a: Id<Regression>, b: Id<Regression>) -> Bool {
-  ledger.regressions.position_of(a) >= ledger.regressions.position_of(b)
-}
-
 // Returns the picoseconds that remain in all the regressions.
 spec fn total_loss(ledger: Ledger) -> Int {
-  ledger.regressions.values.sum(regression => regression.remaining.units)
+  ledger.regressions.by_id.values.sum(regression => regression.remaining.units)
 }
 
 spec fn is_changed(was: Ledger, now: Ledger, id: Id<Regression>) -> Bool {
@@ -34,7 +30,7 @@ spec fn is_changed(was: Ledger, now: Ledger, id: Id<Regression>) -> Bool {
 // Nothing is added or removed, no night is recorded, and other benchmarks are left alone.
 spec fn changes_within(was: Ledger, now: Ledger, owner: Id<Benchmark>) -> Bool {
   identical(now.links, was.links)
-    and has_same_ids(was.regressions, now.regressions)
+    and has_same_ids(was.regressions.by_id, now.regressions.by_id)
     and leaves_other_benchmarks(was, now, owner)
     and now.benchmarks.get(owner)?.last_night == was.benchmarks.get(owner)?.last_night
 }

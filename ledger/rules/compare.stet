@@ -216,3 +216,7 @@ spec fn moves_healthy_time(was: Ledger, now: Ledger, owner: Id<Benchmark>) -> Bo
 }
 
 spec fn distance(a: Int, b: Int) -> Int { max(a - b, b - a) }
+
+spec fn is_no_older(ledger: Ledger, a: Id<Regression>, b: Id<Regression>) -> Bool {
+  ledger.regressions.by_id.position_of(a) >= ledger.regressions.by_id.position_of(b)
+}

@@ -4,9 +4,9 @@ part of ledger
 
 // The entries are the ledger's regressions, all of them and in order, with every part as it is.
 spec fn lists_regressions(entries: [Entry], ledger: Ledger) -> Bool {
-  entries.size == ledger.regressions.size() and every at, entry in entries {
-    id = ledger.regressions.id_at(at)
-    regression = ledger.regressions.values[at]
+  entries.size == ledger.regressions.by_id.size() and every at, entry in entries {
+    id = ledger.regressions.by_id.id_at(at)
+    regression = ledger.regressions.by_id.values[at]
 
     entry.number == at + 1
       and ledger.links.owner_of(id) == ledger.benchmarks.find(entry.benchmark)
@@ -16,27 +16,6 @@ spec fn lists_regressions(entries: [Entry], ledger: Ledger) -> Bool {
       and entry.remaining == regression.remaining
       and entry.history == regression.history
   }
-}
-
-// The open regressions, each once and sorted by number, are what filtering all of them gives.
-proof fn open_ids_have_one_order(ledger: Ledger, ids: [Id<Regression>]) {
-  spec all = ledger.regressions.ids()
-  spec expected = all.filter(id => ledger.regressions.at(id).stage.is_open)
-
-  require is_permutation(ids, ledger.open.keys())
-  require ids.sorted((a, b) => not is_no_older(ledger, a, b))
-
-  claim ids == expected
-
-  prove every id in ids { ledger.regressions.has(id) }
-  prove every at, id in all { ledger.regressions.position_of(id) == at }
-  prove all.strictly_sorted((a, b) => not is_no_older(ledger, a, b))
-  prove expected.strictly_sorted((a, b) => not is_no_older(ledger, a, b))
-  prove ids.all_distinct(id => id)
-  prove ids.strictly_sorted((a, b) => not is_no_older(ledger, a, b))
-  prove every id in ids { expected.has(id) }
-  prove every id in expected { ids.has(id) }
-  same_members_sorted(ids, expected, (a, b) => not is_no_older(ledger, a, b))
 }
 
 // It's the same whether the open ones are picked out before their entries are made, or after.
@@ -51,7 +30,7 @@ proof fn open_entries_agree(ledger: Ledger, ids: [Id<Regression>]) {
 }
 
 proof fn open_ids_have_the_total(ledger: Ledger) {
-  spec all = ledger.regressions.ids()
+  spec all = ledger.regressions.by_id.ids()
 
   claim total_loss(ledger) == all
     .filter(id => ledger.regressions.at(id).stage.is_open)
@@ -59,7 +38,7 @@ proof fn open_ids_have_the_total(ledger: Ledger) {
 
   closed_add_nothing(ledger, all)
   prove all.map(id => ledger.regressions.at(id).remaining.units)
-    == ledger.regressions.values.map(regression => regression.remaining.units)
+    == ledger.regressions.by_id.values.map(regression => regression.remaining.units)
 }
 
 proof fn closed_add_nothing(ledger: Ledger, ids: [Id<Regression>]) {
