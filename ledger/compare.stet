@@ -4,6 +4,7 @@
 part of ledger
 
 // Compares a result with its benchmark's baseline, which is all of `record` but the clearing.
+// rules/compare.stet spells out each of its claims.
 fn Ledger.compare(
   edit self,
   night: Date,
@@ -19,196 +20,22 @@ fn Ledger.compare(
     @find(benchmark) == result and @benchmarks.at(result).last_night == night
   }
 
-  // One slow night confirms nothing, and neither does another benchmark's.
-  claim every id: Id<Regression> {
-    if @regressions.has(id) and not (old @regressions).has(id) {
-      @regressions.at(id).stage == :detected
-    }
-  }
-
-  claim every id: Id<Regression> {
-    if (old @regressions).get(id) is some(was) and not identical(@regressions.at(id), was) {
-      @links.owner_of(id) == known
-        and if was.stage == :detected {
-          (@regressions.at(id).stage != :dismissed or is_recurrence(old self, id, time, policy))
-            == policy.is_significant(time - was.before, was.before)
-        }
-    }
-  }
-
-  // Whatever the rules are, a slowdown is only taken as real once it has repeated, and for no more
-  // than any of its nights showed.
-  claim every id: Id<Regression> {
-    if is_taken_as_real(old self, self, id) {
-      any detected: Id<Regression> {
-        is_in_stage(old self, known, detected, :detected)
-          and has_lasted((old @regressions).at(detected), @regressions.at(id), time, policy)
-      }
-    }
-  }
-
-  // A regression is confirmed on the night that the policy says, and no sooner.
-  claim every id: Id<Regression> {
-    if is_changed(old self, self, id) and (old @regressions).at(id).stage == :detected {
-      can_recur = has_fixed(old self, known)
-      is_follow_up((old @regressions).at(id), @regressions.at(id), time, policy, can_recur)
-    }
-  }
-
-  // On that night a fixed regression recurs instead, if there is one, and at no other time.
-  claim every id: Id<Regression> {
-    if is_changed(old self, self, id) and is_recurrence(old self, id, time, policy) {
-      any fixed: Id<Regression> { takes_over(old self, self, fixed, id, night) }
-    }
-  }
-
-  claim every fixed: Id<Regression> {
-    if is_reopened(old self, self, fixed) {
-      any id: Id<Regression> {
-        is_recurrence(old self, id, time, policy) and takes_over(old self, self, fixed, id, night)
-      }
-    }
-  }
-
-  claim every a: Id<Regression>, b: Id<Regression> {
-    if is_reopened(old self, self, a) and is_reopened(old self, self, b) { a == b }
-  }
-
-  // Whichever regression ends up with it, a slowdown that recurs is in the total exactly once.
-  claim if known is some(owner) {
-    every id: Id<Regression> {
-      if is_changed(old self, self, id) and is_recurrence(old self, id, time, policy) {
-        total_loss(self)
-          == total_loss(old self)
-            - (old @regressions).at(id).remaining.units
-            + slowdown_seen(old self, self, owner, time, policy)
-      }
-    }
-  }
-
-  // No result passes a detected regression by.
-  claim if succeeds {
-    every id: Id<Regression> {
-      if is_in_stage(old self, known, id, :detected) { is_changed(old self, self, id) }
-    }
-  }
-
-  // Only a real slowdown opens a regression, and only one, with exactly that loss.
-  claim every id: Id<Regression> {
-    if is_opened(old self, self, id) { is_right_opening(self, known, id, night, time, policy) }
-  }
-
-  claim every a: Id<Regression>, b: Id<Regression> {
-    if is_opened(old self, self, a) and is_opened(old self, self, b) { a == b }
-  }
-
-  // A history tells of every change, and of nothing else. `takes_over` has a recurrence's line.
-  claim every id: Id<Regression> {
-    if is_changed(old self, self, id) and not is_recurrence(old self, id, time, policy) {
-      is_noted((old @regressions).at(id), @regressions.at(id), night, none)
-    }
-  }
-
-  // A speedup is credited fairly, and only once.
-  claim every id: Id<Regression> {
-    if is_credited(old self, self, id) {
-      known is some(owner)
-        and is_fair_credit(
-          (old @regressions).at(id),
-          @regressions.at(id),
-          (old @benchmarks).at(owner).baseline.units - time.units,
-          policy,
-        )
-    }
-  }
-
-  claim every a: Id<Regression>, b: Id<Regression> {
-    if is_credited(old self, self, a) and is_credited(old self, self, b) { a == b }
-  }
-
-  // A speedup that deserves credit gets it, and the regression that fits it best is chosen.
-  claim if succeeds {
-    every id: Id<Regression> {
-      if may_be_credited(old self, known, id, time, policy) {
-        any chosen: Id<Regression> { is_credited(old self, self, chosen) }
-      }
-    }
-  }
-
-  claim every chosen: Id<Regression> {
-    if is_credited(old self, self, chosen) { is_best_credit(old self, known, chosen, time, policy) }
-  }
-
-  // A slowdown is either detected or taken as real.
+  claim if known is none { starts_benchmark(old self, self, benchmark, time) }
+  claim opens_only_slowdowns(old self, self, known, night, time, policy)
+  claim if succeeds { confirms_what_lasts(old self, self, known, time, policy) }
+  claim recurs_once(old self, self, known, night, time, policy)
+  claim if succeeds { credits_fairly(old self, self, known, time, policy) }
+  claim notes_each_change(old self, self, night, time, policy)
   claim if succeeds and known is some(owner) {
-    baseline = (old @benchmarks).at(owner).baseline
-    if policy.is_significant(time - baseline, baseline) {
-      any id: Id<Regression> {
-        is_in_stage(self, owner, id, :detected)
-          or (is_standing(self, owner, id) and is_taken_as_real(old self, self, id))
-      }
-    }
+    hides_no_slowdown(old self, self, owner, time, policy)
   }
-
-  // An older regression doesn't hide a new slowdown. What the last fix fell short by is left for
-  // the next night to detect.
-  claim if succeeds and known is some(owner) {
-    baseline = @benchmarks.at(owner).baseline
-    if policy.is_significant(time - baseline, baseline) {
-      any id: Id<Regression> {
-        is_in_stage(self, owner, id, :detected) or is_last_fix(old self, self, owner, id)
-      }
-    }
-  }
-
-  // The baseline starts as the first result, and only moves by the rules.
-  claim if known is none {
-    @baseline(benchmark) == time and identical(@regressions, old @regressions)
-  }
-
-  claim if known is none and @find(benchmark) is some(id) { @benchmarks.at(id).fast_run is none }
 
   claim if succeeds and known is some(owner) { moves_baseline(old self, self, owner, time, policy) }
-
-  // It clears nothing, and moves nothing backward.
-  claim only_moves_forward(old self, self) and leaves_final_alone(old self, self)
-  claim every id: Id<Regression> {
-    if @regressions.get(id)?.stage == :cleared { (old @regressions).get(id)?.stage == :cleared }
-  }
-
-  // The night of a confirmation or a recurrence isn't healthy.
-  claim every id: Id<Regression> {
-    if is_taken_as_real(old self, self, id) {
-      known is some(owner)
-        and @benchmarks.at(owner).health is some(health)
-        and not policy.is_healthy(time, health.time)
-    }
-  }
-
-  // Only a confirmation or a recurrence sets the healthy time. A credit leaves it, and the count.
   claim if succeeds and known is some(owner) { moves_healthy_time(old self, self, owner) }
-
-  // Other benchmarks are left alone, and nothing is renamed.
-  claim identical(@earlier_names, old @earlier_names)
-  claim every name: Text {
-    if name != benchmark { @benchmarks.find(name) == (old @benchmarks).find(name) }
-  }
-
-  claim if known is not none { @find(benchmark) == known }
-  claim every id: Id<Benchmark> {
-    if (old @benchmarks).has(id) and known != id {
-      identical(@benchmarks.get(id), (old @benchmarks).get(id))
-    }
-  }
-
-  // Whatever the rules are, a night that's no slower than the baseline never adds to a loss.
-  claim if known is some(owner) and time <= (old @benchmarks).at(owner).baseline {
-    every id: Id<Regression> {
-      if @regressions.get(id) is some(now) {
-        (old @regressions).get(id) is some(was) and now.remaining <= was.remaining
-      }
-    }
-  }
+  claim is_unhealthy_if_real(old self, self, known, time, policy)
+  claim only_moves_forward(old self, self) and leaves_final_alone(old self, self)
+  claim clears_nothing(old self, self)
+  claim leaves_the_rest(old self, self, benchmark)
 
   id = @find(benchmark) else {
     return @benchmarks.add(benchmark, Benchmark { baseline: time, last_night: night }) else never

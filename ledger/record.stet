@@ -32,45 +32,21 @@ pub fn Ledger.record(edit self, night: Date, benchmark: Str, time: Time, policy:
       )
   }
 
-  // Only a standing regression is cleared, and only by its own benchmark's last healthy result.
-  claim every id: Id<Regression> {
-    if @regressions.get(id)?.stage == :cleared and (old @regressions).get(id)?.stage != :cleared {
-      known is some(owner)
-        and is_standing(old self, owner, id)
-        and is_last_healthy_night((old @benchmarks).at(owner), time, policy)
-    }
+  claim clears_only_when_healthy(old self, self, known, time, policy)
+  claim if succeeds and known is some(owner) {
+    counts_healthy_nights((old @benchmarks).at(owner), @benchmarks.at(owner), time, policy)
   }
 
-  // The count is of healthy results in a row.
-  claim if succeeds and known is some(owner) and @benchmarks.at(owner).health is some(health) {
-    counted = (old @benchmarks).at(owner).health?.nights else 0
-    health.nights == if policy.is_healthy(time, health.time) { counted + 1 } else { 0 }
-  }
-
-  // Whatever the rules are, a slowdown is never cleared as soon as it's taken as real, and a
-  // benchmark that has just slowed down is never left with nothing open.
+  // These three are about harm, whatever the rules are.
   claim if succeeds {
-    unjudged = compared(old self, night, benchmark, time, policy)
-    every id: Id<Regression> {
-      if is_taken_as_real(old self, unjudged, id) { identical(@regressions, unjudged.regressions) }
-    }
+    keeps_what_is_newly_real(old self, compared(old self, night, benchmark, time, policy), self)
   }
 
   claim if succeeds and known is some(owner) {
-    baseline = (old @benchmarks).at(owner).baseline
-    if policy.is_significant(time - baseline, baseline) {
-      any id in @links.members_of(owner) { @regressions.at(id).stage.is_open }
-    }
+    is_open_if_slow(old self, self, owner, time, policy)
   }
 
-  // Whatever the rules are, the last fix leaves no slowdown but noise hidden in the baseline.
-  claim if known is some(owner) and (old @benchmarks).at(owner).health is some(health) {
-    every id: Id<Regression> {
-      if is_last_fix(old self, self, owner, id) {
-        policy.is_healthy(@benchmarks.at(owner).baseline, health.time)
-      }
-    }
-  }
+  claim if known is some(owner) { last_fix_hides_nothing(old self, self, owner, policy) }
 
   id = @compare(night, benchmark, time, policy)
   spec halfway = self

@@ -1,6 +1,43 @@
-// The terms for the claims on comparing a result with its baseline. None of this runs.
+// The rules for comparing a result with its baseline, each followed by the terms that it needs.
+// `known` is the result's benchmark, or none if it's new. None of this runs.
 
 part of ledger
+
+// The baseline starts as the first result.
+spec fn starts_benchmark(was: Ledger, now: Ledger, benchmark: Str, time: Time) -> Bool {
+  now.baseline(benchmark) == time
+    and identical(now.regressions, was.regressions)
+    and if now.find(benchmark) is some(id) { now.benchmarks.at(id).fast_run is none }
+}
+
+spec fn opens_only_slowdowns(
+  was: Ledger,
+  now: Ledger,
+  known: Id<Benchmark>?,
+  night: Date,
+  time: Time,
+  policy: Policy,
+) -> Bool {
+  // One slow night confirms nothing.
+  (every id: Id<Regression> {
+    if is_opened(was, now, id) { now.regressions.at(id).stage == :detected }
+  })
+    // Only a real slowdown opens a regression, and only one, with exactly that loss.
+    and (every id: Id<Regression> {
+      if is_opened(was, now, id) { is_right_opening(now, known, id, night, time, policy) }
+    })
+    and (every a: Id<Regression>, b: Id<Regression> {
+      if is_opened(was, now, a) and is_opened(was, now, b) { a == b }
+    })
+    // Whatever the rules are, a night that's no slower than the baseline never adds to a loss.
+    and if known is some(owner) and time <= was.benchmarks.at(owner).baseline {
+      every id: Id<Regression> {
+        if now.regressions.get(id) is some(later) {
+          was.regressions.get(id) is some(earlier) and later.remaining <= earlier.remaining
+        }
+      }
+    }
+}
 
 spec fn is_opened(was: Ledger, now: Ledger, id: Id<Regression>) -> Bool {
   now.regressions.has(id) and not was.regressions.has(id)
@@ -25,6 +62,46 @@ spec fn is_right_opening(
     and opened.history == [Event { night, change: :detected, remaining: opened.loss }]
 }
 
+spec fn confirms_what_lasts(
+  was: Ledger,
+  now: Ledger,
+  known: Id<Benchmark>?,
+  time: Time,
+  policy: Policy,
+) -> Bool {
+  // Only its own benchmark's result changes a regression. One that isn't slow dismisses it.
+  (every id: Id<Regression> {
+    if was.regressions.get(id) is some(earlier) and not identical(now.regressions.at(id), earlier) {
+      now.links.owner_of(id) == known
+        and if earlier.stage == :detected {
+          (now.regressions.at(id).stage != :dismissed or is_recurrence(was, id, time, policy))
+            == policy.is_significant(time - earlier.before, earlier.before)
+        }
+    }
+  })
+    // No result passes a detected regression by.
+    and (every id: Id<Regression> {
+      if is_in_stage(was, known, id, :detected) { is_changed(was, now, id) }
+    })
+    // A regression is confirmed on the night that the policy says, and no sooner.
+    and (every id: Id<Regression> {
+      if is_changed(was, now, id) and was.regressions.at(id).stage == :detected {
+        can_recur = has_fixed(was, known)
+        is_follow_up(was.regressions.at(id), now.regressions.at(id), time, policy, can_recur)
+      }
+    })
+    // Whatever the rules are, a slowdown is only taken as real once it has repeated, and for no
+    // more than any of its nights showed.
+    and every id: Id<Regression> {
+      if is_taken_as_real(was, now, id) {
+        any detected: Id<Regression> {
+          is_in_stage(was, known, detected, :detected)
+            and has_lasted(was.regressions.at(detected), now.regressions.at(id), time, policy)
+        }
+      }
+    }
+}
+
 // The regression is confirmed or recurred, and a moment ago it was neither.
 spec fn is_taken_as_real(was: Ledger, now: Ledger, id: Id<Regression>) -> Bool {
   now.regressions.get(id)?.stage is some(:confirmed | :recurred)
@@ -36,6 +113,44 @@ spec fn has_lasted(detected: Regression, real: Regression, time: Time, policy: P
   detected.history.size + 1 >= policy.nights_to_confirm
     and policy.is_significant(time - detected.before, detected.before)
     and real.loss <= min(detected.loss, time - detected.before)
+}
+
+spec fn recurs_once(
+  was: Ledger,
+  now: Ledger,
+  known: Id<Benchmark>?,
+  night: Date,
+  time: Time,
+  policy: Policy,
+) -> Bool {
+  // On the night that would confirm a regression, a fixed one recurs instead, if there is one.
+  (every id: Id<Regression> {
+    if is_changed(was, now, id) and is_recurrence(was, id, time, policy) {
+      any fixed: Id<Regression> { takes_over(was, now, fixed, id, night) }
+    }
+  })
+    // None recurs at any other time, and never more than one.
+    and (every fixed: Id<Regression> {
+      if is_reopened(was, now, fixed) {
+        any id: Id<Regression> {
+          is_recurrence(was, id, time, policy) and takes_over(was, now, fixed, id, night)
+        }
+      }
+    })
+    and (every a: Id<Regression>, b: Id<Regression> {
+      if is_reopened(was, now, a) and is_reopened(was, now, b) { a == b }
+    })
+    // Whichever regression ends up with it, a slowdown that recurs is in the total exactly once.
+    and if known is some(owner) {
+      every id: Id<Regression> {
+        if is_changed(was, now, id) and is_recurrence(was, id, time, policy) {
+          total_loss(now)
+            == total_loss(was)
+              - was.regressions.at(id).remaining.units
+              + slowdown_seen(was, now, owner, time, policy)
+        }
+      }
+    }
 }
 
 // The regression was closed, and has been changed in any way.
@@ -108,6 +223,39 @@ spec fn slowdown_seen(
   level.units - was.benchmarks.at(owner).baseline.units
 }
 
+spec fn credits_fairly(
+  was: Ledger,
+  now: Ledger,
+  known: Id<Benchmark>?,
+  time: Time,
+  policy: Policy,
+) -> Bool {
+  // A speedup is credited within the tolerance, and only once.
+  (every id: Id<Regression> {
+    if is_credited(was, now, id) {
+      known is some(owner)
+        and is_fair_credit(
+          was.regressions.at(id),
+          now.regressions.at(id),
+          was.benchmarks.at(owner).baseline.units - time.units,
+          policy,
+        )
+    }
+  })
+    and (every a: Id<Regression>, b: Id<Regression> {
+      if is_credited(was, now, a) and is_credited(was, now, b) { a == b }
+    })
+    // A speedup that deserves credit gets it, and the regression that fits it best is chosen.
+    and (every id: Id<Regression> {
+      if may_be_credited(was, known, id, time, policy) {
+        any chosen: Id<Regression> { is_credited(was, now, chosen) }
+      }
+    })
+    and every chosen: Id<Regression> {
+      if is_credited(was, now, chosen) { is_best_credit(was, known, chosen, time, policy) }
+    }
+}
+
 // A regression that's known to be real has been changed in any way, which only a credit may do.
 spec fn is_credited(was: Ledger, now: Ledger, id: Id<Regression>) -> Bool {
   was.regressions.has(id)
@@ -158,6 +306,47 @@ spec fn is_best_credit(
       }
     }
   }
+}
+
+// A history tells of every change, and of nothing else. `takes_over` has a recurrence's line.
+spec fn notes_each_change(
+  was: Ledger,
+  now: Ledger,
+  night: Date,
+  time: Time,
+  policy: Policy,
+) -> Bool {
+  every id: Id<Regression> {
+    if is_changed(was, now, id) and not is_recurrence(was, id, time, policy) {
+      is_noted(was.regressions.at(id), now.regressions.at(id), night, none)
+    }
+  }
+}
+
+spec fn hides_no_slowdown(
+  was: Ledger,
+  now: Ledger,
+  owner: Id<Benchmark>,
+  time: Time,
+  policy: Policy,
+) -> Bool {
+  earlier = was.benchmarks.at(owner).baseline
+  later = now.benchmarks.at(owner).baseline
+
+  // A slowdown is either detected or taken as real.
+  (if policy.is_significant(time - earlier, earlier) {
+    any id: Id<Regression> {
+      is_in_stage(now, owner, id, :detected)
+        or (is_standing(now, owner, id) and is_taken_as_real(was, now, id))
+    }
+  })
+    // An older regression doesn't hide a new slowdown. What the last fix fell short by is left for
+    // the next night to detect.
+    and if policy.is_significant(time - later, later) {
+      any id: Id<Regression> {
+        is_in_stage(now, owner, id, :detected) or is_last_fix(was, now, owner, id)
+      }
+    }
 }
 
 // The regression has just been fixed, and its benchmark has nothing standing now.
@@ -213,6 +402,45 @@ spec fn moves_healthy_time(was: Ledger, now: Ledger, owner: Id<Benchmark>) -> Bo
   } else {
     earlier == health
   }
+}
+
+// The night of a confirmation or a recurrence isn't healthy.
+spec fn is_unhealthy_if_real(
+  was: Ledger,
+  now: Ledger,
+  known: Id<Benchmark>?,
+  time: Time,
+  policy: Policy,
+) -> Bool {
+  every id: Id<Regression> {
+    if is_taken_as_real(was, now, id) {
+      known is some(owner)
+        and now.benchmarks.at(owner).health is some(health)
+        and not policy.is_healthy(time, health.time)
+    }
+  }
+}
+
+spec fn clears_nothing(was: Ledger, now: Ledger) -> Bool {
+  every id: Id<Regression> {
+    if now.regressions.get(id)?.stage == :cleared { was.regressions.get(id)?.stage == :cleared }
+  }
+}
+
+// Other benchmarks are left alone, and nothing is renamed.
+spec fn leaves_the_rest(was: Ledger, now: Ledger, benchmark: Str) -> Bool {
+  known = was.find(benchmark)
+
+  identical(now.earlier_names, was.earlier_names)
+    and (every name: Text {
+      if name != benchmark { now.benchmarks.find(name) == was.benchmarks.find(name) }
+    })
+    and (if known is not none { now.find(benchmark) == known })
+    and every id: Id<Benchmark> {
+      if was.benchmarks.has(id) and known != id {
+        identical(now.benchmarks.get(id), was.benchmarks.get(id))
+      }
+    }
 }
 
 spec fn distance(a: Int, b: Int) -> Int { max(a - b, b - a) }

@@ -50,3 +50,63 @@ spec fn is_judged(
       }
     }
 }
+
+// Only a standing regression is cleared, and only by its own benchmark's last healthy result.
+spec fn clears_only_when_healthy(
+  was: Ledger,
+  now: Ledger,
+  known: Id<Benchmark>?,
+  time: Time,
+  policy: Policy,
+) -> Bool {
+  every id: Id<Regression> {
+    if now.regressions.get(id)?.stage == :cleared and was.regressions.get(id)?.stage != :cleared {
+      known is some(owner)
+        and is_standing(was, owner, id)
+        and is_last_healthy_night(was.benchmarks.at(owner), time, policy)
+    }
+  }
+}
+
+// The count is of healthy results in a row.
+spec fn counts_healthy_nights(was: Benchmark, now: Benchmark, time: Time, policy: Policy) -> Bool {
+  health = now.health else return true
+  counted = was.health?.nights else 0
+  health.nights == if policy.is_healthy(time, health.time) { counted + 1 } else { 0 }
+}
+
+// A slowdown is never cleared as soon as it's taken as real.
+spec fn keeps_what_is_newly_real(was: Ledger, unjudged: Ledger, now: Ledger) -> Bool {
+  every id: Id<Regression> {
+    if is_taken_as_real(was, unjudged, id) { identical(now.regressions, unjudged.regressions) }
+  }
+}
+
+// A benchmark that has just slowed down is never left with nothing open.
+spec fn is_open_if_slow(
+  was: Ledger,
+  now: Ledger,
+  owner: Id<Benchmark>,
+  time: Time,
+  policy: Policy,
+) -> Bool {
+  baseline = was.benchmarks.at(owner).baseline
+  if policy.is_significant(time - baseline, baseline) {
+    any id in now.links.members_of(owner) { now.regressions.at(id).stage.is_open }
+  }
+}
+
+// The last fix leaves no slowdown but noise hidden in the baseline.
+spec fn last_fix_hides_nothing(
+  was: Ledger,
+  now: Ledger,
+  owner: Id<Benchmark>,
+  policy: Policy,
+) -> Bool {
+  health = was.benchmarks.at(owner).health else return true
+  every id: Id<Regression> {
+    if is_last_fix(was, now, owner, id) {
+      policy.is_healthy(now.benchmarks.at(owner).baseline, health.time)
+    }
+  }
+}
