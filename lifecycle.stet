@@ -246,7 +246,7 @@ pub spec fn is_fair_credit(was: Regression, now: Regression, speedup: Int, polic
 }
 
 pub fn Regression.credit(edit self, night: Date, baseline: Time, time: Time, policy: Policy) {
-  require @recovery(baseline, time, policy) is not none
+  proved require @recovery(baseline, time, policy) is not none
   claim is_fair_credit(old self, self, baseline.units - time.units, policy)
   claim is_noted(old self, self, night, none)
 
@@ -287,7 +287,7 @@ pub spec fn is_closed_with(was: Regression, now: Regression, stage: Stage, line:
 
 // Closes a standing regression whose benchmark is healthy again.
 pub fn Regression.clear(edit self, night: Date) {
-  require @stage.is_standing
+  proved require @stage.is_standing
   claim is_closed_with(old self, self, :cleared, Event { night, change: :cleared, remaining: 0 })
 
   @stage = :cleared
