@@ -12,9 +12,10 @@ import io
 import json
 import time { Date, days_between }
 import ./ledger
-import ./ledger_file { LedgerFile, gains_checksum }
+import ./ledger_file { LedgerFile }
 import ./lifecycle
 import ./policy
+import ./recorded_files { gains_checksum, keeps_other_files }
 import ./results
 
 pub type Ledger = ledger.Ledger
@@ -190,8 +191,7 @@ pub fn accept(folder: Writable, number: Int, reason: Str) -> Ledger
     ledger.Ledger.accept returned _
       and file.ledger.entries().get(number - 1)?.stage == :accepted
       and last read_ledger returned was
-      and identical(file.files_read, was.files_read)
-      and identical(file.checksums, was.checksums)
+      and identical(file.recorded, was.recorded)
   }
 
   claim before grants.Writable.save(_, name, contents) {
@@ -244,8 +244,7 @@ pub fn rename(folder: Writable, benchmark: Str, new_name: Str) -> Ledger
   claim before LedgerFile.encode(file) {
     ledger.Ledger.rename returned _
       and last read_ledger returned was
-      and identical(file.files_read, was.files_read)
-      and identical(file.checksums, was.checksums)
+      and identical(file.recorded, was.recorded)
   }
 
   claim before grants.Writable.save(_, name, contents) {
@@ -294,34 +293,30 @@ fn read_ledger(folder: Readable) -> LedgerFile {
 
 fn record_if_new(edit file: LedgerFile, folder: Readable, name: Str, policy: Policy, today: Date?) {
   // Passing over a recorded file changes nothing, but it may gain a checksum that it lacked.
-  claim if (old file.files_read).has(name) {
+  claim if (old file.recorded).has(name) {
     identical(file, old file)
-      or (gains_checksum(old file, file, name)
+      or (identical(file.ledger, old file.ledger)
+        and gains_checksum(old file.recorded, file.recorded, name)
         and last grants.Readable.read(_, name) returned contents
-        and file.matches(name, contents))
+        and file.recorded.get(name)?.matches(contents) == true)
   }
 
   // Whether it's new or not, what was noted of the other files stays.
-  claim every other: Text {
-    if other != name {
-      file.files_read.get(other) == (old file.files_read).get(other)
-        and file.checksums.get(other) == (old file.checksums).get(other)
-    }
-  }
+  claim keeps_other_files(old file.recorded, file.recorded, name)
 
   // A new file has each of its rows recorded.
   claim if succeeds {
-    file.files_read.has(name) and ledger.Ledger.record never failed
+    file.recorded.has(name) and ledger.Ledger.record never failed
   }
 
   // It's only passed over if it's gone, or it's been read again and is as it was.
-  claim if succeeds and (old file.files_read).has(name) {
+  claim if succeeds and (old file.recorded).has(name) {
     grants.Readable.read(_, name) failed io.Error { reason: :missing, .. }
       or (last grants.Readable.read(_, name) returned contents
-        and (old file).matches(name, contents))
+        and (old file.recorded).get(name)?.matches(contents) == true)
   }
 
-  claim if succeeds and not (old file.files_read).has(name) {
+  claim if succeeds and not (old file.recorded).has(name) {
     last results.parse returned rows and ledger.Ledger.record.calls.size == rows.size
   }
 
@@ -340,12 +335,12 @@ fn record_if_new(edit file: LedgerFile, folder: Readable, name: Str, policy: Pol
   // An entry that's set to the value it had leaves its Map as it was.
   proof maps_go_by_entries()
 
-  if file.files_read.has(name) {
+  if file.recorded.get(name) is some(recorded) {
     // Results that were added to a recorded file, or replaced, would otherwise be lost without a
     // word. The file may have been deleted since it was listed, or be a link to one that was.
     contents = folder.read(name) catch io.Error { reason: :missing, .. } { return }
-    if not file.matches(name, contents) { fail BadResults { file: name, problem: :changed } }
-    return file.note_read(name, contents)  // It may not have had a checksum.
+    if not recorded.matches(contents) { fail BadResults { file: name, problem: :changed } }
+    return file.recorded.put(name, contents)  // It may not have had a checksum.
   }
 
   night = results.night_of(name) else fail BadResults { file: name, problem: :undated }
@@ -376,5 +371,5 @@ fn record_if_new(edit file: LedgerFile, folder: Readable, name: Str, policy: Pol
     fail BadResults { file: name, problem }
   }
 
-  file.note_read(name, text)
+  file.recorded.put(name, text)
 }

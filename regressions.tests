@@ -601,7 +601,7 @@ test "accepting records no waiting file, and a refusal leaves the saved ledger a
   expect folder.readable.read(ledger_name) == with_acceptance
 
   expect update(folder).entries() == accepted.entries()
-  expect read_ledger(folder.readable).files_read.has("2027-01-03.csv")
+  expect read_ledger(folder.readable).recorded.has("2027-01-03.csv")
 }
 
 test "accepting needs a ledger that's there and isn't damaged" {
