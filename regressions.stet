@@ -115,44 +115,20 @@ pub fn update(folder: Writable, policy: Policy = Policy {}, today: Date? = none)
     if results.is_padded(name) { known.baseline(name) is not none }
   }
 
-  // The ledger is locked from before it's read until it's saved.
-  claim before read_ledger(_) { grants.File.lock(_, :exclusive) returned _ }
-  claim before grants.File.lock(_, mode) { mode == :exclusive }
-  claim before grants.Writable.with_open(_, name, _, _) { name == lock_name }
-  claim before grants.Writable.save(_, _, _) { not grants.Writable.with_open returned _ }
+  // Nothing is saved unless every result file could be read.
+  claim before grants.Writable.save(_, _, _) { record_if_new never failed }
 
-  // Nothing but the ledger is written, and only if it and every result file could be read.
-  claim never uses files except [
-    files.read,
-    grants.Writable.with_open,
-    grants.File.lock,
-    grants.Writable.save,
-  ]
-  claim before grants.Writable.save(_, name, contents) {
-    name == ledger_name
-      and record_if_new never failed
-      and (read_ledger returned _ or read_ledger failed io.Error { reason: :missing, .. })
-      and last LedgerFile.encode returned text
-      and contents == text.bytes
-  }
+  claim never uses files except [files.read, change_ledger]
+  claim never uses read_ledger except [change_ledger]
+  claim change_ledger.calls.size == 1 and if succeeds { change_ledger returned _ }
 
-  claim if succeeds { grants.Writable.save returned _ }
-
-  folder.with_open(lock_name, f: lock => {
-    lock.lock(:exclusive)
-    var file = read_ledger(folder.readable) catch io.Error { reason: :missing, .. } {
-      LedgerFile {}
-    }
-
+  change_ledger(folder, :start, file => {
     // The names are sorted and start with their dates, so the nights come in order.
     for name in folder.readable.list_names(".") {
       if results.is_result_file(name) {
         record_if_new(edit file, folder.readable, name, policy, today)
       }
     }
-
-    folder.save(ledger_name, file.encode())
-    file.ledger
   })
 }
 
@@ -164,49 +140,23 @@ pub fn accept(folder: Writable, number: Int, reason: Str) -> Ledger
   // Whatever is in the ledger's file, it doesn't crash the caller.
   claim never panics
 
-  // It holds the same lock as an update, from before the ledger is read until it's saved.
-  claim before read_ledger(_) { grants.File.lock(_, :exclusive) returned _ }
-  claim before grants.File.lock(_, mode) { mode == :exclusive }
-  claim before grants.Writable.with_open(_, name, _, _) { name == lock_name }
-  claim before grants.Writable.save(_, _, _) { not grants.Writable.with_open returned _ }
-
-  // It's the saved ledger that the caller's regression is accepted in, and no result is recorded.
+  // It's the saved ledger that the caller's regression is accepted in, before it's saved again.
   claim before ledger.Ledger.accept(changed, chosen, given) {
-    last read_ledger returned file
-      and identical(changed, file.ledger)
-      and chosen == number
-      and given == reason
+    is_as_read(changed) and chosen == number and given == reason
   }
 
-  claim ledger.Ledger.record never called
-
-  // Nothing but the ledger is written, and only once the regression has been accepted.
-  claim never uses files except [
-    files.read,
-    grants.Writable.with_open,
-    grants.File.lock,
-    grants.Writable.save,
-  ]
   claim before LedgerFile.encode(file) {
     ledger.Ledger.accept returned _
       and file.ledger.entries().get(number - 1)?.stage == :accepted
-      and last read_ledger returned was
-      and identical(file.recorded, was.recorded)
+      and has_files_as_read(file)
   }
 
-  claim before grants.Writable.save(_, name, contents) {
-    name == ledger_name and last LedgerFile.encode returned text and contents == text.bytes
-  }
+  claim ledger.Ledger.record never called
+  claim never uses files except [files.read, change_ledger]
+  claim never uses read_ledger except [change_ledger]
+  claim change_ledger.calls.size == 1 and if succeeds { change_ledger returned _ }
 
-  claim if succeeds { grants.Writable.save returned _ }
-
-  folder.with_open(lock_name, f: lock => {
-    lock.lock(:exclusive)
-    var file = read_ledger(folder.readable)
-    file.ledger.accept(number, reason)
-    folder.save(ledger_name, file.encode())
-    file.ledger
-  })
+  change_ledger(folder, :refuse, file => file.ledger.accept(number, reason))
 }
 
 // Renames a benchmark in the folder's ledger, saves that, and returns it. It records no result
@@ -214,59 +164,87 @@ pub fn accept(folder: Writable, number: Int, reason: Str) -> Ledger
 // changing it.
 pub fn rename(folder: Writable, benchmark: Str, new_name: Str) -> Ledger
     fails io.Error | NotRenamed | DamagedLedger uses files {
-  // It holds the same lock as an update, from before the ledger is read until it's saved.
+  // It's the saved ledger that the caller's benchmark is renamed in, before it's saved again.
+  claim before ledger.Ledger.rename(changed, chosen, given) {
+    is_as_read(changed) and chosen == benchmark and given == new_name
+  }
+
+  claim before LedgerFile.encode(file) {
+    ledger.Ledger.rename returned _ and has_files_as_read(file)
+  }
+
+  claim before LedgerFile.encode(file) {
+    if file.ledger.benchmarks_by_name() returns benchmarks { benchmarks.has(new_name.trim()) }
+  }
+
+  claim ledger.Ledger.record never called
+  claim never uses files except [files.read, change_ledger]
+  claim never uses read_ledger except [change_ledger]
+  claim change_ledger.calls.size == 1 and if succeeds { change_ledger returned _ }
+
+  change_ledger(folder, :refuse, file => file.ledger.rename(benchmark, new_name))
+}
+
+// Returns the ledger that was last saved. Fails with `:missing` if there hasn't been an update.
+pub fn load(folder: Readable) -> Ledger fails io.Error | DamagedLedger uses files.read {
+  read_ledger(folder).ledger
+}
+
+// What to do if the folder has no ledger yet.
+type IfMissing = start | refuse
+
+// Locks the folder's ledger, reads it, lets `change` edit it, and saves it unless that fails.
+fn change_ledger<E>(
+  folder: Writable,
+  if_missing: IfMissing,
+  change: fn(edit LedgerFile) fails E | io.Error,
+) -> Ledger fails E | io.Error | DamagedLedger {
+  // The ledger is locked from before it's read until it's saved.
   claim before read_ledger(_) { grants.File.lock(_, :exclusive) returned _ }
   claim before grants.File.lock(_, mode) { mode == :exclusive }
   claim before grants.Writable.with_open(_, name, _, _) { name == lock_name }
   claim before grants.Writable.save(_, _, _) { not grants.Writable.with_open returned _ }
 
-  // It's the saved ledger that the caller's benchmark is renamed in, and no result is recorded.
-  claim before ledger.Ledger.rename(changed, chosen, given) {
-    last read_ledger returned file
-      and identical(changed, file.ledger)
-      and chosen == benchmark
-      and given == new_name
-  }
-
-  claim ledger.Ledger.record never called
-
-  // Nothing but the ledger is written, and only once the benchmark has its new name.
+  // Nothing but the ledger is written, and never over one that couldn't be read.
   claim never uses files except [
     files.read,
     grants.Writable.with_open,
     grants.File.lock,
     grants.Writable.save,
   ]
-  claim before LedgerFile.encode(file) {
-    if file.ledger.benchmarks_by_name() returns benchmarks { benchmarks.has(new_name.trim()) }
-  }
-
-  claim before LedgerFile.encode(file) {
-    ledger.Ledger.rename returned _
-      and last read_ledger returned was
-      and identical(file.recorded, was.recorded)
-  }
-
   claim before grants.Writable.save(_, name, contents) {
-    name == ledger_name and last LedgerFile.encode returned text and contents == text.bytes
+    name == ledger_name
+      and (read_ledger returned _
+        or (if_missing == :start and read_ledger failed io.Error { reason: :missing, .. }))
+      and last LedgerFile.encode returned text
+      and contents == text.bytes
   }
 
   claim if succeeds { grants.Writable.save returned _ }
 
   folder.with_open(lock_name, f: lock => {
     lock.lock(:exclusive)
-    var file = read_ledger(folder.readable)
-    file.ledger.rename(benchmark, new_name)
+    var file = read_ledger(folder.readable) catch io.Error(e) {
+      if e.reason != :missing or if_missing == :refuse { fail e }
+      LedgerFile {}
+    }
 
-    // It's saved even if it had the name already, since the try that gave it may not have synced.
+    change(edit file)
+
+    // It's saved even if nothing changed, since an earlier try may not have synced that change.
     folder.save(ledger_name, file.encode())
     file.ledger
   })
 }
 
-// Returns the ledger that was last saved. Fails with `:missing` if there hasn't been an update.
-pub fn load(folder: Readable) -> Ledger fails io.Error | DamagedLedger uses files.read {
-  read_ledger(folder).ledger
+// True if this is the ledger that was last read from the folder.
+spec fn is_as_read(changed: Ledger) -> Bool {
+  last read_ledger returned was and identical(changed, was.ledger)
+}
+
+// True if it has the recorded files that were last read from the folder.
+spec fn has_files_as_read(file: LedgerFile) -> Bool {
+  last read_ledger returned was and identical(file.recorded, was.recorded)
 }
 
 fn read_ledger(folder: Readable) -> LedgerFile {
