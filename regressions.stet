@@ -15,8 +15,8 @@ import ./ledger
 import ./ledger_file { LedgerFile }
 import ./lifecycle
 import ./policy
-import ./recorded_files { gains_checksum, keeps_other_files }
-import ./results
+import ./recorded_files { RecordedFiles, gains_checksum, keeps_other_files }
+import ./results { Measurement }
 
 pub type Ledger = ledger.Ledger
 pub type Entry = ledger.Entry
@@ -96,13 +96,13 @@ DamagedLedger is Shown {
 // only call those if its user trusts it with everything that the program can reach.
 pub fn update(folder: Writable, policy: Policy = Policy {}, today: Date? = none) -> Ledger
     fails io.Error | BadResults | DamagedLedger uses files {
-  // Every result is recorded under the caller's policy, and no refusal is hidden.
+  // Every result is recorded under the caller's policy.
   claim before ledger.Ledger.record(_, _, _, _, used) { used == policy }
-  claim if succeeds { record_if_new never failed }
+
+  // Nothing is saved until it has gone through all the result files, and refused none.
+  claim if succeeds { record_folder never failed }
   claim before grants.Writable.save(_, _, _) {
-    last grants.Readable.list_names returned names and every listed in names {
-      if results.is_result_file(listed) { record_if_new(name: listed) returned _ }
-    }
+    record_folder returned _ and record_folder never failed
   }
 
   // No night gets in that's more than a day after today.
@@ -115,21 +115,11 @@ pub fn update(folder: Writable, policy: Policy = Policy {}, today: Date? = none)
     if results.is_padded(name) { known.baseline(name) is not none }
   }
 
-  // Nothing is saved unless every result file could be read.
-  claim before grants.Writable.save(_, _, _) { record_if_new never failed }
-
   claim never uses files except [files.read, change_ledger]
   claim never uses read_ledger except [change_ledger]
   claim change_ledger.calls.size == 1 and if succeeds { change_ledger returned _ }
 
-  change_ledger(folder, :start, file => {
-    // The names are sorted and start with their dates, so the nights come in order.
-    for name in folder.readable.list_names(".") {
-      if results.is_result_file(name) {
-        record_if_new(edit file, folder.readable, name, policy, today)
-      }
-    }
-  })
+  change_ledger(folder, :start, file => record_folder(edit file, folder.readable, policy, today))
 }
 
 // Accepts an open regression in the folder's ledger, saves that, and returns it. It records no
@@ -269,32 +259,84 @@ fn read_ledger(folder: Readable) -> LedgerFile {
   }
 }
 
-fn record_if_new(edit file: LedgerFile, folder: Readable, name: Str, policy: Policy, today: Date?) {
-  // Passing over a recorded file changes nothing, but it may gain a checksum that it lacked.
-  claim if (old file.recorded).has(name) {
-    identical(file, old file)
-      or (identical(file.ledger, old file.ledger)
-        and gains_checksum(old file.recorded, file.recorded, name)
-        and last grants.Readable.read(_, name) returned contents
-        and file.recorded.get(name)?.matches(contents) == true)
+// Records the folder's new result files, and checks the others.
+fn record_folder(edit file: LedgerFile, folder: Readable, policy: Policy, today: Date?) {
+  claim if succeeds {
+    check_recorded_file never failed and record_new_file never failed
   }
 
-  // Whether it's new or not, what was noted of the other files stays.
+  claim if succeeds {
+    last grants.Readable.list_names returned listed and has_gone_through(listed)
+  }
+
+  // The names are sorted and start with their dates, so the nights come in order.
+  names = folder.list_names(".")
+  for at, name in names {
+    invariant has_gone_through(names[..at])
+
+    if not results.is_result_file(name) { continue }
+    if file.recorded.has(name) {
+      check_recorded_file(edit file.recorded, folder, name)
+    } else {
+      record_new_file(edit file, folder, name, policy, today)
+    }
+  }
+}
+
+// True if each result file among these has been checked or recorded.
+spec fn has_gone_through(names: [Text]) -> Bool {
+  every listed in names {
+    if results.is_result_file(listed) {
+      check_recorded_file(name: listed) returned _ or record_new_file(name: listed) returned _
+    }
+  }
+}
+
+// Refuses a recorded file that has changed. Results that were added to it, or replaced, would
+// otherwise be lost without a word.
+fn check_recorded_file(edit recorded: RecordedFiles, folder: Readable, name: Str) {
+  proved require recorded.has(name)
+
+  // It only passes if it's gone, or it's been read again and is as it was.
+  claim if succeeds {
+    grants.Readable.read(_, name) failed io.Error { reason: :missing, .. }
+      or (last grants.Readable.read(_, name) returned contents
+        and (old recorded).get(name)?.matches(contents) == true)
+  }
+
+  // Nothing changes, but it may gain a checksum that it lacked.
+  claim keeps_other_files(old recorded, recorded, name)
+  claim identical(recorded, old recorded)
+    or (gains_checksum(old recorded, recorded, name)
+      and last grants.Readable.read(_, name) returned contents
+      and recorded.get(name)?.matches(contents) == true)
+
+  // An entry that's set to the value it had leaves its Map as it was.
+  proof maps_go_by_entries()
+
+  // The file may have been deleted since it was listed, or be a link to one that was.
+  contents = folder.read(name) catch io.Error { reason: :missing, .. } { return }
+  was = recorded.get(name) else never
+  if not was.matches(contents) { fail BadResults { file: name, problem: :changed } }
+  recorded.put(name, contents)  // It may not have had a checksum.
+}
+
+fn record_new_file(
+  edit file: LedgerFile,
+  folder: Readable,
+  name: Str,
+  policy: Policy,
+  today: Date?,
+) {
+  proved require not file.recorded.has(name)
   claim keeps_other_files(old file.recorded, file.recorded, name)
 
-  // A new file has each of its rows recorded.
+  // The whole file is read, and each of its rows is recorded, in order and under its date.
   claim if succeeds {
     file.recorded.has(name) and ledger.Ledger.record never failed
   }
 
-  // It's only passed over if it's gone, or it's been read again and is as it was.
-  claim if succeeds and (old file.recorded).has(name) {
-    grants.Readable.read(_, name) failed io.Error { reason: :missing, .. }
-      or (last grants.Readable.read(_, name) returned contents
-        and (old file.recorded).get(name)?.matches(contents) == true)
-  }
-
-  claim if succeeds and not (old file.recorded).has(name) {
+  claim if succeeds {
     last results.parse returned rows and ledger.Ledger.record.calls.size == rows.size
   }
 
@@ -310,17 +352,6 @@ fn record_if_new(edit file: LedgerFile, folder: Readable, name: Str, policy: Pol
       and row.time == time
   }
 
-  // An entry that's set to the value it had leaves its Map as it was.
-  proof maps_go_by_entries()
-
-  if file.recorded.get(name) is some(recorded) {
-    // Results that were added to a recorded file, or replaced, would otherwise be lost without a
-    // word. The file may have been deleted since it was listed, or be a link to one that was.
-    contents = folder.read(name) catch io.Error { reason: :missing, .. } { return }
-    if not recorded.matches(contents) { fail BadResults { file: name, problem: :changed } }
-    return file.recorded.put(name, contents)  // It may not have had a checksum.
-  }
-
   night = results.night_of(name) else fail BadResults { file: name, problem: :undated }
 
   // A mistyped date would make its benchmarks refuse every real night. A day allows for time zones.
@@ -330,14 +361,7 @@ fn record_if_new(edit file: LedgerFile, folder: Readable, name: Str, policy: Pol
 
   text = folder.read_text(name)
   {
-    for row in results.parse(text) {
-      // It would start a benchmark that looks like another, and the two could never be joined.
-      if results.has_blank_end(row.benchmark) and file.ledger.baseline(row.benchmark) is none {
-        fail BadRow { line: row.line, reason: :padded_name }
-      }
-
-      file.ledger.record(night, row.benchmark, row.time, policy)
-    }
+    for row in results.parse(text) { record_row(edit file.ledger, night, row, policy) }
   } catch e {
     problem: ResultsProblem = match e {
       csv.ParseError(cause) => :not_csv(cause)
@@ -350,4 +374,14 @@ fn record_if_new(edit file: LedgerFile, folder: Readable, name: Str, policy: Pol
   }
 
   file.recorded.put(name, text)
+}
+
+// Records a row, unless its name is new and padded. That would start a benchmark that looks like
+// another, and the two could never be joined.
+fn record_row(edit into: Ledger, night: Date, row: Measurement, policy: Policy) {
+  if results.has_blank_end(row.benchmark) and into.baseline(row.benchmark) is none {
+    fail BadRow { line: row.line, reason: :padded_name }
+  }
+
+  into.record(night, row.benchmark, row.time, policy)
 }
