@@ -37,7 +37,12 @@ pub type Ledger {
   claim has_health_while_standing(self)
   claim every pub method { only_moves_forward(old self, self) }
   claim every pub method { leaves_final_alone(old self, self) }
-  claim every pub method { keeps_names(old self, self) }
+  // A name that means a benchmark goes on meaning that one.
+  claim every pub method {
+    every name: Text {
+      if (old self).find(name) is some(id) { @find(name) == id }
+    }
+  }
 
 pub fn Ledger.new() -> Ledger { Ledger {} }
 

@@ -49,10 +49,3 @@ spec fn leaves_final_alone(was: Ledger, now: Ledger) -> Bool {
     if was.regressions.get(id)?.stage is some(:cleared | :accepted) { not is_changed(was, now, id) }
   }
 }
-
-// A name that means a benchmark goes on meaning that one.
-spec fn keeps_names(was: Ledger, now: Ledger) -> Bool {
-  every name: Text {
-    if was.find(name) is some(id) { now.find(name) == id }
-  }
-}
