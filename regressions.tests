@@ -2,31 +2,12 @@ import file_details
 import sim
 import system { FakeDisk }
 import tasks
+import ./tests/folders {
+  add_nights, add_results, january, recorded, refusal, saved_text, summary, three_nights,
+  with_ledger,
+}
 
 with Fs, Disk, FileInfo, FileControl = FakeDisk.new()
-
-fn add_results(folder: Writable, name: Str, rows: Str) {
-  folder.save(name, "benchmark,nanoseconds\n{rows}\n")
-}
-
-// Returns a folder in which `parse` has been slow on the last two of three nights.
-fn three_nights() -> Writable {
-  folder = grants.fake_folder()
-  add_results(folder, "2027-01-03.csv", "parse,120\nrender,50")
-  add_results(folder, "2027-01-01.csv", "parse,100\nrender,50")
-  add_results(folder, "2027-01-02.csv", "parse,120")
-  folder
-}
-
-fn summary(ledger: Ledger) -> Text {
-  ledger.entries().map(entry => "{entry.benchmark} {entry.stage} {entry.remaining}").join(", ")
-}
-
-// Returns the message that an update fails with, or "" if it succeeds.
-fn refusal(folder: Writable, today: Date? = none) -> Text {
-  _ = update(folder, today: today) catch e { return "{e}" }
-  ""
-}
 
 test "an update records the nights in order, and saves the ledger beside them" {
   folder = three_nights()
@@ -40,9 +21,9 @@ test "an update records the nights in order, and saves the ledger beside them" {
 test "updating again counts no night twice" {
   folder = three_nights()
   _ = update(folder)
-  saved = folder.readable.read(ledger_name)
+  saved = saved_text(folder)
   _ = update(folder)
-  expect folder.readable.read(ledger_name) == saved
+  expect saved_text(folder) == saved
 }
 
 test "a file from a spreadsheet isn't taken to have changed" {
@@ -60,9 +41,7 @@ test "a rerun whose times are as wide as before isn't skipped without a word" {
 }
 
 test "passing over one recorded file doesn't hide an edit of the next" {
-  folder = grants.fake_folder()
-  add_nights(folder, 1, [1000, 1000])
-  _ = update(folder)
+  folder = recorded([1000, 1000])
   add_nights(folder, 2, [1900])
   expect update(folder) fails BadResults { file: "2027-01-02.csv", problem: :changed }
 }
@@ -92,32 +71,30 @@ test "a recorded file is passed over exactly when its bytes are the same" (
   add_results(folder, target, "parse,120\nrender,50")
   if is_linked { file_details.make_symlink("run-17.out", "2027-01-04.csv") }
   _ = update(folder)
-  saved = folder.readable.read(ledger_name)
+  saved = saved_text(folder)
 
-  recorded = folder.readable.read(target)
+  original = folder.readable.read(target)
   if was_deleted {
     folder.remove(target)
     _ = update(folder)
   }
 
-  var contents = copy recorded
+  var contents = copy original
   change.apply(edit contents)
   folder.save(target, contents)
-  if contents == recorded {
+  if contents == original {
     _ = update(folder)
   } else {
     expect update(folder) fails BadResults { file: "2027-01-04.csv", problem: :changed }
   }
 
-  expect folder.readable.read(ledger_name) == saved
+  expect saved_text(folder) == saved
 }
 
 test "a ledger without checksums goes by sizes, and gains checksums at its next update" {
-  folder = grants.fake_folder()
-  folder.save(
-    ledger_name,
+  folder = with_ledger(
     `{"regressions":[],"files_read":{"2027-01-01.csv":32},`
-      + `"benchmarks":{"parse":{"baseline":100.000,"last_night":"2027-01-01"}}}`,
+      + `"benchmarks":{"parse":{"baseline":100.000,"last_night":"2027-01-01"}}}`
   )
 
   add_results(folder, "2027-01-01.csv", "parse,1000")
@@ -128,13 +105,6 @@ test "a ledger without checksums goes by sizes, and gains checksums at its next 
 
   add_results(folder, "2027-01-01.csv", "parse,900")
   expect update(folder) fails BadResults { problem: :changed, .. }
-}
-
-// Adds a result of the benchmark for each night from this day of January.
-fn add_nights(folder: Writable, first_day: Int, times: [Int], benchmark: Str = "parse") {
-  for at, time in times {
-    add_results(folder, "2027-01-{(first_day + at).zero_pad(2)}.csv", "{benchmark},{time}")
-  }
 }
 
 test "a later update finishes a recurrence, and detects the rest of a much slower night" {
@@ -167,15 +137,14 @@ const recurred_after_one_night =
     + `"files_read":{},"checksums":{}}`
 
 test "what recurred after one night in an older ledger stays recurred, and can be fixed" {
-  folder = grants.fake_folder()
-  folder.save(ledger_name, recurred_after_one_night)
+  folder = with_ledger(recurred_after_one_night)
   expect summary(load(folder.readable)) == "parse recurred 60.000"
   expect update(folder).unrecovered() == 60
   with_health = recurred_after_one_night.replace(
     `"last_night":"2027-01-06"`,
     `"last_night":"2027-01-06","health":{"time":1000.000,"nights":0}`,
   )
-  expect folder.readable.read_text(ledger_name) == json.pretty(with_health) + "\n"
+  expect saved_text(folder) == json.pretty(with_health) + "\n"
 
   add_nights(folder, 7, [1000])
   expect summary(update(folder)) == "parse fixed 0.000"
@@ -212,8 +181,7 @@ const stuck_open =
     + `"files_read":{},"checksums":{}}`
 
 test "an older ledger starts with no healthy results counted" {
-  folder = grants.fake_folder()
-  folder.save(ledger_name, stuck_open)
+  folder = with_ledger(stuck_open)
   loaded = load(folder.readable)
   expect summary(loaded) == "parse confirmed 500.000" and loaded.healthy_time("parse") == 1000
 
@@ -237,7 +205,7 @@ test "a subfolder or a compressed file isn't results, but a last row with no lin
   add_results(folder, "2027-01-01/r.csv", "parse,100")
   add_results(folder, "2027-01-02.csv.gz", "parse,100")
   expect update(folder).baseline("parse") is none
-  expect folder.readable.read_text(ledger_name)
+  expect saved_text(folder)
     == json.pretty(`{"regressions":[],"benchmarks":{},"files_read":{},"checksums":{}}`) + "\n"
   expect accept(folder, 1, "worth it") fails NotAccepted { number: 1, problem: :unknown_number }
 
@@ -290,22 +258,15 @@ test "a bad file is named, and nothing is saved" {
   )
   folder = three_nights()
   _ = update(folder)
-  saved = folder.readable.read(ledger_name)
+  saved = saved_text(folder)
 
   add_results(folder, "2027-01-04.csv", "parse,120")
   add_results(folder, name, rows)
-  message = {
-    _ = update(folder)
-    ""
-  } catch BadResults(e) {
-    "{e}"
-  }
-
+  expect update(folder) fails BadResults { .. }
+  message = refusal(folder)
   expect message.starts_with("\"{name}\": ") and message.contains(reason)
-  expect folder.readable.read(ledger_name) == saved
+  expect saved_text(folder) == saved
 }
-
-fn january(day: Int) -> Date { Date.of(2027, 1, day) else panic("January has that day") }
 
 test "a mistyped year is refused, and blocks nothing once it's gone" {
   folder = grants.fake_folder()
@@ -318,25 +279,23 @@ test "a mistyped year is refused, and blocks nothing once it's gone" {
 }
 
 test "a new file may be dated tomorrow and no later, and a recorded one isn't judged" {
-  folder = grants.fake_folder()
-  add_nights(folder, 1, [100])
-  _ = update(folder)
-  saved = folder.readable.read(ledger_name)
+  folder = recorded([100])
+  saved = saved_text(folder)
 
   add_nights(folder, 2, [120])
   add_nights(folder, 4, [120])
   message = refusal(folder, january(2))
   expect message.starts_with(`"2027-01-04.csv": `) and message.contains("in the future")
-  expect folder.readable.read(ledger_name) == saved
+  expect saved_text(folder) == saved
 
   folder.remove("2027-01-04.csv")
   add_nights(folder, 3, [120])
   [entry] = update(folder, today: january(2)).entries() else panic("there's one regression")
   expect entry.history.map(event => event.night) == [january(2), january(3)]
 
-  with_both = folder.readable.read(ledger_name)
+  with_both = saved_text(folder)
   expect update(folder, today: january(1)).entries() == [entry]
-  expect folder.readable.read(ledger_name) == with_both
+  expect saved_text(folder) == with_both
 }
 
 type DaysAhead = Int where -3 <= it <= 3
@@ -352,16 +311,15 @@ test "a file is refused exactly when it's new and more than a day after the date
   today = Date.parse(each("2027-12-31", "2028-02-28", "9999-12-31", "{any_day}")) else never
   night = far else today.plus_days(near) else today
   name = "{night}-gpu.csv"
-  folder = grants.fake_folder()
-  _ = update(folder)
+  folder = recorded([])
   folder.save(name, "benchmark,nanoseconds\n" + if has_rows { "draw,10\n" } else { "" })
   if is_recorded { _ = update(folder) }
-  saved = folder.readable.read(ledger_name)
+  saved = saved_text(folder)
 
   if not is_recorded and night.day_number() - today.day_number() > 1 {
     message = refusal(folder, today)
     expect message.starts_with("\"{name}\": ") and message.contains("in the future")
-    expect folder.readable.read(ledger_name) == saved
+    expect saved_text(folder) == saved
   } else {
     expect (update(folder, today: today).baseline("draw") == 10) == has_rows
   }
@@ -380,28 +338,26 @@ test "a file that can't be read as results isn't passed over" {
 test "a ledger that contradicts itself isn't replaced" {
   folder = three_nights()
   _ = update(folder)
-  damaged = folder.readable.read_text(ledger_name).replace(`"number": 1`, `"number": 0`)
+  damaged = saved_text(folder).replace(`"number": 1`, `"number": 0`)
   folder.save(ledger_name, damaged)
   expect refusal(folder) == `"ledger.json" is damaged: regression 0 is out of sequence`
   expect load(folder.readable) fails DamagedLedger.bad_entry(_)
-  expect folder.readable.read_text(ledger_name) == damaged
+  expect saved_text(folder) == damaged
 }
 
 test "a baseline that's edited while a regression is detected is refused as damage" {
-  folder = grants.fake_folder()
-  add_nights(folder, 1, [1000, 1500])
-  _ = update(folder)
-  edited = folder.readable.read_text(ledger_name).replace(`"baseline": 1000`, `"baseline": 1200`)
+  folder = recorded([1000, 1500])
+  edited = saved_text(folder).replace(`"baseline": 1000`, `"baseline": 1200`)
   folder.save(ledger_name, edited)
   expect load(folder.readable) fails DamagedLedger.bad_entry(BadEntry { number: 1, .. })
   expect accept(folder, 1, "worth it") fails DamagedLedger.bad_entry(BadEntry { number: 1, .. })
   expect refusal(folder).contains("is damaged: regression 1 is detected, but isn't measured from")
-  expect folder.readable.read_text(ledger_name) == edited
+  expect saved_text(folder) == edited
 }
 
 test "a detected regression that's slower than any result could be is refused as damage" {
   folder = recorded([1000, 1500])
-  var edited = folder.readable.read_text(ledger_name)
+  var edited = saved_text(folder)
   for field in ["loss", "remaining"][..each(1, 2)] {
     edited = edited.replace_first("\"{field}\": 500.000", "\"{field}\": 9223372036854775.807")
   }
@@ -411,7 +367,7 @@ test "a detected regression that's slower than any result could be is refused as
   expect load(folder.readable) fails DamagedLedger.bad_entry(BadEntry { number: 1, .. })
   expect update(folder) fails DamagedLedger.bad_entry(BadEntry { number: 1, .. })
   expect refusal(folder).contains("is damaged: regression 1 ")
-  expect folder.readable.read_text(ledger_name) == edited
+  expect saved_text(folder) == edited
 }
 
 test "an earlier name that's for no benchmark is refused as damage" {
@@ -420,14 +376,14 @@ test "an earlier name that's for no benchmark is refused as damage" {
   folder.save(ledger_name, damaged)
   expect refusal(folder).contains("is damaged: the earlier name scan is for a benchmark that")
   expect load(folder.readable) fails DamagedLedger.bad_earlier_name(_)
-  expect folder.readable.read_text(ledger_name) == damaged
+  expect saved_text(folder) == damaged
 }
 
 test "a damaged ledger isn't replaced" {
   folder = three_nights()
   folder.save(ledger_name, "")
   expect update(folder) fails DamagedLedger.bad_json(_)
-  expect folder.readable.read(ledger_name).is_empty()
+  expect saved_text(folder).is_empty()
 }
 
 test "an update doesn't start while another holds the lock" {
@@ -561,9 +517,7 @@ test "three nightly jobs that wait their turn all get their results in" {
 }
 
 test "an acceptance is saved with its reason, and what's still standing can then be cleared" {
-  folder = grants.fake_folder()
-  add_nights(folder, 1, [1000, 1500, 1500, 1500, 1800, 1800, 1800])
-  _ = update(folder)
+  folder = recorded([1000, 1500, 1500, 1500, 1800, 1800, 1800])
   reason = `new "safe" parser, café build`
   returned = accept(folder, 1, reason)
 
@@ -583,22 +537,20 @@ test "an acceptance is saved with its reason, and what's still standing can then
 }
 
 test "accepting records no waiting file, and a refusal leaves the saved ledger as it was" {
-  folder = grants.fake_folder()
-  add_nights(folder, 1, [1000, 1500])
-  _ = update(folder)
+  folder = recorded([1000, 1500])
   add_nights(folder, 3, [1500])
-  saved = folder.readable.read(ledger_name)
+  saved = saved_text(folder)
   expect accept(folder, 1, "  ") fails NotAccepted { number: 1, problem: :blank_reason }
-  expect folder.readable.read(ledger_name) == saved
+  expect saved_text(folder) == saved
   expect accept(folder, 2, "worth it") fails NotAccepted { number: 2, problem: :unknown_number }
-  expect folder.readable.read(ledger_name) == saved
+  expect saved_text(folder) == saved
 
   accepted = accept(folder, 1, "worth it")
   expect accepted.entries()[0].history.last()?.night == january(2)
   expect accepted.baseline("parse") == 1500
-  with_acceptance = folder.readable.read(ledger_name)
+  with_acceptance = saved_text(folder)
   expect accept(folder, 1, "again") fails NotAccepted { number: 1, problem: :closed }
-  expect folder.readable.read(ledger_name) == with_acceptance
+  expect saved_text(folder) == with_acceptance
 
   expect update(folder).entries() == accepted.entries()
   expect read_ledger(folder.readable).recorded.has("2027-01-03.csv")
@@ -611,7 +563,7 @@ test "accepting needs a ledger that's there and isn't damaged" {
 
   folder.save(ledger_name, "")
   expect accept(folder, 1, "worth it") fails DamagedLedger.bad_json(_)
-  expect folder.readable.read(ledger_name).is_empty()
+  expect saved_text(folder).is_empty()
 }
 
 test "an acceptance doesn't start while another run holds the lock" {
@@ -684,21 +636,13 @@ test "two acceptances and an update at the same time don't undo each other" {
   if has_sort { expect saved.baseline("sort") == 10 }
 }
 
-// Returns a folder whose ledger has these nights of `parse`.
-fn recorded(times: [Int]) -> Writable {
-  folder = grants.fake_folder()
-  add_nights(folder, 1, times)
-  _ = update(folder)
-  folder
-}
-
 test "a new name with an invisible character at either end is refused, with its file and line" {
   name = each("parse\u{a0}", "\u{feff}parse", "\u{a0}")
   folder = recorded([1000])
-  saved = folder.readable.read(ledger_name)
+  saved = saved_text(folder)
   add_nights(folder, 2, [1500], name)
   expect refusal(folder).starts_with(`"2027-01-02.csv": line 2: `)
-  expect folder.readable.read(ledger_name) == saved
+  expect saved_text(folder) == saved
 }
 
 // Every kind of white space that isn't ASCII, and some visible characters of each size in bytes.
@@ -738,8 +682,7 @@ test "a file may start with a byte-order mark, and a name may have a no-break sp
 
 test "a name that an older ledger has goes on working, even once it's an earlier one" {
   name = each("parse\u{a0}", "\u{a0}")
-  folder = grants.fake_folder()
-  folder.save(ledger_name, stuck_open.replace("parse", name))
+  folder = with_ledger(stuck_open.replace("parse", name))
   add_nights(folder, 10, [900, 900], name)
   expect summary(update(folder)) == "{name} confirmed 500.000"
 
@@ -781,11 +724,11 @@ test "nights under either name count toward one regression, between updates" {
 test "a night that comes under both names is refused, and not counted twice" {
   folder = recorded([1000])
   _ = rename(folder, "parse", "parse_json")
-  saved = folder.readable.read(ledger_name)
+  saved = saved_text(folder)
   add_results(folder, "2027-01-02-new.csv", "parse_json,1500")
   add_results(folder, "2027-01-02-old.csv", "parse,1500")
   expect update(folder) fails BadResults { file: "2027-01-02-old.csv", problem: :out_of_order(_) }
-  expect folder.readable.read(ledger_name) == saved
+  expect saved_text(folder) == saved
 }
 
 test "every earlier name lasts, and a benchmark can go back to one" {
@@ -805,21 +748,21 @@ test "every earlier name lasts, and a benchmark can go back to one" {
   expect summary(back) == "parse accepted 0.000"
   expect names.all(name => back.baseline(name) == 1300)
 
-  saved = folder.readable.read(ledger_name)
+  saved = saved_text(folder)
   expect rename(folder, "decode", "parse").entries() == back.entries()
-  expect folder.readable.read(ledger_name) == saved
+  expect saved_text(folder) == saved
 }
 
 test "renaming records no waiting file, and a refusal leaves the saved ledger as it was" {
   folder = recorded([1000])
   add_nights(folder, 2, [1500], "parse_json")
-  saved = folder.readable.read(ledger_name)
+  saved = saved_text(folder)
   expect rename(folder, "nothing", "something") fails NotRenamed { problem: :unknown_benchmark, .. }
-  expect folder.readable.read(ledger_name) == saved
+  expect saved_text(folder) == saved
   expect rename(folder, "parse", "  ") fails NotRenamed(e)
     and e.problem == :blank_name
     and "{e}" == `can't rename parse to "  ", since that's blank`
-  expect folder.readable.read(ledger_name) == saved
+  expect saved_text(folder) == saved
 
   expect rename(folder, "parse", "parse_json").entries().is_empty()
   [entry] = update(folder).entries() else panic("there's one regression")
@@ -832,15 +775,14 @@ test "a new name that an update has already recorded is taken" {
   folder = recorded([1000])
   add_nights(folder, 2, [1500], "parse_json")
   _ = update(folder)
-  saved = folder.readable.read(ledger_name)
+  saved = saved_text(folder)
   expect rename(folder, "parse", "parse_json") fails NotRenamed(e)
     and "{e}" == "can't rename parse to parse_json, since that name means another benchmark"
-  expect folder.readable.read(ledger_name) == saved
+  expect saved_text(folder) == saved
 }
 
 test "a benchmark in an older ledger can be renamed" {
-  folder = grants.fake_folder()
-  folder.save(ledger_name, stuck_open)
+  folder = with_ledger(stuck_open)
   _ = rename(folder, "parse", "parse_json")
   loaded = load(folder.readable)
   expect summary(loaded) == "parse_json confirmed 500.000" and loaded.healthy_time("parse") == 1000
@@ -853,7 +795,7 @@ test "renaming needs a ledger that's there and isn't damaged" {
 
   folder.save(ledger_name, "")
   expect rename(folder, "parse", "parse_json") fails DamagedLedger.bad_json(_)
-  expect folder.readable.read(ledger_name).is_empty()
+  expect saved_text(folder).is_empty()
 }
 
 test "a rename doesn't start while another run holds the lock" {
