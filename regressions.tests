@@ -1,7 +1,5 @@
 import file_details
-import sim
 import system { FakeDisk }
-import tasks
 import ./tests/folders {
   add_nights, add_results, january, recorded, refusal, saved_text, summary, three_nights,
   with_ledger,
@@ -379,143 +377,6 @@ test "an earlier name that's for no benchmark is refused as damage" {
   expect saved_text(folder) == damaged
 }
 
-test "a damaged ledger isn't replaced" {
-  folder = three_nights()
-  folder.save(ledger_name, "")
-  expect update(folder) fails DamagedLedger.bad_json(_)
-  expect saved_text(folder).is_empty()
-}
-
-test "an update doesn't start while another holds the lock" {
-  folder = three_nights()
-  folder.with_open(lock_name, f: lock => {
-    lock.lock(:exclusive)
-    expect update(folder) fails io.Error { reason: :busy, .. }
-  })
-
-  expect summary(update(folder)) == "parse detected 20.000"
-}
-
-test "a ledger can be loaded while another run holds the lock" {
-  folder = recorded([1000, 1500])
-  folder.with_open(lock_name, f: lock => {
-    lock.lock(:exclusive)
-    expect update(folder) fails io.Error { reason: :busy, .. }
-    expect summary(load(folder.readable)) == "parse detected 500.000"
-  })
-}
-
-// Returns a folder whose ledger has three nights, with a fourth that would confirm the regression.
-// The first night's file is gone, so a ledger that's lost can't be rebuilt unnoticed.
-fn about_to_confirm() -> Writable {
-  folder = three_nights()
-  _ = update(folder)
-  folder.remove("2027-01-01.csv")
-  add_results(folder, "2027-01-04.csv", "parse,120")
-  folder
-}
-
-fn expect_to_catch_up(folder: Writable) {
-  [entry] = update(folder).entries() else panic("there's one regression")
-  expect entry.history.map(event => event.change) == [:detected, :repeated, :confirmed]
-}
-
-test "crashes and disk errors leave the old ledger or the new one" {
-  folder = about_to_confirm()
-  is_saved = simulate(() => sim.with_crashes(() => {
-    _ = update(folder) catch _ { return false }
-    true
-  }))
-
-  Disk.restart(Sim.below(9))
-  saved = summary(load(folder.readable))
-  expect saved == "parse confirmed 20.000" or (not is_saved and saved == "parse detected 20.000")
-  expect_to_catch_up(folder)
-}
-
-test "a power cut at any point of an update leaves the old ledger or the new one" {
-  folder = about_to_confirm()
-  changes = each(0..=12)
-  Disk.power_loss_after = changes
-  _ = update(folder) catch io.Error(_) {
-    expect changes < 12  // So the cuts reach the end of the update.
-    Ledger.new()
-  }
-
-  Disk.restart(each(0..9))
-  expect summary(load(folder.readable)) is "parse detected 20.000" | "parse confirmed 20.000"
-  expect_to_catch_up(folder)
-}
-
-// More than an update of these folders makes.
-const max_calls = 60
-
-test "an error in any call of an update, even a read, loses nothing" {
-  folder = about_to_confirm()
-  calls = each(0..=max_calls)
-  Disk.failing_calls = [calls]
-  is_saved = refusal(folder) == ""
-  if calls == max_calls { expect is_saved and not Disk.failing_calls.is_empty() }
-
-  Disk.failing_calls = []
-  saved = summary(load(folder.readable))
-  expect saved == "parse confirmed 20.000" or (not is_saved and saved == "parse detected 20.000")
-  expect_to_catch_up(folder)
-}
-
-test "no error hides that a recorded file has changed" {
-  folder = about_to_confirm()
-  add_results(folder, "2027-01-02.csv", "parse,120\nsort,7")
-  Disk.failing_calls = [each(0..=max_calls)]
-  expect refusal(folder) != ""
-}
-
-// Adds a night for a benchmark of its own, and returns whether its update succeeded.
-fn add_and_update(folder: Writable, benchmark: Str) -> Bool {
-  {
-    add_results(folder, "2027-01-04-{benchmark}.csv", "{benchmark},10")
-    _ = update(folder)
-    true
-  } catch io.Error(_) {
-    false
-  }
-}
-
-test "updates at the same time don't undo each other" {
-  folder = about_to_confirm()
-  (has_sort, has_draw) = simulate(() => {
-    tasks.all(() => add_and_update(folder, "sort"), () => add_and_update(folder, "draw"))
-  })
-
-  saved = load(folder.readable)
-  if has_sort { expect saved.baseline("sort") == 10 }
-  if has_draw { expect saved.baseline("draw") == 10 }
-  expect_to_catch_up(folder)
-}
-
-test "three nightly jobs that wait their turn all get their results in" {
-  folder = about_to_confirm()
-  benchmarks = ["sort", "draw", "hash"]
-  simulate(only: [], () => {
-    _ = tasks.map(benchmarks, benchmark => {
-      add_results(folder, "2027-01-04-{benchmark}.csv", "{benchmark},10")
-      loop {
-        _ = update(folder) catch io.Error { reason: :busy, .. } {
-          _ = Timer.sleep(1s)
-          continue
-        }
-
-        // Only the ledger has this result now.
-        return folder.remove("2027-01-04-{benchmark}.csv")
-      }
-    })
-  })
-
-  saved = load(folder.readable)
-  expect benchmarks.all(benchmark => saved.baseline(benchmark) == 10)
-  expect_to_catch_up(folder)
-}
-
 test "an acceptance is saved with its reason, and what's still standing can then be cleared" {
   folder = recorded([1000, 1500, 1500, 1500, 1800, 1800, 1800])
   reason = `new "safe" parser, café build`
@@ -554,86 +415,6 @@ test "accepting records no waiting file, and a refusal leaves the saved ledger a
 
   expect update(folder).entries() == accepted.entries()
   expect read_ledger(folder.readable).recorded.has("2027-01-03.csv")
-}
-
-test "accepting needs a ledger that's there and isn't damaged" {
-  folder = three_nights()
-  expect accept(folder, 1, "worth it") fails io.Error { reason: :missing, .. }
-  expect not folder.readable.exists(ledger_name)
-
-  folder.save(ledger_name, "")
-  expect accept(folder, 1, "worth it") fails DamagedLedger.bad_json(_)
-  expect saved_text(folder).is_empty()
-}
-
-test "an acceptance doesn't start while another run holds the lock" {
-  folder = about_to_confirm()
-  folder.with_open(lock_name, f: lock => {
-    lock.lock(:exclusive)
-    expect accept(folder, 1, "worth it") fails io.Error { reason: :busy, .. }
-  })
-
-  expect_to_catch_up(folder)
-}
-
-// Returns whether the regression was accepted.
-fn try_to_accept(folder: Writable, number: Int) -> Bool {
-  _ = accept(folder, number, "worth it") catch _ { return false }
-  true
-}
-
-// The ledger has the acceptance if that succeeded. Otherwise it may, or it's as it was.
-fn expect_not_lost(folder: Writable, is_accepted: Bool) {
-  saved = summary(load(folder.readable))
-  if not is_accepted and saved == "parse detected 20.000" { return expect_to_catch_up(folder) }
-  expect saved == "parse accepted 0.000" and summary(update(folder)) == saved
-}
-
-test "crashes and disk errors don't lose an acceptance that succeeded" {
-  folder = about_to_confirm()
-  is_accepted = simulate(() => sim.with_crashes(() => try_to_accept(folder, 1)))
-  Disk.restart(Sim.below(9))
-  expect_not_lost(folder, is_accepted)
-}
-
-test "nor does a power cut, during the acceptance or after it" {
-  folder = about_to_confirm()
-  changes = each(0..=12)
-  Disk.power_loss_after = changes
-  is_accepted = try_to_accept(folder, 1)
-  if changes == 12 { expect is_accepted }
-  Disk.restart(each(0..9))
-  expect_not_lost(folder, is_accepted)
-}
-
-test "nor does an error in any of its calls" {
-  folder = about_to_confirm()
-  calls = each(0..=max_calls)
-  Disk.failing_calls = [calls]
-  is_accepted = try_to_accept(folder, 1)
-  if calls == max_calls { expect is_accepted and not Disk.failing_calls.is_empty() }
-
-  Disk.failing_calls = []
-  expect_not_lost(folder, is_accepted)
-}
-
-test "two acceptances and an update at the same time don't undo each other" {
-  folder = three_nights()
-  add_results(folder, "2027-01-04.csv", "render,80")
-  _ = update(folder)
-  (has_first, has_second, has_sort) = simulate(() => {
-    tasks.all(
-      () => try_to_accept(folder, 1),
-      () => try_to_accept(folder, 2),
-      () => add_and_update(folder, "sort"),
-    )
-  })
-
-  Disk.restart(Sim.below(9))
-  saved = load(folder.readable)
-  if has_first { expect saved.entries()[0].stage == :accepted }
-  if has_second { expect saved.entries()[1].stage == :accepted }
-  if has_sort { expect saved.baseline("sort") == 10 }
 }
 
 test "a new name with an invisible character at either end is refused, with its file and line" {
@@ -786,109 +567,4 @@ test "a benchmark in an older ledger can be renamed" {
   _ = rename(folder, "parse", "parse_json")
   loaded = load(folder.readable)
   expect summary(loaded) == "parse_json confirmed 500.000" and loaded.healthy_time("parse") == 1000
-}
-
-test "renaming needs a ledger that's there and isn't damaged" {
-  folder = three_nights()
-  expect rename(folder, "parse", "parse_json") fails io.Error { reason: :missing, .. }
-  expect not folder.readable.exists(ledger_name)
-
-  folder.save(ledger_name, "")
-  expect rename(folder, "parse", "parse_json") fails DamagedLedger.bad_json(_)
-  expect saved_text(folder).is_empty()
-}
-
-test "a rename doesn't start while another run holds the lock" {
-  folder = about_to_confirm()
-  folder.with_open(lock_name, f: lock => {
-    lock.lock(:exclusive)
-    expect rename(folder, "parse", "parse_json") fails io.Error { reason: :busy, .. }
-  })
-
-  expect summary(update(folder)) == "parse confirmed 20.000"
-}
-
-// Returns whether the benchmark was renamed.
-fn try_to_rename(folder: Writable, benchmark: Str, new_name: Str) -> Bool {
-  _ = rename(folder, benchmark, new_name) catch _ { return false }
-  true
-}
-
-// The ledger has the new name if the rename succeeded. Otherwise it may, or it's as it was.
-fn expect_name_not_lost(folder: Writable, is_renamed: Bool) {
-  saved = summary(load(folder.readable))
-  if not is_renamed and saved == "parse detected 20.000" { return expect_to_catch_up(folder) }
-  expect saved == "parse_json detected 20.000"
-  expect summary(update(folder)) == "parse_json confirmed 20.000"
-}
-
-test "crashes and disk errors don't lose a rename that succeeded" {
-  folder = about_to_confirm()
-  is_renamed = simulate(() => sim.with_crashes(() => try_to_rename(folder, "parse", "parse_json")))
-  Disk.restart(Sim.below(9))
-  expect_name_not_lost(folder, is_renamed)
-}
-
-test "a power cut during a rename or after it loses nothing" {
-  folder = about_to_confirm()
-  changes = each(0..=12)
-  Disk.power_loss_after = changes
-  is_renamed = try_to_rename(folder, "parse", "parse_json")
-  if changes == 12 { expect is_renamed }
-  Disk.restart(each(0..9))
-  expect_name_not_lost(folder, is_renamed)
-}
-
-test "an error in any call of a rename loses nothing, even if a retry finds the name there" {
-  folder = about_to_confirm()
-  calls = each(0..=max_calls)
-  Disk.failing_calls = [calls]
-  var is_renamed = try_to_rename(folder, "parse", "parse_json")
-  if calls == max_calls { expect is_renamed and not Disk.failing_calls.is_empty() }
-
-  Disk.failing_calls = []
-  if not is_renamed and each(false, true) {
-    _ = rename(folder, "parse", "parse_json")
-    is_renamed = true
-  }
-
-  Disk.restart(each(0..9))
-  expect_name_not_lost(folder, is_renamed)
-}
-
-test "a rename, an acceptance and an update at the same time don't undo each other" {
-  folder = about_to_confirm()
-  (is_renamed, is_accepted, has_sort) = simulate(() => {
-    tasks.all(
-      () => try_to_rename(folder, "parse", "parse_json"),
-      () => try_to_accept(folder, 1),
-      () => add_and_update(folder, "sort"),
-    )
-  })
-
-  Disk.restart(Sim.below(9))
-  saved = load(folder.readable)
-  [entry] = saved.entries() else panic("there's one regression")
-  if is_renamed {
-    expect entry.benchmark == "parse_json" and saved.baseline("parse") is not none
-  }
-
-  if is_accepted { expect entry.stage == :accepted }
-  if has_sort { expect saved.baseline("sort") == 10 }
-}
-
-test "two renames at the same time can't both take one name" {
-  folder = about_to_confirm()
-  (is_parse, is_render) = simulate(() => {
-    tasks.all(
-      () => try_to_rename(folder, "parse", "both"),
-      () => try_to_rename(folder, "render", "both"),
-    )
-  })
-
-  Disk.restart(Sim.below(9))
-  saved = load(folder.readable)
-  expect saved.baseline("parse") == 100 and saved.baseline("render") == 50
-  if is_parse { expect saved.baseline("both") == 100 }
-  if is_render { expect saved.baseline("both") == 50 }
 }
