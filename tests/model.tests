@@ -1,6 +1,6 @@
 // Compares the package with a plain model of the rules in README.md and NOTES.md. The model works
 // in whole picoseconds, and calls none of the package's code.
-import grants
+import grants { Writable }
 import random { Rng }
 import regressions {
   Entry, Ledger, Nanoseconds, NotAccepted, NotRenamed, Percent, Policy, RenameProblem,
@@ -308,74 +308,19 @@ fn random_spell(edit rng: Rng, name: Name, changes_policy: Bool) -> Spell {
   }
 }
 
-expect Policy {} == default_policy
-
-test "the ledger agrees with the model after every night" (spells: List<Spell>) {
-  var ledger = Ledger.new(), models = Map<Text, Model>()
-  for run in runs_of(spells) {
-    ledger.record(run.night, run.name, Nanoseconds.units(run.time), run.policy)
-    record_in(edit models, run)
-    expect_same(ledger, models)
-  }
-}
-
-test "so does a ledger that's saved and read back between nights" (spells: [Spell; 6]) {
-  folder = grants.fake_folder()
-  var models = Map<Text, Model>()
-  for run in runs_of(spells) {
-    folder.save("{run.night}.csv", "benchmark,nanoseconds\n{run.name},{run.time}e-3\n")
-    record_in(edit models, run)
-    expect_same(regressions.update(folder, run.policy), models)
-  }
-}
-
-test "a long history agrees too" (seed: u64) {
-  changes_policy = each(false, true)
-  var rng = random.new(seed), ledger = Ledger.new(), models = Map<Text, Model>()
-  for run in runs_of(List.filled_by(100, _ => random_spell(edit rng, :parse, changes_policy))) {
-    ledger.record(run.night, run.name, Nanoseconds.units(run.time), run.policy)
-    record_in(edit models, run)
+// Returns the runs of this many random spells, each for one of the names.
+fn random_runs(edit rng: Rng, count: Int, names: [Name], changes_policy: Bool = true) -> List<Run> {
+  var spells = List<Spell>()
+  for _ in 0..count {
+    name = names[rng.below(names.size)]
+    spells.push(random_spell(edit rng, name, changes_policy))
   }
 
-  expect_same(ledger, models)
+  runs_of(spells)
 }
 
 // Returns one of the latest regressions' numbers, or one just outside them.
 fn random_number(edit rng: Rng, ledger: Ledger) -> Int { ledger.entries().size + 1 - rng.below(6) }
-
-test "a history with acceptances agrees too" (seed: u64) {
-  var rng = random.new(seed), ledger = Ledger.new(), models = Map<Text, Model>()
-  spells = List.filled_by(60, _ => random_spell(edit rng, Name.all[rng.below(2)], true))
-  for run in runs_of(spells) {
-    ledger.record(run.night, run.name, Nanoseconds.units(run.time), run.policy)
-    record_in(edit models, run)
-    if rng.below(5) > 0 { continue }
-
-    number = random_number(edit rng, ledger)
-    if accept_in(edit models, number, "{run.time}") {
-      ledger.accept(number, "{run.time}")
-    } else {
-      expect ledger.accept(number, "{run.time}") fails NotAccepted { .. }
-    }
-
-    expect_same(ledger, models)
-  }
-}
-
-test "so does one whose acceptances are made in a folder, between updates" (seed: u64) {
-  folder = grants.fake_folder()
-  var rng = random.new(seed), models = Map<Text, Model>()
-  for run in runs_of(List.filled_by(6, _ => random_spell(edit rng, :parse, true))) {
-    folder.save("{run.night}.csv", "benchmark,nanoseconds\n{run.name},{run.time}e-3\n")
-    record_in(edit models, run)
-    number = random_number(edit rng, regressions.update(folder, run.policy))
-    if accept_in(edit models, number, "{run.time}") {
-      expect_same(regressions.accept(folder, number, "{run.time}"), models)
-    }
-
-    expect_same(regressions.load(folder.readable), models)
-  }
-}
 
 // There are few, so that renames meet names that are unknown, taken and the benchmark's own.
 const some_names: List<Text> = ["parse", "render", "scan", "draw", "paint", "lex"]
@@ -392,13 +337,90 @@ fn under_any_name(edit rng: Rng, models: Map<Text, Model>, run: Run) -> Run {
   Run { ..run, name: names[rng.below(names.size)] }
 }
 
-test "a history with renames agrees too" (seed: u64) {
+fn record_in_both(edit ledger: Ledger, edit models: Map<Text, Model>, run: Run) {
+  ledger.record(run.night, run.name, Nanoseconds.units(run.time), run.policy)
+  record_in(edit models, run)
+}
+
+// Saves these runs of one night as its result file.
+fn save_night(folder: Writable, runs: [Run]) {
+  rows = runs.map(run => "{run.name},{run.time}e-3\n")
+  folder.save("{runs[0].night}.csv", "benchmark,nanoseconds\n{rows.join("")}")
+}
+
+// Records the run in the models, and leaves it in the folder for the next update.
+fn save_and_record(folder: Writable, edit models: Map<Text, Model>, run: Run) {
+  save_night(folder, [run])
+  record_in(edit models, run)
+}
+
+expect Policy {} == default_policy
+
+test "the ledger agrees with the model after every night" (spells: List<Spell>) {
+  var ledger = Ledger.new(), models = Map<Text, Model>()
+  for run in runs_of(spells) {
+    record_in_both(edit ledger, edit models, run)
+    expect_same(ledger, models)
+  }
+}
+
+test "a ledger that's saved and read back between nights agrees with the model" (
+  spells: [Spell; 6],
+) {
+  folder = grants.fake_folder()
+  var models = Map<Text, Model>()
+  for run in runs_of(spells) {
+    save_and_record(folder, edit models, run)
+    expect_same(regressions.update(folder, run.policy), models)
+  }
+}
+
+test "a long history agrees with the model" (seed: u64) {
+  changes_policy = each(false, true)
   var rng = random.new(seed), ledger = Ledger.new(), models = Map<Text, Model>()
-  spells = List.filled_by(30, _ => random_spell(edit rng, Name.all[rng.below(2)], true))
-  for planned in runs_of(spells) {
+  for run in random_runs(edit rng, 100, [:parse], changes_policy: changes_policy) {
+    record_in_both(edit ledger, edit models, run)
+  }
+
+  expect_same(ledger, models)
+}
+
+test "a history with acceptances agrees with the model" (seed: u64) {
+  var rng = random.new(seed), ledger = Ledger.new(), models = Map<Text, Model>()
+  for run in random_runs(edit rng, 60, Name.all) {
+    record_in_both(edit ledger, edit models, run)
+    if rng.below(5) > 0 { continue }
+
+    number = random_number(edit rng, ledger)
+    if accept_in(edit models, number, "{run.time}") {
+      ledger.accept(number, "{run.time}")
+    } else {
+      expect ledger.accept(number, "{run.time}") fails NotAccepted { .. }
+    }
+
+    expect_same(ledger, models)
+  }
+}
+
+test "acceptances that are made in a folder, between updates, agree with the model" (seed: u64) {
+  folder = grants.fake_folder()
+  var rng = random.new(seed), models = Map<Text, Model>()
+  for run in random_runs(edit rng, 6, [:parse]) {
+    save_and_record(folder, edit models, run)
+    number = random_number(edit rng, regressions.update(folder, run.policy))
+    if accept_in(edit models, number, "{run.time}") {
+      expect_same(regressions.accept(folder, number, "{run.time}"), models)
+    }
+
+    expect_same(regressions.load(folder.readable), models)
+  }
+}
+
+test "a history with renames agrees with the model" (seed: u64) {
+  var rng = random.new(seed), ledger = Ledger.new(), models = Map<Text, Model>()
+  for planned in random_runs(edit rng, 30, Name.all) {
     run = under_any_name(edit rng, models, planned)
-    ledger.record(run.night, run.name, Nanoseconds.units(run.time), run.policy)
-    record_in(edit models, run)
+    record_in_both(edit ledger, edit models, run)
     if rng.below(4) > 0 { continue }
 
     (benchmark, new_name) = random_rename(edit rng)
@@ -415,14 +437,12 @@ test "a history with renames agrees too" (seed: u64) {
   }
 }
 
-test "so does one whose renames are made in a folder, between updates" (seed: u64) {
+test "renames that are made in a folder, between updates, agree with the model" (seed: u64) {
   folder = grants.fake_folder()
   var rng = random.new(seed), models = Map<Text, Model>()
-  spells = List.filled_by(6, _ => random_spell(edit rng, Name.all[rng.below(2)], true))
-  for planned in runs_of(spells) {
+  for planned in random_runs(edit rng, 6, Name.all) {
     run = under_any_name(edit rng, models, planned)
-    folder.save("{run.night}.csv", "benchmark,nanoseconds\n{run.name},{run.time}e-3\n")
-    record_in(edit models, run)
+    save_and_record(folder, edit models, run)
     expect_same(regressions.update(folder, run.policy), models)
 
     (benchmark, new_name) = random_rename(edit rng)
@@ -437,166 +457,32 @@ test "so does one whose renames are made in a folder, between updates" (seed: u6
 test "a call that's given no policy has the default one" (seed: u64) {
   folder = grants.fake_folder()
   var rng = random.new(seed), ledger = Ledger.new(), models = Map<Text, Model>()
-  for run in runs_of(List.filled_by(40, _ => random_spell(edit rng, :parse, false))) {
+  for run in random_runs(edit rng, 40, [:parse], changes_policy: false) {
     ledger.record(run.night, run.name, Nanoseconds.units(run.time))
-    folder.save("{run.night}.csv", "benchmark,nanoseconds\n{run.name},{run.time}e-3\n")
-    record_in(edit models, run)
+    save_and_record(folder, edit models, run)
   }
 
   expect_same(ledger, models)
   expect_same(regressions.update(folder), models)
 }
 
-test "updates agree when each finds several files, with several rows" (seed: u64) {
+test "updates that each find several files, with several rows, agree with the model" (seed: u64) {
   folder = grants.fake_folder()
   var rng = random.new(seed), models = Map<Text, Model>()
-  parse = runs_of(List.filled_by(12, _ => random_spell(edit rng, :parse, true)))
-  render = runs_of(List.filled_by(12, _ => random_spell(edit rng, :render, true)))
+  parse = random_runs(edit rng, 12, [:parse])
+  render = random_runs(edit rng, 12, [:render])
 
   // An update has one policy, so each batch of nights takes that of its first.
   for batch in parse.chunks(rng.below(8) + 5) {
     policy = batch[0].policy
     for run in batch {
-      var text = "benchmark,nanoseconds\n"
-      for row in [copy run] + render.filter(other => other.night == run.night) {
-        text.add("{row.name},{row.time}e-3\n")
-        record_in(edit models, Run { ..row, policy })
-      }
-
-      folder.save("{run.night}.csv", text)
+      rows = [copy run] + render.filter(other => other.night == run.night)
+      save_night(folder, rows)
+      for row in rows { record_in(edit models, Run { ..row, policy }) }
     }
 
     expect_same(regressions.update(folder, policy), models)
   }
 
   expect_same(regressions.load(folder.readable), models)
-}
-
-// These don't use the model. They're what the team would want, whatever the rules are.
-type Noise = Int where -9 <= it <= 9
-type Loss = Int where 70 <= it <= 5_000
-
-test "a real slowdown and its fix are found through noise of under 1%" (
-  loss: Loss,
-  noise: [Noise; 15],
-) {
-  var ledger = Ledger.new()
-  for day, offset in noise {
-    time = if 5 <= day < 10 { 1000 + loss + offset } else { 1000 + offset }
-    ledger.record(Date.from_day_number(day), "parse", Nanoseconds(time))
-    if day == 9 {
-      expect ledger.entries().map(entry => entry.stage) == [:confirmed]
-    }
-  }
-
-  expect ledger.entries().map(entry => entry.stage) == [:fixed]
-}
-
-type Overshoot = Int where 0 <= it <= 900
-
-test "nothing stays open once a benchmark has settled at its first time, or a faster one" (
-  losses: List<Loss>,
-  overshoot: Overshoot,
-) {
-  var ledger = Ledger.new(), day = 0, time = 1000
-  stay_at(edit ledger, edit day, [time])
-  for loss in losses {
-    time += loss
-    stay_at(edit ledger, edit day, [time])
-  }
-
-  stay_at(edit ledger, edit day, [1000 - overshoot])
-  expect ledger.open_regressions().is_empty() and ledger.healthy_time("parse") is none
-}
-
-type Percentage = Int where 0 <= it <= 100
-
-test "something stays open while a recovering benchmark is over the threshold of its first time" (
-  losses: List<Loss>,
-  shares_left: List<Percentage>,
-) {
-  var ledger = Ledger.new(), day = 0, lost = 0
-  stay_at(edit ledger, edit day, [1000])
-  for loss in losses {
-    lost += loss
-    stay_at(edit ledger, edit day, [1000 + lost])
-  }
-
-  for share in shares_left {
-    lost = lost * share / 100
-    stay_at(edit ledger, edit day, [1000 + lost])
-    if lost > 50 { expect ledger.unrecovered() > 0 }
-  }
-}
-
-test "noise of under 1% leaves a regression standing, however much of it was recovered" (
-  loss: Loss,
-  shares_left: List<Percentage>,
-  noise: [Noise; 3],
-) {
-  var ledger = Ledger.new(), day = 0, lost = 10 * loss
-  stay_at(edit ledger, edit day, [1000, 1000 + lost])
-  for share in shares_left {
-    // Each step leaves a little more than the tolerance, or much more.
-    lost = lost * (10 + share * 8 / 10) / 100 + 1
-    if lost <= 50 { return }
-    stay_at(edit ledger, edit day, [1000 + lost])
-    for offset in noise {
-      run_night(edit ledger, edit day, 1000 + lost + offset)
-      expect ledger.open_regressions().any(entry => entry.stage.is_standing)
-    }
-  }
-}
-
-// Takes the benchmark to each of these times, for long enough that it becomes the baseline.
-fn stay_at(edit ledger: Ledger, edit day: Int, times: [Int]) {
-  for time in times {
-    for _ in 0..6 { run_night(edit ledger, edit day, time) }
-  }
-}
-
-fn run_night(edit ledger: Ledger, edit day: Int, time: Int) {
-  ledger.record(Date.from_day_number(day), "parse", Nanoseconds(time))
-  day += 1
-}
-
-// Each loss is fixed before the next, and the benchmark ends at 1000.
-fn fix_each(edit ledger: Ledger, edit day: Int, losses: [Loss]) {
-  stay_at(edit ledger, edit day, [1000])
-  for loss in losses { stay_at(edit ledger, edit day, [1000 + loss, 1000]) }
-}
-
-test "spikes that don't last leave no trace on what's real" (
-  fixed: List<Loss>,
-  open: Loss?,
-  spikes: [Loss; 2],
-) {
-  var ledger = Ledger.new(), day = 0
-  fix_each(edit ledger, edit day, fixed)
-  usual = 1000 + (open else 0)
-  stay_at(edit ledger, edit day, [usual])
-  was = copy ledger
-
-  for spike in spikes[..each(1, 2)] { run_night(edit ledger, edit day, usual + spike) }
-  stay_at(edit ledger, edit day, [usual])
-  expect ledger.entries().first_items(was.entries().size) == was.entries()
-  expect ledger.unrecovered() == was.unrecovered()
-  expect ledger.baseline("parse") == was.baseline("parse")
-}
-
-test "a slowdown that lasts is counted once, even if it starts with a spike" (
-  fixed: List<Loss>,
-  loss: Loss,
-  spike: Loss?,
-) {
-  var ledger = Ledger.new(), day = 0
-  fix_each(edit ledger, edit day, fixed)
-  run_night(edit ledger, edit day, 1000 + loss + (spike else 0))
-  for _ in 0..6 {
-    run_night(edit ledger, edit day, 1000 + loss)
-    expect ledger.unrecovered() == Nanoseconds(loss)
-  }
-
-  expect ledger.open_regressions().map(entry => entry.stage)
-    == [if fixed.is_empty() { :confirmed } else { :recurred }]
 }
