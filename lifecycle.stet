@@ -141,7 +141,7 @@ pub fn Regression.verdict(self, time: Time, policy: Policy) -> Verdict {
 
 // Repeats, confirms or dismisses a detected regression.
 pub fn Regression.follow_up(edit self, night: Date, verdict: Verdict) {
-  require @stage == :detected
+  proved require @stage == :detected
   claim (@stage == :dismissed) == (verdict == :noise)
   claim (@stage == :confirmed) == (verdict is :lasted(_))
   claim @before == old @before
@@ -170,7 +170,7 @@ pub fn Regression.follow_up(edit self, night: Date, verdict: Verdict) {
 
 // Ends a detected regression whose loss has been taken over by the one with this number.
 pub fn Regression.dismiss_as_recurrence(edit self, night: Date, loss: Time, number: Int) {
-  require @stage == :detected
+  proved require @stage == :detected
   claim @stage == :dismissed and @before == old @before and @loss == loss
   claim is_noted(old self, self, night, number)
 
@@ -265,7 +265,7 @@ pub fn Regression.credit(edit self, night: Date, baseline: Time, time: Time, pol
 
 // Reopens a fixed regression, with the new slowdown as its loss.
 pub fn Regression.recur(edit self, night: Date, before: Time, loss: Time) {
-  require @stage == :fixed
+  proved require @stage == :fixed
   claim @stage == :recurred and @before == before and @loss == loss and @remaining == loss
   claim is_noted(old self, self, night, none)
 
@@ -297,7 +297,7 @@ pub fn Regression.clear(edit self, night: Date) {
 
 // Closes an open regression that someone has chosen to live with.
 pub fn Regression.accept(edit self, night: Date, reason: Str) {
-  require @stage.is_open
+  proved require @stage.is_open
   claim is_closed_with(old self, self, :accepted, Event {
     night,
     change: :accepted,
