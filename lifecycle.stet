@@ -35,7 +35,8 @@ pub type Change =
   | cleared
   | accepted
 
-pub type Recovery = full | partial
+// A partial recovery comes with the loss that's left.
+pub type Recovery = full | partial(Nanoseconds)
 
 // What the next result of its benchmark shows of a detected regression. A slow one comes with the
 // smallest slowdown so far, and the slowdown has lasted once there have been enough of those.
@@ -211,7 +212,7 @@ pub spec fn falls_short(regression: Regression, speedup: Int, policy: Policy) ->
 pub fn Regression.recovery(self, baseline: Time, time: Time, policy: Policy) -> Recovery? {
   claim (result is not none) == deserves_credit(self, baseline, time, policy)
   claim if result is some(recovery) {
-    (recovery == :partial) == falls_short(self, baseline.units - time.units, policy)
+    (recovery is :partial(_)) == falls_short(self, baseline.units - time.units, policy)
   }
 
   if not @stage.is_standing or time >= baseline { return none }
@@ -226,7 +227,8 @@ pub fn Regression.recovery(self, baseline: Time, time: Time, policy: Policy) -> 
     return if is_match and (time - @before).abs() <= margin { :full } else { none }
   }
 
-  if is_match { :full } else if speedup < @remaining { :partial } else { none }
+  if is_match { return :full }
+  if speedup < @remaining { :partial(@remaining - speedup) } else { none }
 }
 
 // True if `speedup` is within the tolerance of what remains in `was`, and `now` is what's left.
@@ -250,16 +252,13 @@ pub fn Regression.credit(edit self, night: Date, baseline: Time, time: Time, pol
   claim is_fair_credit(old self, self, baseline.units - time.units, policy)
   claim is_noted(old self, self, night, none)
 
-  match @recovery(baseline, time, policy) else never {
-    :full => {
-      @stage = :fixed
-      @remaining = 0
-      @note(night, :fixed)
-    }
-    :partial => {
-      @remaining -= baseline - time
-      @note(night, :partly_recovered)
-    }
+  if @recovery(baseline, time, policy) is some(:partial(left)) {
+    @remaining = left
+    @note(night, :partly_recovered)
+  } else {
+    @stage = :fixed
+    @remaining = 0
+    @note(night, :fixed)
   }
 }
 

@@ -17,7 +17,7 @@ import ./ledger
 import ./ledger_file { LedgerFile }
 import ./lifecycle
 import ./policy
-import ./recorded_files { RecordedFiles, gains_checksum, keeps_other_files }
+import ./recorded_files { RecordedFile, RecordedFiles, gains_checksum, keeps_other_files }
 import ./results { Measurement }
 
 pub type Ledger = ledger.Ledger

@@ -43,24 +43,27 @@ fn record_folder(edit file: LedgerFile, folder: Readable, policy: Policy, today:
     invariant has_gone_through(names[..at])
 
     if not results.is_result_file(name) { continue }
-    if file.recorded.has(name) {
-      check_recorded_file(edit file.recorded, folder, name)
-    } else {
-      record_new_file(edit file, folder, name, policy, today)
+    match file.recorded.get(name) {
+      some(was) => check_recorded_file(edit file.recorded, folder, name, was)
+      none => record_new_file(edit file, folder, name, policy, today)
     }
   }
 }
 
 // Refuses a recorded file that has changed. Results that were added to it, or replaced, would
 // otherwise be lost without a word.
-fn check_recorded_file(edit recorded: RecordedFiles, folder: Readable, name: Str) {
-  proved require recorded.has(name)
+fn check_recorded_file(
+  edit recorded: RecordedFiles,
+  folder: Readable,
+  name: Str,
+  was: RecordedFile,
+) {
+  proved require recorded.get(name) == was
 
   // It only passes if it's gone, or it's been read again and is as it was.
   claim if succeeds {
     grants.Readable.read(_, name) failed io.Error { reason: :missing, .. }
-      or (last grants.Readable.read(_, name) returned contents
-        and (old recorded).get(name)?.matches(contents) == true)
+      or (last grants.Readable.read(_, name) returned contents and was.matches(contents))
   }
 
   // Nothing changes, but it may gain a checksum that it lacked.
@@ -75,7 +78,6 @@ fn check_recorded_file(edit recorded: RecordedFiles, folder: Readable, name: Str
 
   // The file may have been deleted since it was listed, or be a link to one that was.
   contents = folder.read(name) catch io.Error { reason: :missing, .. } { return }
-  was = recorded.get(name) else never
   if not was.matches(contents) { fail BadResults { file: name, problem: :changed } }
   recorded.put(name, contents)  // It may not have had a checksum.
 }

@@ -216,7 +216,7 @@ fn Ledger.find_recovered(
 
   candidates.min_by(id => {
     regression = @regressions.at(id)
-    is_partial = regression.recovery(baseline, time, policy) == :partial
+    is_partial = regression.recovery(baseline, time, policy) is some(:partial(_))
     (is_partial, (baseline - time - regression.remaining).abs(), -@number_of(id))
   })
 }
