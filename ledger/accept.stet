@@ -67,11 +67,15 @@ pub fn Ledger.accept(edit self, number: Int, reason: Str) fails NotAccepted {
 
   @regressions.change(id, it => it.accept(benchmark.last_night, reason))
   standing = @regressions.standing_among(@links.members_of(owner))
+
+  // This is the list that `allows_for` adds up, in its words.
   prove standing == @links.members_of(owner)
     .filter(other => @regressions.at(other).stage is :confirmed | :recurred)
+
   if standing.is_empty() {
     benchmark.health = none
   } else {
+    // So the sum can't panic, and isn't negative, as `raise_healthy_time` requires.
     prove every other in standing {
       @regressions.has(other) and @regressions.at(other).remaining.units >= 0
     }

@@ -46,12 +46,17 @@ fn Ledger.compare(
   @benchmarks.at(id).last_night = night
 
   if @find_detected(id) is some(detected) {
+    // `follow_up` makes its claims about the ledger with its new last night, and ours are about the
+    // one before that. These two steps say that the date makes no difference to what recurs.
     prove has_fixed(self, id) == has_fixed(old self, id)
     prove every other: Id<Regression> {
       is_recurrence(self, other, time, policy) == is_recurrence(old self, other, time, policy)
     }
 
     @follow_up(id, detected, night, time, policy)
+
+    // These two carry its claim on the one that recurs back to `old self`, for `recurs_once` and
+    // `notes_each_change`.
     prove every other: Id<Regression> {
       if other != detected and is_changed(old self, self, other) {
         is_recurrence(old self, detected, time, policy)
@@ -74,6 +79,8 @@ fn Ledger.compare(
     opened = @regressions.add(Regression.detect(night, baseline, time - baseline))
     @links.put(id, opened)
     @benchmarks.at(id).fast_run = none
+
+    // The new regression leaves the others alone, so what `follow_up` did to them still holds.
     prove every other: Id<Regression> {
       if (old @regressions).has(other) {
         identical(@regressions.get(other), followed.regressions.get(other))

@@ -50,7 +50,12 @@ pub fn Ledger.record(edit self, night: Date, benchmark: Str, time: Time, policy:
 
   id = @compare(night, benchmark, time, policy)
   spec halfway = self
+
+  // This is the ledger that the claims call `compared`.
   prove identical(halfway, compared(old self, night, benchmark, time, policy))
+
+  // A night that clears didn't confirm or reopen anything, so what it clears was standing already,
+  // and its count is the one that it started with. The claims on clearing rest on these two steps.
   prove if is_last_healthy_night(@benchmarks.at(id), time, policy) {
     known == id
       and @benchmarks.at(id).health == (old @benchmarks).at(id).health
@@ -64,6 +69,8 @@ pub fn Ledger.record(edit self, night: Date, benchmark: Str, time: Time, policy:
   }
 
   @judge_health(id, night, time, policy)
+
+  // What the comparison detected or took as real is still open, which `is_open_if_slow` needs.
   prove every other: Id<Regression> {
     if is_in_stage(halfway, id, other, :detected)
         or (is_standing(halfway, id, other) and is_taken_as_real(old self, halfway, other)) {

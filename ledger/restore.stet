@@ -75,10 +75,13 @@ internal fn Ledger.restore(
 
     spec earlier = ledger
     ledger.restore_entry(entry)
+
+    // An entry changes no name, so the benchmarks and the earlier entries are still listed rightly.
     prove every name: Text {
       ledger.benchmarks.find(name) == earlier.benchmarks.find(name)
     }
 
+    // This is the first half of the invariant, for the next pass.
     prove lists_regressions(entries[..at + 1], ledger)
   }
 
