@@ -55,4 +55,3 @@ None.
 - A ledger is refused as damaged if an earlier name is for a benchmark that isn't in it, or is also a benchmark's present name. An earlier version refuses a ledger in which a benchmark has been renamed.
 - An unknown field in `ledger.json` is refused, since the next save would drop it.
 - An update, an acceptance or a rename leaves an empty `.ledger.lock` in the folder, even if it's refused. The folder has to exist.
-- The cases in REVIEWS.md that still happen are known limits, and its top says which they are.
