@@ -50,7 +50,7 @@ Put each night's results in one or more CSV files whose names start with the dat
 
 The package doesn't read the clock, so pass `today`. A new file that's dated more than a day after it is then refused, and the one day allows for time zones. Files that are already recorded aren't judged by their dates.
 
-If you choose to live with a regression, or its benchmark is retired, call `accept` with its number and your reason. If you rename a benchmark, call `rename` **before an update records the new name,** or that name starts another benchmark.
+If you choose to live with a regression, or its benchmark is retired, accept it by its number, as in `regressions.accept(grants.writable("results"), 7, "the new parser is safer")`. If you rename a benchmark, call `rename` **before an update records the new name,** or that name starts another benchmark.
 
 | Call | What it does |
 |-|-|
